@@ -1,0 +1,122 @@
+// What the region's industries buy from each other, which is all that drives the rounds. Imports
+// are left out of it on purpose: code that has only an Economy can't bring them back.
+//
+// The arithmetic is in whole numbers. For each dollar that it makes, a buyer spends
+// `purchases[seller][buyer] / outputs[buyer]` with a seller. `scale` is a common denominator of
+// those shares, so each round's figures are `scale` times finer than the last one's.
+import big { Integer }
+
+// An entry of a table, in whatever unit of money the table uses.
+pub type Money = Decimal(6)
+pub type Amount = Money where 0 <= it < 1_000_000_000_000
+pub type Output = Money where 0 < it < 1_000_000_000_000
+
+pub type Economy {
+  pub readonly purchases: List<List<Amount>>,
+  pub readonly outputs: List<Output>,
+  pub readonly scale: Integer,
+  pub readonly weights: List<Integer>,
+}
+  claim @purchases.size == @outputs.size and @weights.size == @outputs.size
+  claim every row in @purchases { row.size == @outputs.size }
+  claim @scale.value() > 0
+  // A purchase times its buyer's weight, over `scale`, is its share of that buyer's output.
+  claim every buyer in 0..@outputs.size {
+    @weights[buyer].value() > 0
+      and @weights[buyer].value() * @outputs[buyer].units == @scale.value()
+  }
+
+pub fn Economy.new(take purchases: List<List<Amount>>, take outputs: List<Output>) -> Economy {
+  require purchases.size == outputs.size, purchases.all(row => row.size == outputs.size)
+  claim result.purchases == purchases and result.outputs == outputs
+
+  scale = common_multiple(outputs)
+  weights = outputs.map(output => divide_exactly(scale, Integer.from_int(output.units)))
+  Economy { purchases, outputs, scale, weights }
+}
+
+fn common_multiple(outputs: [Output]) -> Integer {
+  claim result.value() > 0
+
+  var multiple = Integer.from_int(1)
+  for output in outputs {
+    units = Integer.from_int(output.units)
+    shared = multiple.magnitude.gcd(units.magnitude).to_integer()
+    multiple = multiple.mul(divide_exactly(units, shared))
+  }
+
+  if multiple.sign() <= 0 { panic("every output is positive") }
+  multiple
+}
+
+pub fn divide_exactly(dividend: Integer, divisor: Integer) -> Integer {
+  claim result.value() * divisor.value() == dividend.value()
+
+  division = dividend.div_rem_truncated(divisor) else panic("the divisor isn't zero")
+  if not division.remainder.is_zero() { panic("the division leaves nothing over") }
+  take division.quotient
+}
+
+pub fn Economy.size(self) -> Size { @outputs.size }
+
+pub spec fn values(numbers: [Integer]) -> [Int] {
+  claim result.size == numbers.size
+  claim every i in 0..numbers.size { result[i] == numbers[i].value() }
+
+  numbers.map(number => number.value())
+}
+
+// What the first `buyers` industries spend on one row of the table in order to make `made`, times
+// `scale`.
+pub spec fn spent(row: [Amount], weights: [Integer], made: [Int], buyers: Int) -> Int {
+  if buyers <= 0 or buyers > row.size or buyers > weights.size or buyers > made.size { return 0 }
+  last = buyers - 1
+  spent(row, weights, made, last) + row[last].units * (weights[last].value() * made[last])
+}
+
+// What all the industries order from `seller` in order to make `made`, times `scale`.
+pub spec fn ordered(economy: Economy, made: [Int], seller: Int) -> Int {
+  if not 0 <= seller < economy.purchases.size { return 0 }
+  spent(economy.purchases[seller], economy.weights, made, economy.outputs.size)
+}
+
+// What each industry is asked for when the industries make `made`, times `scale`.
+pub fn Economy.orders(self, made: [Integer]) -> List<Integer> {
+  require made.size == @size()
+  claim result.size == @size()
+  claim every seller in 0..@size() {
+    result[seller].value() == ordered(self, values(made), seller)
+  }
+
+  @spending(@purchases, made)
+}
+
+// The same for any rows that have an amount for each buyer.
+pub fn Economy.spending(self, rows: [List<Amount>], made: [Integer]) -> List<Integer> {
+  require made.size == @size(), rows.all(row => row.size == @size())
+  claim result.size == rows.size
+  claim every i in 0..rows.size {
+    result[i].value() == spent(rows[i], @weights, values(made), @size())
+  }
+
+  // Both factors may be long, so they're multiplied once here and not once for each row.
+  weighted = List.filled_by(@size(), buyer => @weights[buyer].mul(made[buyer]))
+  var sums = List<Integer>()
+  for at, row in rows {
+    invariant sums.size == at
+    invariant every i in 0..at {
+      sums[i].value() == spent(rows[i], @weights, values(made), @size())
+    }
+
+    var sum = Integer.from_int(0)
+    for buyer, amount in row {
+      invariant sum.value() == spent(row, @weights, values(made), buyer)
+
+      sum = sum.add(weighted[buyer].mul_int(amount.units))
+    }
+
+    sums.push(sum)
+  }
+
+  sums
+}

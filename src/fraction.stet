@@ -1,0 +1,63 @@
+// Exact fractions. Every figure is one of these until it's drawn, so that the only rounding in the
+// program is the display's.
+import big { Integer }
+
+// It isn't kept in lowest terms, so compare two with `equals`.
+pub type Fraction { pub readonly top: Integer, pub readonly bottom: Integer }
+  claim @bottom.value() > 0
+
+pub fn Fraction.new(take top: Integer, take bottom: Integer) -> Fraction {
+  require bottom.sign() > 0
+  claim result.top == top and result.bottom == bottom
+
+  Fraction { top, bottom }
+}
+
+pub fn Fraction.of_ints(top: Int, bottom: Int = 1) -> Fraction {
+  require bottom > 0
+
+  Fraction(Integer.from_int(top), Integer.from_int(bottom))
+}
+
+pub fn Fraction.sign(self) -> Int { @top.sign() }
+
+pub fn Fraction.equals(self, other: Fraction) -> Bool {
+  @top.mul(other.bottom) == other.top.mul(@bottom)
+}
+
+pub fn Fraction.times(self, factor: Int) -> Fraction { Fraction(@top.mul_int(factor), @bottom) }
+
+pub fn Fraction.plus(self, other: Fraction) -> Fraction {
+  if @bottom == other.bottom { return Fraction(@top.add(other.top), @bottom) }
+  Fraction(@top.mul(other.bottom).add(other.top.mul(@bottom)), @bottom.mul(other.bottom))
+}
+
+pub fn Fraction.minus(self, other: Fraction) -> Fraction { @plus(other.times(-1)) }
+
+// The nearest whole number of hundredths. A half goes away from zero, so that a fall in demand
+// shows the same digits as a rise.
+pub fn Fraction.cents(self) -> Integer {
+  claim -@bottom.value()
+    <= 2 * (result.value() * @bottom.value() - 100 * @top.value())
+    <= @bottom.value()
+
+  @top.mul_int(100).div_rounded(@bottom, :half_up) else panic("the bottom is never zero")
+}
+
+// The figure to two places. One that needs more than `width` characters is written as 1.23e45,
+// since rounds that never die away can outgrow any column.
+pub fn Fraction.text(self, width: Int, shows_plus: Bool = false) -> Text {
+  cents = @cents()
+  sign = if cents.negative { "-" } else if shows_plus and not cents.is_zero() { "+" } else { "" }
+  digits = cents.magnitude.decimal().pad_start(3, '0')
+  point = digits.size - 2
+  plain = "{sign}{digits[..point]}.{digits[point..]}"
+  if plain.size <= width or point < 4 { plain } else { sign + scientific(digits[..point]) }
+}
+
+fn scientific(digits: Str) -> Text {
+  leading = digits[..4].to_int() else panic("they're all digits")
+  rounded = "{(leading + 5) / 10}"
+  exponent = digits.size - 1 + (rounded.size - 3)  // 9,995 rounds up to one more digit.
+  "{rounded[..1]}.{rounded[1..3]}e{exponent}"
+}
