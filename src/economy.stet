@@ -57,6 +57,14 @@ pub fn divide_exactly(dividend: Integer, divisor: Integer) -> Integer {
   take division.quotient
 }
 
+pub fn sum_of(numbers: [Integer]) -> Integer {
+  claim result.value() == numbers.sum(number => number.value())
+
+  var sum = Integer.from_int(0)
+  for number in numbers { sum = sum.add(number) }
+  sum
+}
+
 pub fn Economy.size(self) -> Size { @outputs.size }
 
 pub spec fn values(numbers: [Integer]) -> [Int] {

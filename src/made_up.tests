@@ -1,0 +1,39 @@
+// Generated economies for the tests. The numbers are small, so that many tables have industries
+// that don't trade with each other, and many fall exactly on the edge of dying away.
+import ./economy { Amount, Economy, Output }
+
+pub type Purchase = Int where 0 <= it <= 4
+pub type Made = Int where 1 <= it <= 12
+pub type Dollars = Int where -1000 <= it <= 1000
+pub type Count = Int where 1 <= it <= 5
+
+pub data MadeUp {
+  size: Count,
+  purchases: [[Purchase; 5]; 5],
+  outputs: [Made; 5],
+  dollars: [Dollars; 5],
+}
+
+pub fn MadeUp.economy(self) -> Economy {
+  Economy(
+    List.filled_by(
+      @size,
+      i => List.filled_by(@size, j => Amount.units(@purchases[i][j] * 1_000_000)),
+    ),
+    List.filled_by(@size, j => Output.units(@outputs[j] * 1_000_000)),
+  )
+}
+
+pub fn MadeUp.demand(self) -> List<Int> { List.filled_by(@size, i => Int(@dollars[i])) }
+
+// The next round, worked out in floats and with none of the program's code.
+pub fn MadeUp.plain_round(self, made: [F64]) -> List<F64> {
+  List.filled_by(@size, seller => {
+    var sum = 0.0
+    for buyer in 0..@size {
+      sum += F64(@purchases[seller][buyer]) / F64(@outputs[buyer]) * made[buyer]
+    }
+
+    sum
+  })
+}

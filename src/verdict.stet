@@ -1,0 +1,143 @@
+// Whether an economy's rounds die away, and the totals that they approach if they do. Either answer
+// comes with evidence, which is checked here against the table itself.
+import big { Integer }
+import ./economy { Economy, ordered, sum_of, values }
+import ./elimination
+import ./fraction { Fraction }
+
+// Every industry can make more than the region uses up in making it.
+pub spec fn leaves_surplus(economy: Economy, plan: [Int]) -> Bool {
+  plan.size == economy.outputs.size and every i in 0..plan.size {
+    plan[i] > 0 and ordered(economy, plan, i) < economy.scale.value() * plan[i]
+  }
+}
+
+// Making this mix of goods takes at least as much again of every one of them.
+pub spec fn feeds_itself(economy: Economy, mix: [Int]) -> Bool {
+  mix.size == economy.outputs.size
+    and (any i in 0..mix.size { mix[i] > 0 })
+    and every i in 0..mix.size {
+      mix[i] >= 0 and ordered(economy, mix, i) >= economy.scale.value() * mix[i]
+    }
+}
+
+// Leontief's equation, for `total / divisor`: each industry makes its final demand, plus what the
+// industries order from it in order to make their totals.
+pub spec fn is_total(economy: Economy, demand: [Int], total: [Int], divisor: Int) -> Bool {
+  scale = economy.scale.value()
+  total.size == economy.outputs.size and demand.size == total.size and every i in 0..total.size {
+    scale * total[i] == scale * divisor * demand[i] + ordered(economy, total, i)
+  }
+}
+
+// Multipliers and totals can only be had from a Solution, so an endless economy has none to show.
+pub type Verdict = dies_away(Solution) | endless(mix: List<Integer>)
+
+pub type Solution {
+  inverse: List<List<Integer>>,
+  pub readonly divisor: Integer,
+  // The evidence that the rounds die away.
+  pub readonly plan: List<Integer>,
+  // For each industry, all the local production that one more dollar of its final demand leads to.
+  pub readonly multipliers: List<Fraction>,
+}
+  claim @divisor.value() > 0
+
+// An economy together with its verdict.
+pub type Judged { pub readonly economy: Economy, pub readonly verdict: Verdict }
+  claim match @verdict {
+    :dies_away(solution) => leaves_surplus(@economy, values(solution.plan))
+    :endless(mix) => feeds_itself(@economy, values(mix))
+  }
+
+pub fn judge(take economy: Economy) -> Judged {
+  claim result.economy == economy
+
+  verdict: Verdict = match take elimination.invert(economy) {
+    :inverted(rows, divisor) => :dies_away(solution_of(economy, rows, divisor))
+    :stuck(mix) => {
+      check_feeds_itself(economy, mix)
+      :endless(mix)
+    }
+  }
+
+  Judged { economy, verdict }
+}
+
+// The total production that `demand` leads to, times `divisor`. It's solved directly, with no
+// rounds.
+pub fn Solution.total(self, economy: Economy, demand: [Int]) -> List<Integer> {
+  claim is_total(economy, demand, values(result), @divisor.value())
+
+  solve(economy, @inverse, @divisor, demand)
+}
+
+fn solution_of(
+  economy: Economy,
+  take inverse: List<List<Integer>>,
+  take divisor: Integer,
+) -> Solution {
+  claim leaves_surplus(economy, values(result.plan))
+
+  if divisor.sign() <= 0 { panic("every pivot was positive") }
+  size = economy.size()
+  plan = solve(economy, inverse, divisor, List.filled(size, 1))
+  check_leaves_surplus(economy, plan)
+
+  multipliers = List.filled_by(size, industry => {
+    one_dollar = List.filled_by(size, i => if i == industry { 1 } else { 0 })
+    Fraction(sum_of(solve(economy, inverse, divisor, one_dollar)), divisor)
+  })
+
+  Solution { inverse, divisor, plan, multipliers }
+}
+
+fn solve(
+  economy: Economy,
+  inverse: [List<Integer>],
+  divisor: Integer,
+  demand: [Int],
+) -> List<Integer> {
+  require inverse.size == economy.size(), demand.size == economy.size()
+  claim is_total(economy, demand, values(result), divisor.value())
+
+  total = inverse.map(row => {
+    var sum = Integer.from_int(0)
+    for i, dollars in demand {
+      if dollars != 0 { sum = sum.add(row[i].mul_int(dollars)) }
+    }
+
+    sum
+  })
+
+  orders = economy.orders(total)
+  for i in 0..total.size {
+    needed = economy.scale.mul(divisor).mul_int(demand[i]).add(orders[i])
+    if economy.scale.mul(total[i]).compare(needed) != 0 { panic("the total solves the table") }
+  }
+
+  total
+}
+
+fn check_leaves_surplus(economy: Economy, plan: [Integer]) {
+  claim leaves_surplus(economy, values(plan))
+
+  orders = economy.orders(plan)
+  for i, made in plan {
+    if made.sign() <= 0 or orders[i].compare(economy.scale.mul(made)) >= 0 {
+      panic("the plan leaves a surplus of everything")
+    }
+  }
+}
+
+fn check_feeds_itself(economy: Economy, mix: [Integer]) {
+  claim feeds_itself(economy, values(mix))
+
+  if not mix.any(made => made.sign() > 0) { panic("the mix has something in it") }
+  orders = economy.orders(mix)
+  for i, made in mix {
+    if made.sign() < 0 or orders[i].compare(economy.scale.mul(made)) < 0 {
+      panic("the mix uses itself up")
+    }
+  }
+}
