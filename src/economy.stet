@@ -88,6 +88,63 @@ pub spec fn ordered(economy: Economy, made: [Int], seller: Int) -> Int {
   spent(economy.purchases[seller], economy.weights, made, economy.outputs.size)
 }
 
+// Spending is linear in what's made.
+pub proof fn spent_is_linear(
+  row: [Amount],
+  weights: [Integer],
+  buyers: Int,
+  a: Int,
+  xs: [Int],
+  b: Int,
+  ys: [Int],
+  c: Int,
+  zs: [Int],
+) {
+  require ys.size == xs.size, zs.size == xs.size
+  require every i in 0..xs.size { a * xs[i] == b * ys[i] + c * zs[i] }
+  claim a * spent(row, weights, xs, buyers)
+    == b * spent(row, weights, ys, buyers) + c * spent(row, weights, zs, buyers)
+  decreases buyers
+
+  if 0 < buyers <= min(row.size, min(weights.size, xs.size)) {
+    last = buyers - 1
+    spent_is_linear(row, weights, last, a, xs, b, ys, c, zs)
+    big.multiply_both_sides(
+      row[last].units * weights[last].value(),
+      a * xs[last],
+      b * ys[last] + c * zs[last],
+    )
+  }
+}
+
+pub proof fn orders_are_linear(
+  economy: Economy,
+  a: Int,
+  xs: [Int],
+  b: Int,
+  ys: [Int],
+  c: Int,
+  zs: [Int],
+) {
+  require ys.size == xs.size, zs.size == xs.size
+  require every i in 0..xs.size { a * xs[i] == b * ys[i] + c * zs[i] }
+  claim every i in 0..economy.size() {
+    a * ordered(economy, xs, i) == b * ordered(economy, ys, i) + c * ordered(economy, zs, i)
+  } by {
+    spent_is_linear(economy.purchases[i], economy.weights, economy.size(), a, xs, b, ys, c, zs)
+  }
+}
+
+// The change in each industry's production in one round, times `scale` to the power of `round`.
+// Round 0 is the change in final demand itself.
+pub spec fn round_of(economy: Economy, demand: [Int], round: Int) -> [Int] {
+  claim result.size == demand.size
+
+  if round <= 0 { return demand }
+  before = round_of(economy, demand, round - 1)
+  range_list(0, demand.size).map(seller => ordered(economy, before, seller))
+}
+
 // What each industry is asked for when the industries make `made`, times `scale`.
 pub fn Economy.orders(self, made: [Integer]) -> List<Integer> {
   require made.size == @size()
