@@ -135,6 +135,42 @@ pub proof fn orders_are_linear(
   }
 }
 
+// Making more never orders less.
+pub proof fn spent_is_monotone(
+  row: [Amount],
+  weights: [Integer],
+  buyers: Int,
+  a: Int,
+  xs: [Int],
+  b: Int,
+  ys: [Int],
+) {
+  require ys.size == xs.size, every weight in weights { weight.value() > 0 }
+  require every i in 0..xs.size { a * xs[i] <= b * ys[i] }
+  claim a * spent(row, weights, xs, buyers) <= b * spent(row, weights, ys, buyers)
+  decreases buyers
+
+  if 0 < buyers <= min(row.size, min(weights.size, xs.size)) {
+    last = buyers - 1
+    spent_is_monotone(row, weights, last, a, xs, b, ys)
+    scaling_keeps_order(row[last].units * weights[last].value(), a * xs[last], b * ys[last])
+  }
+}
+
+pub proof fn scaling_keeps_order(factor: Int, low: Int, high: Int) {
+  require factor >= 0, low <= high
+  claim factor * low <= factor * high
+}
+
+pub proof fn orders_are_monotone(economy: Economy, a: Int, xs: [Int], b: Int, ys: [Int]) {
+  require ys.size == xs.size, every i in 0..xs.size { a * xs[i] <= b * ys[i] }
+  claim every i in 0..economy.size() {
+    a * ordered(economy, xs, i) <= b * ordered(economy, ys, i)
+  } by {
+    spent_is_monotone(economy.purchases[i], economy.weights, economy.size(), a, xs, b, ys)
+  }
+}
+
 // The change in each industry's production in one round, times `scale` to the power of `round`.
 // Round 0 is the change in final demand itself.
 pub spec fn round_of(economy: Economy, demand: [Int], round: Int) -> [Int] {

@@ -1,0 +1,84 @@
+// What a verdict's evidence says about the rounds themselves. None of this runs.
+import big { power }
+import ./economy { Economy, ordered, orders_are_monotone, round_of, scaling_keeps_order }
+import ./verdict { feeds_itself, leaves_surplus }
+
+// If a mix feeds itself, then after a demand for that mix no round is smaller than the first.
+pub proof fn endless_rounds_never_shrink(economy: Economy, mix: [Int], round: Int) {
+  require feeds_itself(economy, mix), round >= 0
+  claim every i in 0..mix.size {
+    round_of(economy, mix, round)[i] >= power(economy.scale.value(), round) * mix[i]
+  }
+
+  decreases round
+
+  if round > 0 {
+    scale = economy.scale.value()
+    finer = power(scale, round - 1)
+    endless_rounds_never_shrink(economy, mix, round - 1)
+    orders_are_monotone(economy, finer, mix, 1, round_of(economy, mix, round - 1))
+    prove every i in 0..mix.size { round_of(economy, mix, round)[i] >= finer * scale * mix[i] } by {
+      scaling_keeps_order(finer, scale * mix[i], ordered(economy, mix, i))
+    }
+  }
+}
+
+// If a plan leaves a surplus, then after any demand at all, the rounds stay inside a bound that
+// shrinks by the same ratio, which is below 1, in every round. In dollars, the bound is
+// `bound * plan[i] * ((scale * top - 1) / (scale * top)) ^ round`. Any large enough `top` and
+// `bound` will do.
+pub proof fn rounds_die_away(
+  economy: Economy,
+  plan: [Int],
+  demand: [Int],
+  top: Int,
+  bound: Int,
+  round: Int,
+) {
+  require leaves_surplus(economy, plan), demand.size == plan.size, round >= 0
+  require top > 0, bound >= 0
+  require every i in 0..plan.size { plan[i] <= top and -bound <= demand[i] <= bound }
+  claim every i in 0..plan.size {
+    limit = bound * power(economy.scale.value() * top - 1, round) * plan[i]
+    -limit <= power(top, round) * round_of(economy, demand, round)[i] <= limit
+  }
+
+  decreases round
+
+  ratio = economy.scale.value() * top - 1
+  if round == 0 {
+    prove every i in 0..plan.size { bound <= bound * plan[i] }
+  } else {
+    rounds_die_away(economy, plan, demand, top, bound, round - 1)
+    big.power_is_nonnegative(ratio, round - 1)
+    before = round_of(economy, demand, round - 1)
+    finer = power(top, round - 1)
+    reach = bound * power(ratio, round - 1)
+    orders_are_monotone(economy, finer, before, reach, plan)
+    orders_are_monotone(economy, -finer, before, reach, plan)
+    prove every i in 0..plan.size {
+      limit = reach * ratio * plan[i]
+      -limit <= top * finer * round_of(economy, demand, round)[i] <= limit
+    } by {
+      bound_shrinks(
+        economy.scale.value(),
+        top,
+        reach,
+        plan[i],
+        ordered(economy, plan, i),
+        finer * ordered(economy, before, i),
+      )
+    }
+  }
+}
+
+proof fn bound_shrinks(scale: Int, top: Int, reach: Int, planned: Int, used: Int, change: Int) {
+  require 0 < planned <= top, used < scale * planned, reach >= 0
+  require -reach * used <= change <= reach * used
+  claim -reach * (scale * top - 1) * planned <= top * change <= reach * (scale * top - 1) * planned
+
+  scaling_keeps_order(top, used, scale * planned - 1)
+  scaling_keeps_order(reach, top * used, (scale * top - 1) * planned)
+  scaling_keeps_order(top, change, reach * used)
+  scaling_keeps_order(top, -change, reach * used)
+}
