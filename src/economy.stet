@@ -192,8 +192,15 @@ pub fn Economy.orders(self, made: [Integer]) -> List<Integer> {
   @spending(@purchases, made)
 }
 
-// The same for any rows that have an amount for each buyer.
-pub fn Economy.spending(self, rows: [List<Amount>], made: [Integer]) -> List<Integer> {
+// The same for one row that has an amount for each buyer.
+pub fn Economy.spent_on(self, row: [Amount], made: [Integer]) -> Integer {
+  require made.size == @size(), row.size == @size()
+  claim result.value() == spent(row, @weights, values(made), @size())
+
+  @spending([copy row], made)[0]
+}
+
+fn Economy.spending(self, rows: [List<Amount>], made: [Integer]) -> List<Integer> {
   require made.size == @size(), rows.all(row => row.size == @size())
   claim result.size == rows.size
   claim every i in 0..rows.size {

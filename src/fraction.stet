@@ -32,22 +32,28 @@ pub fn Fraction.plus(self, other: Fraction) -> Fraction {
   Fraction(@top.mul(other.bottom).add(other.top.mul(@bottom)), @bottom.mul(other.bottom))
 }
 
-pub fn Fraction.minus(self, other: Fraction) -> Fraction { @plus(other.times(-1)) }
-
-// The nearest whole number of hundredths. A half goes away from zero, so that a fall in demand
-// shows the same digits as a rise.
-pub fn Fraction.cents(self) -> Integer {
-  claim -@bottom.value()
-    <= 2 * (result.value() * @bottom.value() - 100 * @top.value())
-    <= @bottom.value()
-
-  @top.mul_int(100).div_rounded(@bottom, :half_up) else panic("the bottom is never zero")
+// Whether `cents` is the nearest whole number of hundredths to `top / bottom`.
+pub spec fn is_nearest(cents: Int, top: Int, bottom: Int) -> Bool {
+  -bottom <= 2 * (cents * bottom - 100 * top) <= bottom
 }
 
-// The figure to two places. One that needs more than `width` characters is written as 1.23e45,
-// since rounds that never die away can outgrow any column.
+// A half goes away from zero, so that a fall in demand shows the same digits as a rise.
+pub fn nearest_cents(top: Integer, bottom: Integer) -> Integer {
+  require bottom.sign() > 0
+  claim is_nearest(result.value(), top.value(), bottom.value())
+
+  top.mul_int(100).div_rounded(bottom, :half_up) else panic("the bottom isn't zero")
+}
+
+pub fn Fraction.cents(self) -> Integer { nearest_cents(@top, @bottom) }
+
 pub fn Fraction.text(self, width: Int, shows_plus: Bool = false) -> Text {
-  cents = @cents()
+  cents_text(@cents(), width, shows_plus)
+}
+
+// A figure that needs more than `width` characters is written as 1.23e45, since rounds that never
+// die away can outgrow any column.
+pub fn cents_text(cents: Integer, width: Int, shows_plus: Bool = false) -> Text {
   sign = if cents.negative { "-" } else if shows_plus and not cents.is_zero() { "+" } else { "" }
   digits = cents.magnitude.decimal().pad_start(3, '0')
   point = digits.size - 2

@@ -16,9 +16,9 @@ test "a figure that's too wide gets an exponent" {
   expect Fraction(Integer.from_int(2).pow(1000), Integer.from_int(1)).text(9) == "1.07e301"
 }
 
-test "sums and differences are exact" {
+test "sums are exact" {
   third = Fraction.of_ints(1, 3)
   expect third.plus(third).plus(third).equals(Fraction.of_ints(1))
-  expect third.minus(Fraction.of_ints(1, 2)).equals(Fraction.of_ints(-1, 6))
+  expect third.plus(Fraction.of_ints(-1, 2)).equals(Fraction.of_ints(-1, 6))
   expect not third.equals(Fraction.of_ints(333_333, 1_000_000))
 }

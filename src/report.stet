@@ -1,0 +1,169 @@
+// The figures that the screen shows for a ripple.
+import big { Integer }
+import ./economy { Amount, ordered, spent, spent_is_linear, sum_of, values }
+import ./fraction { Fraction, is_nearest, nearest_cents }
+import ./ripple { Ripple }
+
+pub data Eventual { to_come: Integer, total: Integer }
+
+// One bar's figures, in cents. Each is rounded by itself from the exact one.
+pub type Figures {
+  pub readonly change: Integer,
+  pub readonly so_far: Integer,
+  pub readonly eventual: Eventual?,
+}
+  // On the screen, the rounds so far plus what's to come are within a cent of the total.
+  claim if @eventual is some(end) {
+    -1 <= @so_far.value() + end.to_come.value() - end.total.value() <= 1
+  }
+
+// `local` is all the industries together. It doesn't include `imports`.
+pub data Report { industries: List<Figures>, local: Figures, imports: Figures }
+
+pub fn report_of(ripple: Ripple, imports: [Amount]) -> Report {
+  require imports.size == ripple.demand.size
+
+  Report {
+    industries: List.filled_by(ripple.demand.size, i => industry_figures(ripple, i)),
+    local: local_figures(ripple),
+    imports: import_figures(ripple, imports),
+  }
+}
+
+fn industry_figures(ripple: Ripple, i: Size) -> Figures {
+  require i < ripple.demand.size
+  claim is_nearest(result.change.value(), ripple.change[i].value(), ripple.unit.value())
+  claim is_nearest(result.so_far.value(), ripple.so_far[i].value(), ripple.unit.value())
+  claim (result.eventual is none) == (ripple.judged.verdict is :endless(_))
+  claim if result.eventual is some(end) and ripple.outlook is some(ahead) {
+    is_nearest(end.total.value(), ahead.total[i].value(), ripple.unit.value())
+  }
+
+  exact = ripple.outlook.map(ahead => Eventual { to_come: ahead.to_come[i], total: ahead.total[i] })
+  rounded(ripple.change[i], ripple.so_far[i], exact, ripple.unit)
+}
+
+fn local_figures(ripple: Ripple) -> Figures {
+  claim is_nearest(
+    result.so_far.value(),
+    ripple.so_far.sum(each => each.value()),
+    ripple.unit.value(),
+  )
+  claim (result.eventual is none) == (ripple.judged.verdict is :endless(_))
+
+  if ripple.outlook is some(ahead) {
+    proof sums_add(ripple.so_far, ahead.to_come, ahead.total)
+  }
+
+  exact = ripple.outlook.map(ahead => Eventual {
+    to_come: sum_of(ahead.to_come),
+    total: sum_of(ahead.total),
+  })
+
+  rounded(sum_of(ripple.change), sum_of(ripple.so_far), exact, ripple.unit)
+}
+
+proof fn sums_add(xs: [Integer], ys: [Integer], zs: [Integer]) {
+  require ys.size == xs.size, zs.size == xs.size
+  require every i in 0..xs.size { xs[i].value() + ys[i].value() == zs[i].value() }
+  claim xs.sum(x => x.value()) + ys.sum(y => y.value()) == zs.sum(z => z.value())
+
+  last = xs.size - 1
+  if last >= 0 { sums_add(xs[..last], ys[..last], zs[..last]) }
+}
+
+// Imports are bought alongside local goods, so what's made in one round is imported for in the
+// next, and the imports for this round's production are still to come.
+fn import_figures(ripple: Ripple, imports: [Amount]) -> Figures {
+  require imports.size == ripple.demand.size
+  claim (result.eventual is none) == (ripple.judged.verdict is :endless(_))
+
+  economy = ripple.judged.economy
+  size = imports.size
+  earlier = List.filled_by(size, i => ripple.so_far[i].sub(ripple.change[i]))
+  var exact: Eventual? = none
+  if ripple.outlook is some(ahead) {
+    later = List.filled_by(size, i => ripple.change[i].add(ahead.to_come[i]))
+    proof spent_is_linear(
+      imports,
+      economy.weights,
+      size,
+      1,
+      values(ahead.total),
+      1,
+      values(earlier),
+      1,
+      values(later),
+    )
+    exact = Eventual {
+      to_come: economy.spent_on(imports, later),
+      total: economy.spent_on(imports, ahead.total),
+    }
+  }
+
+  change = economy.spent_on(imports, ripple.previous).mul(economy.scale)
+  rounded(change, economy.spent_on(imports, earlier), exact, ripple.unit.mul(economy.scale))
+}
+
+fn rounded(change: Integer, so_far: Integer, exact: Eventual?, unit: Integer) -> Figures {
+  proved require unit.value() > 0
+  proved require if exact is some(end) { so_far.value() + end.to_come.value() == end.total.value() }
+  claim is_nearest(result.change.value(), change.value(), unit.value())
+  claim is_nearest(result.so_far.value(), so_far.value(), unit.value())
+  claim (result.eventual is none) == (exact is none)
+  claim if result.eventual is some(shown) and exact is some(end) {
+    is_nearest(shown.total.value(), end.total.value(), unit.value())
+  }
+
+  Figures {
+    change: nearest_cents(change, unit),
+    so_far: nearest_cents(so_far, unit),
+    eventual: exact.map(end => Eventual {
+      to_come: nearest_cents(end.to_come, unit),
+      total: nearest_cents(end.total, unit),
+    }),
+  }
+}
+
+// `buyer` changed its production by `made` in the round before, and so its purchases by `bought`.
+pub data Cause { buyer: Size, made: Fraction, bought: Fraction }
+
+// What each buyer spent in this round on `row`, which is a seller's row of the table, or imports.
+pub fn causes(ripple: Ripple, row: [Amount]) -> List<Cause> {
+  require row.size == ripple.demand.size
+  claim result.size == row.size
+  claim every i in 0..row.size {
+    result[i].buyer == i and result[i].bought.bottom == ripple.unit
+  }
+
+  claim result.sum(cause => cause.bought.top.value())
+    == spent(row, ripple.judged.economy.weights, values(ripple.previous), row.size)
+
+  economy = ripple.judged.economy
+  var found = List<Cause>()
+  for buyer, amount in row {
+    invariant found.size == buyer
+    invariant every i in 0..buyer {
+      found[i].buyer == i and found[i].bought.bottom == ripple.unit
+    }
+
+    invariant found.sum(cause => cause.bought.top.value())
+      == spent(row, economy.weights, values(ripple.previous), buyer)
+
+    made = ripple.previous[buyer]
+    found.push(Cause {
+      buyer,
+      made: Fraction(made.mul(economy.scale), ripple.unit),
+      bought: Fraction(economy.weights[buyer].mul(made).mul_int(amount.units), ripple.unit),
+    })
+  }
+
+  found
+}
+
+pub proof fn causes_explain_the_whole_change(ripple: Ripple, seller: Size) {
+  require ripple.round > 0, seller < ripple.demand.size
+  claim causes(ripple, ripple.judged.economy.purchases[seller])
+      .sum(cause => cause.bought.top.value())
+    == ripple.change[seller].value()
+}
