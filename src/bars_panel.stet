@@ -1,0 +1,147 @@
+// A bar and its figures for each industry, and for imports.
+import big { Integer }
+import extra/tui { Frame }
+import ./bar { Axis, Bar }
+import ./paint { figure, put_left, put_right, signed, withheld }
+import ./report { Figures }
+import ./scenario { Scenario }
+
+const titles: List<Text> = ["Demand", "Round", "So far", "To come", "Total", "Mult."]
+
+// So that the columns don't shift from round to round while the figures are of the usual size.
+const least_widths = [6, 7, 7, 7, 7, 5]
+const columns_before_bar = 3
+
+// The heading, the titles, the region's sum and imports.
+pub const extra_rows = 4
+
+data Line { name: Text, cells: List<Text>, bar: Bar? = none, is_selected: Bool = false }
+
+pub fn draw(edit frame: Frame, scenario: Scenario, selected: Size) {
+  shown = paint.window(scenario.size(), selected, frame.rows - extra_rows)
+  var lines: List<Line> = [Line { name: "Industry", cells: titles }]
+  for i in shown.first..shown.end { lines.push(seller_line(scenario, i, selected)) }
+  lines.push(Line {
+    name: "All local",
+    cells: [dollars(scenario.ripple.demand.sum())] + figure_cells(scenario.report.local) + [""],
+  })
+
+  lines.push(seller_line(scenario, scenario.size(), selected))
+
+  paint.heading(edit frame, "{round_title(scenario.round())}{shown.note()}", legend(scenario))
+  widths = List.filled_by(
+    titles.size,
+    i => max(least_widths[i], paint.widest(lines.map(line => line.cells[i]))) + 1,
+  )
+  name_width = paint.widest(scenario.region.names).clamp(9, max(9, frame.columns / 6)) + 2
+  bar_width = max(frame.columns - name_width - widths.sum() - 1, 0)
+  axis = Axis(axis_figures(scenario), bar_width)
+  for row, line in lines {
+    style = if row == 0 {
+      paint.muted
+    } else if line.bar is none {
+      paint.strong
+    } else {
+      paint.plain
+    }
+
+    draw_name(edit frame, row + 1, name_width, line.name, line.is_selected, style)
+    var x = name_width
+    for i, cell in line.cells {
+      if i == columns_before_bar {
+        if line.bar is some(bar) { axis.draw(edit frame, x + 1, row + 1, bar) }
+        x += bar_width + 1
+      }
+
+      put_right(edit frame, x, row + 1, widths[i], cell, style)
+      x += widths[i]
+    }
+  }
+}
+
+// The mark shows the selection on a terminal that has no styles.
+pub fn draw_name(
+  edit frame: Frame,
+  y: Int,
+  width: Int,
+  name: Str,
+  is_selected: Bool,
+  style: tui.Style,
+) {
+  if is_selected {
+    put_left(edit frame, 0, y, width, "▸ {name}", paint.chosen)
+  } else {
+    put_left(edit frame, 0, y, width, "  {name}", style)
+  }
+}
+
+pub fn round_title(round: Size) -> Text {
+  match round {
+    0 => "Round 0: the change in demand"
+    1 => "Round 1: direct suppliers"
+    2 => "Round 2: the suppliers' suppliers"
+    else => "Round {round}"
+  }
+}
+
+fn legend(scenario: Scenario) -> Text {
+  if not scenario.is_endless() { return "█ so far  ░ still to come" }
+  "█ so far, on a scale to {figure(endless_scale(scenario))}"
+}
+
+fn seller_line(scenario: Scenario, seller: Size, selected: Size) -> Line {
+  figures = scenario.seller_figures(seller)
+  is_import = seller == scenario.size()
+  demand = if is_import { "" } else { dollars(scenario.ripple.demand[seller]) }
+  Line {
+    name: scenario.seller_name(seller),
+    cells: [demand] + figure_cells(figures) + [multiplier_cell(scenario, seller)],
+    bar: bar_of(figures, is_import),
+    is_selected: seller == selected,
+  }
+}
+
+pub fn dollars(demand: Int) -> Text {
+  if demand > 0 { "+{demand}" } else if demand < 0 { "{demand}" } else { "·" }
+}
+
+pub fn multiplier_cell(scenario: Scenario, seller: Size) -> Text {
+  if seller == scenario.size() { return "" }
+  scenario.multiplier(seller).map(multiplier => figure(multiplier.cents())) else withheld
+}
+
+fn figure_cells(figures: Figures) -> List<Text> {
+  to_come = figures.eventual.map(end => figure(end.to_come)) else withheld
+  total = figures.eventual.map(end => figure(end.total)) else withheld
+  [signed(figures.change), figure(figures.so_far), to_come, total]
+}
+
+pub fn bar_of(figures: Figures, is_import: Bool) -> Bar {
+  Bar {
+    reached: figures.so_far,
+    earlier: figures.so_far.sub(figures.change),
+    goal: figures.eventual?.total else figures.so_far,
+    is_import,
+  }
+}
+
+// What a scenario's axis needs room for.
+pub fn axis_figures(scenario: Scenario) -> List<Integer> {
+  sellers = scenario.report.industries + [scenario.report.imports]
+  if scenario.is_endless() {
+    scale = endless_scale(scenario)
+    return sellers.map(figures => scale.mul_int(figures.so_far.sign()))
+  }
+
+  sellers.flat_map(figures => [figures.so_far] + [figures.eventual?.total else figures.so_far])
+}
+
+// With no totals to grow toward, bars grow toward a round number, which moves when they pass it.
+fn endless_scale(scenario: Scenario) -> Integer {
+  var largest = Integer.from_int(0)
+  for figures in scenario.report.industries + [scenario.report.imports] {
+    if figures.so_far.abs().compare(largest) > 0 { largest = figures.so_far.abs() }
+  }
+
+  Integer.from_int(10).pow(largest.decimal().size)
+}

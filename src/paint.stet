@@ -1,0 +1,61 @@
+// Styles, and the drawing that several panels share.
+import big { Integer }
+import unicode
+import extra/tui { Frame, Style }
+import ./fraction { cents_text }
+
+pub const plain = Style {}
+pub const muted = Style { dim: true }
+pub const strong = Style { bold: true }
+pub const accent = Style { color: :cyan, bold: true }
+pub const chosen = Style { reverse: true }
+pub const leak = Style { color: :yellow }
+pub const warning = Style { color: :red, bold: true }
+
+// A wider figure is written with an exponent.
+pub const widest_figure = 10
+
+// Stands for a figure that doesn't exist because the rounds never die away.
+pub const withheld = "n/a"
+
+pub fn figure(cents: Integer) -> Text { cents_text(cents, widest_figure) }
+
+pub fn signed(cents: Integer) -> Text { cents_text(cents, widest_figure, shows_plus: true) }
+
+pub fn widest(texts: [Text]) -> Int { texts.map(text => unicode.display_width(text)).max() else 0 }
+
+pub fn put_left(edit frame: Frame, x: Int, y: Int, width: Int, text: Str, style: Style) {
+  if width > 0 { frame.put(x, y, unicode.fit(text, width), style) }
+}
+
+pub fn put_right(edit frame: Frame, x: Int, y: Int, width: Int, text: Str, style: Style) {
+  frame.put(x, y, unicode.pad_start(text, width), style)
+}
+
+// A title on a line across the top of the frame. The note is left out if there's no room for it.
+pub fn heading(edit frame: Frame, title: Str, note: Str = "") {
+  frame.put(0, 0, "─".repeat(frame.columns), muted)
+  frame.put(0, 0, unicode.truncate("{title} ", frame.columns), accent)
+  start = frame.columns - unicode.display_width(note) - 1
+  if not note.is_empty() and start > unicode.display_width(title) + 1 {
+    frame.put(start, 0, " {note}", muted)
+  }
+}
+
+// The items from `first` up to `end` are on the screen.
+pub data Window { first: Size, end: Size, count: Size }
+
+// The part of a list that fits in `room` rows, with `selected` near its middle.
+pub fn window(count: Size, selected: Size, room: Int) -> Window {
+  claim result.first <= result.end <= count
+  claim if selected < count and room > 0 { result.first <= selected < result.end }
+
+  shown = room.clamp(0, count)
+  first = (selected - shown / 2).clamp(0, count - shown)
+  Window { first, end: first + shown, count }
+}
+
+// Says which part of a list is showing, unless it's all there.
+pub fn Window.note(self) -> Text {
+  if @end - @first == @count { "" } else { " ({@first + 1}-{@end} of {@count})" }
+}

@@ -1,0 +1,90 @@
+// A region, a change in its final demand, and how far that has spread. The large parts are shared,
+// so a Scenario is cheap to copy.
+import ./economy { Amount }
+import ./fraction { Fraction }
+import ./region { Region }
+import ./report { Report, report_of }
+import ./ripple { Ripple }
+import ./verdict { Judged }
+
+pub type Scenario {
+  pub readonly region: Frozen<Region>,
+  pub readonly ripple: Frozen<Ripple>,
+  pub readonly report: Frozen<Report>,
+}
+  // The figures always belong to this table.
+  claim is_for(@ripple.judged.value, @region.value)
+  claim @report.value == report_of(@ripple.value, @region.imports)
+
+spec fn is_for(judged: Judged, region: Region) -> Bool {
+  judged.economy.purchases == region.purchases and judged.economy.outputs == region.outputs
+}
+
+pub fn Scenario.new(take region: Region, demand: [Int], round: Size) -> Scenario {
+  require demand.size == region.size()
+  claim result.region.value == region and result.ripple.demand == demand and result.round() == round
+
+  ripple = Ripple(Frozen.of(verdict.judge(region.economy())), demand, round)
+  assemble(Frozen.of(region), ripple)
+}
+
+fn assemble(region: Frozen<Region>, take ripple: Ripple) -> Scenario {
+  proved require is_for(ripple.judged.value, region.value)
+  claim result.region == region and result.ripple.value == ripple
+
+  report = Frozen.of(report_of(ripple, region.imports))
+  Scenario { region, ripple: Frozen.of(ripple), report }
+}
+
+pub fn Scenario.size(self) -> Size { @region.size() }
+
+pub fn Scenario.round(self) -> Size { @ripple.round }
+
+pub fn Scenario.at_round(self, round: Size) -> Scenario {
+  claim result.region == @region
+    and result.ripple.demand == @ripple.demand
+    and result.round() == round
+
+  if round == @round() { return self }
+  if round == @round() + 1 { return assemble(@region, (copy @ripple.value).next()) }
+  assemble(@region, Ripple(@ripple.judged, @ripple.demand, round))
+}
+
+pub fn Scenario.with_demand(self, industry: Size, dollars: Int) -> Scenario {
+  require industry < @size()
+  claim result.region == @region and result.round() == @round()
+  claim result.ripple.demand == @ripple.demand.with_item_at(industry, dollars)
+
+  var demand = copy @ripple.demand
+  demand[industry] = dollars
+  assemble(@region, Ripple(@ripple.judged, demand, @round()))
+}
+
+pub fn Scenario.is_endless(self) -> Bool { @ripple.judged.verdict is :endless(_) }
+
+pub fn Scenario.multiplier(self, industry: Size) -> Fraction? {
+  claim (result is none) == @is_endless()
+
+  :dies_away(solution) = @ripple.judged.verdict else return none
+  solution.multipliers[industry]
+}
+
+// Whether what's still to come is too small to show.
+pub fn Scenario.has_settled(self) -> Bool {
+  (@report.industries + [@report.local, @report.imports]).all(figures => {
+    figures.eventual is some(end) and end.to_come.is_zero()
+  })
+}
+
+// The sellers are the industries, and after them imports. Each has a bar and a row of the table.
+pub fn Scenario.seller_name(self, seller: Size) -> Str {
+  if seller == @size() { region.imports_name } else { @region.names[seller] }
+}
+
+pub fn Scenario.seller_row(self, seller: Size) -> [Amount] {
+  if seller == @size() { @region.imports } else { @region.purchases[seller] }
+}
+
+pub fn Scenario.seller_figures(self, seller: Size) -> read report.Figures {
+  if seller == @size() { @report.imports } else { @report.industries[seller] }
+}
