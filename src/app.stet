@@ -5,11 +5,14 @@ import ./scenario { Scenario }
 // A table starts with this rise in demand for its first industry, so that there's something to see.
 const opening_demand = 100
 
+pub type Dialog = closed | causes
+
 pub type App {
   pub readonly current: Scenario,
   // A seller: one of the industries, or imports.
   pub readonly selected: Size = 0,
   pub readonly is_playing: Bool = false,
+  pub dialog: Dialog = :closed,
   pub notice: Text = "",
 }
   claim @selected <= @current.size()
@@ -39,6 +42,11 @@ fn App.selected_industry(edit self) -> Size? {
   if @selected < @current.size() { return @selected }
   @notice = "Imports aren't made here, so they have no final demand. Pick an industry."
   none
+}
+
+pub fn App.open_dialog(edit self, take dialog: Dialog) {
+  @is_playing = false
+  @dialog = dialog
 }
 
 pub fn App.go_to_round(edit self, round: Size) {

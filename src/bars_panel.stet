@@ -2,7 +2,7 @@
 import big { Integer }
 import extra/tui { Frame }
 import ./bar { Axis, Bar }
-import ./paint { figure, put_left, put_right, signed, withheld }
+import ./paint { figure, put_right, signed, withheld }
 import ./report { Figures }
 import ./scenario { Scenario }
 
@@ -45,7 +45,7 @@ pub fn draw(edit frame: Frame, scenario: Scenario, selected: Size) {
       paint.plain
     }
 
-    draw_name(edit frame, row + 1, name_width, line.name, line.is_selected, style)
+    paint.put_name(edit frame, row + 1, name_width, line.name, line.is_selected, style)
     var x = name_width
     for i, cell in line.cells {
       if i == columns_before_bar {
@@ -56,22 +56,6 @@ pub fn draw(edit frame: Frame, scenario: Scenario, selected: Size) {
       put_right(edit frame, x, row + 1, widths[i], cell, style)
       x += widths[i]
     }
-  }
-}
-
-// The mark shows the selection on a terminal that has no styles.
-pub fn draw_name(
-  edit frame: Frame,
-  y: Int,
-  width: Int,
-  name: Str,
-  is_selected: Bool,
-  style: tui.Style,
-) {
-  if is_selected {
-    put_left(edit frame, 0, y, width, "▸ {name}", paint.chosen)
-  } else {
-    put_left(edit frame, 0, y, width, "  {name}", style)
   }
 }
 

@@ -28,7 +28,7 @@ pub fn Fraction.equals(self, other: Fraction) -> Bool {
 pub fn Fraction.times(self, factor: Int) -> Fraction { Fraction(@top.mul_int(factor), @bottom) }
 
 pub fn Fraction.plus(self, other: Fraction) -> Fraction {
-  if @bottom == other.bottom { return Fraction(@top.add(other.top), @bottom) }
+  if @bottom == other.bottom { return Fraction(@top.add(other.top), copy @bottom) }
   Fraction(@top.mul(other.bottom).add(other.top.mul(@bottom)), @bottom.mul(other.bottom))
 }
 

@@ -32,6 +32,15 @@ pub fn put_right(edit frame: Frame, x: Int, y: Int, width: Int, text: Str, style
   frame.put(x, y, unicode.pad_start(text, width), style)
 }
 
+// The mark shows the selection on a terminal that has no styles.
+pub fn put_name(edit frame: Frame, y: Int, width: Int, name: Str, is_selected: Bool, style: Style) {
+  if is_selected {
+    put_left(edit frame, 0, y, width, "▸ {name}", chosen)
+  } else {
+    put_left(edit frame, 0, y, width, "  {name}", style)
+  }
+}
+
 // A title on a line across the top of the frame. The note is left out if there's no room for it.
 pub fn heading(edit frame: Frame, title: Str, note: Str = "") {
   frame.put(0, 0, "─".repeat(frame.columns), muted)

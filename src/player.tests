@@ -28,14 +28,15 @@ pub fn Player.press(edit self, keys: Str) -> Text {
   @frame().text().lines().map(line => line.words().list().join(" ")).join("\n")
 }
 
-// The words of the first line that starts with `start`, leaving out any bar and the selection's
-// mark.
-pub fn Player.line(edit self, start: Str) -> Text {
-  for line in @press("").lines() {
-    words =
-      line.words().filter(word => not word.chars.all(char => char is '▀'..='▟' | '▸')).join(" ")
-    if words.starts_with(start) { return words }
-  }
+// The line's words, leaving out any bar and the selection's mark.
+pub fn without_bars(line: Str) -> Text {
+  line.words().filter(word => not word.chars.all(char => char is '▀'..='▟' | '▸')).join(" ")
+}
 
-  panic("no line starts with {start} in {@press("")}")
+// The first line of the screen that starts with `start`.
+pub fn Player.line(edit self, start: Str) -> Text {
+  screen = @press("")
+  lines = screen.lines().map(line => without_bars(line))
+  lines.first_where(line => line.starts_with(start))
+    else panic("no line starts with {start} in {screen}")
 }

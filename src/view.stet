@@ -3,6 +3,8 @@ import extra/term_ui as ui
 import extra/tui { Run }
 import ./app { App }
 import ./bars_panel
+import ./causes_panel
+import ./dialogs
 import ./explain
 import ./paint
 
@@ -13,7 +15,7 @@ const notice_time = 6s
 // `if ui.is_pressed(…)` or `if ui.every(…)`.
 pub fn show(edit app: App) {
   ui.label(app.current.region.title, style: paint.strong)
-  ui.canvas((edit frame) => bars_panel.draw(edit frame, app.current, app.selected))
+  ripple_page(app)
   ui.text(
     explain.verdict(app.current, app.selected),
     style: if app.current.is_endless() { paint.warning } else { paint.plain },
@@ -21,7 +23,32 @@ pub fn show(edit app: App) {
   status_line(edit app)
   ripple_keys(edit app)
   if is_typed('q') { ui.quit() }
+  dialogs.show(edit app)
 }
+
+fn ripple_page(app: App) {
+  (scenario, selected) = (app.current, app.selected)
+  ui.with_size((columns, rows) => {
+    wanted = scenario.size() + bars_panel.extra_rows
+    gap = if rows >= 2 * wanted { 1 } else { 0 }
+    ui.column(height: :fill, gap: gap, () => {
+      ui.canvas(
+        height: :fixed(min(wanted, rows * 3 / 5)),
+        (edit frame) => bars_panel.draw(edit frame, scenario, selected),
+      )
+      ui.row(height: :fill, gap: 2, () => {
+        ui.canvas((edit frame) => causes_panel.draw_shares(edit frame, scenario, selected))
+        ui.canvas(
+          width: :fixed(causes_width(columns)),
+          (edit frame) => causes_panel.draw(edit frame, scenario, selected),
+        )
+      })
+    })
+  })
+}
+
+// The table gets the first 50 columns, and the causes have the next 52 before it gets more.
+fn causes_width(columns: Size) -> Size { (columns - 52).clamp(26, max(52, columns * 2 / 5)) }
 
 fn is_typed(char: Char) -> Bool { ui.is_pressed(:char(char)) }
 
@@ -40,6 +67,7 @@ fn ripple_keys(edit app: App) {
   if ui.is_pressed(:right) { app.go_to_round(app.round() + 1) }
   if ui.is_pressed(:left) { app.go_to_round(max(app.round() - 1, 0)) }
   if ui.is_pressed(:home) { app.go_to_round(0) }
+  if ui.is_pressed(:enter) { app.open_dialog(:causes) }
   if is_typed(' ') { app.toggle_playing() }
   if app.is_playing and ui.every("play", round_time) { app.play_one_round() }
 }
@@ -52,6 +80,7 @@ fn status_line(edit app: App) {
       ("+ -", "demand"),
       ("← →", "round"),
       ("Space", space),
+      ("Enter", "why"),
       ("q", "quit"),
     ])
   }

@@ -1,0 +1,135 @@
+// Whose purchases made the selected bar change in this round, and the table that they follow.
+import big { Integer }
+import extra/tui { Frame, Run }
+import ./bar { Axis, Bar }
+import ./bars_panel { dollars }
+import ./fraction { Fraction }
+import ./grid
+import ./paint { figure, put_left, put_right, signed }
+import ./report { Cause }
+import ./scenario { Scenario }
+import ./region
+
+// Below this, the panel has no room for how each purchase is worked out.
+const width_for_working = 50
+
+pub fn draw_shares(edit frame: Frame, scenario: Scenario, selected: Size) {
+  names = scenario.region.names
+  column = min(selected, names.size - 1)
+  grid.draw(
+    edit frame,
+    "Cents a column buys per $1 that it makes",
+    names + [region.imports_name],
+    names,
+    selected,
+    column,
+    (seller, buyer) => {
+      if scenario.seller_row(seller)[buyer] == 0 { return Run { text: "·", style: paint.muted } }
+      Run {
+        text: share(scenario, seller, buyer),
+        style: if seller == selected { paint.accent } else { paint.plain },
+      }
+    },
+  )
+}
+
+// What `buyer` spends with `seller` for each dollar that it makes, in cents.
+pub fn share(scenario: Scenario, seller: Size, buyer: Size) -> Text {
+  amount = scenario.seller_row(seller)[buyer]
+  figure(Fraction.of_ints(amount.units, scenario.region.outputs[buyer].units).times(100).cents())
+}
+
+// The buyers whose purchases changed, the largest change first.
+pub fn ranked_causes(scenario: Scenario, seller: Size) -> List<Cause> {
+  var found = report.causes(scenario.ripple.value, scenario.seller_row(seller))
+  found.retain(cause => cause.bought.sign() != 0)
+  found.sort_with((a, b) => a.bought.top.magnitude.compare(b.bought.top.magnitude) > 0)
+  found
+}
+
+pub fn title(scenario: Scenario, seller: Size) -> Text {
+  "Why {scenario.seller_name(seller)} {signed(scenario.seller_figures(seller).change)}"
+}
+
+// What to say when no buyer's purchases changed.
+pub fn no_buyer(scenario: Scenario, seller: Size) -> Text {
+  if scenario.round() > 0 { return "No buyer changed its orders." }
+  if seller == scenario.size() or scenario.ripple.demand[seller] == 0 {
+    return "Nothing is ordered yet."
+  }
+
+  "Final demand: {dollars(scenario.ripple.demand[seller])}"
+}
+
+pub fn working(scenario: Scenario, seller: Size, cause: Cause) -> Text {
+  "{signed(cause.made.cents())} × {share(scenario, seller, cause.buyer).pad_start(5)}¢ ="
+}
+
+data Line { name: Text, working: Text, cents: Integer }
+
+// If they don't all fit, the last line has the rest, so that the lines still add up to the change.
+fn lines_for(scenario: Scenario, seller: Size, found: [Cause], room: Int) -> List<Line> {
+  named = if found.size <= room { found.size } else { max(room - 1, 0) }
+  var lines = found[..named].map(cause => Line {
+    name: scenario.region.names[cause.buyer],
+    working: working(scenario, seller, cause),
+    cents: cause.bought.cents(),
+  })
+
+  if named < found.size {
+    var rest = Fraction.of_ints(0)
+    for cause in found[named..] { rest = rest.plus(cause.bought) }
+    lines.push(Line { name: "{found.size - named} others", working: "", cents: rest.cents() })
+  }
+
+  lines
+}
+
+pub fn draw(edit frame: Frame, scenario: Scenario, seller: Size) {
+  paint.heading(edit frame, title(scenario, seller))
+  found = ranked_causes(scenario, seller)
+  if found.is_empty() {
+    return frame.put(0, 1, no_buyer(scenario, seller), paint.plain)
+  }
+
+  lines = lines_for(scenario, seller, found, frame.rows - 2)
+  name_width = min(paint.widest(lines.map(line => line.name)), max(12, frame.columns / 4))
+  working_width = if frame.columns < width_for_working {
+    0
+  } else {
+    paint.widest(lines.map(line => line.working)) + 2
+  }
+
+  figure_width = paint.widest(lines.map(line => signed(line.cents))) + 1
+  bar_start = name_width + working_width + figure_width + 1
+  axis = Axis(lines.map(line => line.cents), max(frame.columns - bar_start, 0))
+  caption = if working_width > 0 {
+    "Buyer's round {scenario.round() - 1} × its share = bought"
+  } else {
+    "Whose purchases caused it"
+  }
+
+  frame.put(0, 1, caption, paint.muted)
+  for i, line in lines {
+    y = i + 2
+    put_left(edit frame, 0, y, name_width, line.name, paint.plain)
+    if working_width > 0 {
+      put_right(edit frame, name_width, y, working_width, line.working, paint.muted)
+    }
+
+    put_right(
+      edit frame,
+      name_width + working_width,
+      y,
+      figure_width,
+      signed(line.cents),
+      paint.plain,
+    )
+    axis.draw(edit frame, bar_start, y, Bar {
+      reached: line.cents,
+      earlier: line.cents,
+      goal: line.cents,
+      is_import: seller == scenario.size(),
+    })
+  }
+}
