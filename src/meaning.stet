@@ -1,6 +1,8 @@
-// What a verdict's evidence says about the rounds themselves. None of this runs.
-import big { power }
-import ./economy { Economy, ordered, orders_are_monotone, round_of, scaling_keeps_order }
+// What a verdict's evidence, and a table, say about the rounds themselves. None of this runs.
+import big { Integer, power }
+import ./economy {
+  Amount, Economy, ordered, orders_are_monotone, round_of, scaling_keeps_order, spent,
+}
 import ./verdict { feeds_itself, leaves_surplus }
 
 // If a mix feeds itself, then after a demand for that mix no round is smaller than the first.
@@ -81,4 +83,64 @@ proof fn bound_shrinks(scale: Int, top: Int, reach: Int, planned: Int, used: Int
   scaling_keeps_order(reach, top * used, (scale * top - 1) * planned)
   scaling_keeps_order(top, change, reach * used)
   scaling_keeps_order(top, -change, reach * used)
+}
+
+// If a region buys less locally, as when it imports more, a rise in demand never makes more in any
+// industry in any round.
+pub proof fn buying_less_locally_never_makes_more(
+  less: Economy,
+  more: Economy,
+  demand: [Int],
+  round: Int,
+) {
+  require less.outputs == more.outputs, less.scale == more.scale, less.weights == more.weights
+  require every i in 0..less.size() {
+    every j in 0..less.size() { less.purchases[i][j] <= more.purchases[i][j] }
+  }
+
+  require demand.size == less.size(), every dollars in demand { dollars >= 0 }
+  claim every i in 0..demand.size {
+    0 <= round_of(less, demand, round)[i] <= round_of(more, demand, round)[i]
+  }
+
+  decreases round
+
+  if round > 0 {
+    buying_less_locally_never_makes_more(less, more, demand, round - 1)
+    (fewer, larger) = (round_of(less, demand, round - 1), round_of(more, demand, round - 1))
+    prove every i in 0..demand.size {
+      0 <= ordered(less, fewer, i) <= ordered(more, larger, i)
+    } by {
+      spends_less(less.purchases[i], more.purchases[i], less.weights, fewer, larger, demand.size)
+    }
+  }
+}
+
+proof fn spends_less(
+  low: [Amount],
+  high: [Amount],
+  weights: [Integer],
+  fewer: [Int],
+  larger: [Int],
+  buyers: Int,
+) {
+  require high.size == low.size,
+    weights.size == low.size,
+    fewer.size == low.size,
+    larger.size == low.size
+  require every j in 0..low.size {
+    low[j] <= high[j] and weights[j].value() > 0 and 0 <= fewer[j] <= larger[j]
+  }
+
+  claim 0 <= spent(low, weights, fewer, buyers) <= spent(high, weights, larger, buyers)
+  decreases buyers
+
+  if 0 < buyers <= low.size {
+    last = buyers - 1
+    spends_less(low, high, weights, fewer, larger, last)
+    weight = weights[last].value()
+    scaling_keeps_order(weight, fewer[last], larger[last])
+    scaling_keeps_order(weight * fewer[last], low[last].units, high[last].units)
+    scaling_keeps_order(high[last].units, weight * fewer[last], weight * larger[last])
+  }
 }

@@ -1,6 +1,8 @@
 // A region's input-output table, as the user reads and edits it.
+import big { Integer }
 import unicode
-import ./economy { Amount, Economy, Output }
+import ./economy { Amount, Economy, Money, Output }
+import ./fraction { Fraction }
 
 pub const imports_name = "Imports"
 pub const output_name = "Total output"
@@ -44,6 +46,112 @@ pub proof fn imports_never_return(a: Region, b: Region) {
   claim a.economy() == b.economy()
 }
 
+// What's left of `buyer`'s output for wages and profit. It's negative if the industry makes a loss.
+pub fn Region.value_added(self, buyer: Size) -> Fraction {
+  var left = Integer.from_int(@outputs[buyer].units - @imports[buyer].units)
+  for row in @purchases { left = left.sub_int(row[buyer].units) }
+  Fraction(left, Integer.from_int(Money(1).units))
+}
+
+// An entry of the table. The rows are the sellers, then imports, and then total output.
+pub data Cell { row: Size, buyer: Size }
+
+pub table Refusal | message: Str {
+  too_large       | "An amount must be under a trillion."
+  no_output       | "Total output must be above 0."
+  last_industry   | "A region needs at least one industry."
+}
+
+pub fn Region.amount(self, cell: Cell) -> Amount {
+  if cell.row < @size() { return @purchases[cell.row][cell.buyer] }
+  if cell.row == @size() { @imports[cell.buyer] } else { @outputs[cell.buyer] }
+}
+
+pub fn Region.set(edit self, cell: Cell, amount: Amount) {
+  require cell.row <= @size() + 1, cell.buyer < @size()
+  claim @names == old @names
+  claim if succeeds { @amount(cell) == amount } else { self == old self }
+  claim if cell.row == @size() { @purchases == old @purchases and @outputs == old @outputs }
+
+  if cell.row < @size() {
+    @purchases[cell.row][cell.buyer] = amount
+  } else if cell.row == @size() {
+    @imports[cell.buyer] = amount
+  } else {
+    @outputs[cell.buyer] = Output.of(amount) else fail Refusal.no_output
+  }
+}
+
+// How far one key press moves a purchase: a cent for each dollar that its buyer makes.
+pub fn Region.step(self, buyer: Size) -> Money { Money.units(max(@outputs[buyer].units / 100, 1)) }
+
+// Moves a purchase a step up or down, stopping at 0.
+pub fn Region.nudge(edit self, cell: Cell, is_up: Bool) {
+  (amount, step) = (@amount(cell), @step(cell.buyer))
+  @set(cell, checked(if is_up { amount + step } else { amount - min(amount, step) }))
+}
+
+// Has the buyer import a step of what it bought from a local seller, or the other way around.
+pub fn Region.change_source(edit self, cell: Cell, to_imports: Bool) {
+  require cell.row < @size(), cell.buyer < @size()
+
+  // The buyer spends as much as before.
+  claim @purchases[cell.row][cell.buyer] + @imports[cell.buyer]
+    == (old @purchases)[cell.row][cell.buyer] + (old @imports)[cell.buyer]
+
+  (local, imported, step) =
+    (@purchases[cell.row][cell.buyer], @imports[cell.buyer], @step(cell.buyer))
+  moved = if to_imports { min(local, step) } else { -min(imported, step) }
+  (new_local, new_imports) = (checked(local - moved), checked(imported + moved))
+  @purchases[cell.row][cell.buyer] = new_local
+  @imports[cell.buyer] = new_imports
+}
+
+fn checked(money: Money) -> Amount {
+  require money >= 0
+
+  Amount.of(money) else fail Refusal.too_large
+}
+
+// The new industry makes 100, and neither buys nor sells anything yet.
+pub fn Region.add_industry(edit self, take name: Text) {
+  claim @size() == (old self).size() + 1
+
+  @names.push(name)
+  @purchases = @purchases.map(row => row + [0])
+  @purchases.push(List<Amount>.filled(@names.size, 0))
+  @imports.push(0)
+  @outputs.push(100)
+}
+
+// Its customers still need what it sold them, so they import that instead.
+pub fn Region.remove_industry(edit self, industry: Size) {
+  require industry < @size()
+  claim if succeeds { @size() == (old self).size() - 1 } else { self == old self }
+
+  if @size() == 1 { fail Refusal.last_industry }
+  var imports = List<Amount>()
+  for buyer, sold in @purchases[industry] {
+    if buyer != industry { imports.push(checked(@imports[buyer] + sold)) }
+  }
+
+  self = Region(
+    @title,
+    without(@names, industry),
+    without(@purchases, industry).map(row => without(row, industry)),
+    imports,
+    without(@outputs, industry),
+  )
+}
+
+pub fn without<T: Copy>(items: [T], at: Size) -> List<T> {
+  var kept = copy items
+  _ = kept.remove(at)
+  kept
+}
+
+pub fn Region.rename(edit self, industry: Size, take name: Text) { @names[industry] = name }
+
 pub fn is_same_name(a: Str, b: Str) -> Bool { unicode.name_key(a) == unicode.name_key(b) }
 
 // Why an industry can't be called `name` beside `others`, if it can't.
@@ -67,4 +175,4 @@ pub fn is_printable(text: Str) -> Bool { not text.chars.any(char => char.is_unsa
 
 pub const amount_rule = "a number from 0 to under a trillion, with at most 6 decimal places"
 
-pub fn read_amount(text: Str) -> Amount? { Amount.of(try economy.Money.read(text)) }
+pub fn read_amount(text: Str) -> Amount? { Amount.of(try Money.read(text)) }

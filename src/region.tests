@@ -1,0 +1,55 @@
+fn vale() -> Region {
+  Region("Vale", ["Farms", "Mills"], [[1, 30], [3, 0]], [5, 0.5], [10, 200])
+}
+
+test "what isn't spent on purchases or imports is wages and profit" {
+  var table = vale()
+  expect table.value_added(0).text(9) == "1.00" and table.value_added(1).text(9) == "169.50"
+  table.set(Cell { row: 3, buyer: 0 }, 6)
+  expect table.value_added(0).text(9) == "-3.00"
+}
+
+test "a purchase moves by a cent per dollar of output, and stops at 0" {
+  var table = vale()
+  table.nudge(Cell { row: 0, buyer: 1 }, is_up: true)
+  table.nudge(Cell { row: 2, buyer: 1 }, is_up: false)
+  expect table.purchases == [[1, 32], [3, 0]] and table.imports == [5, 0]
+}
+
+test "only what's imported can be bought locally instead" {
+  var table = vale()
+  table.change_source(Cell { row: 0, buyer: 1 }, to_imports: false)
+  expect table.purchases[0] == [1, 30.5] and table.imports == [5, 0]
+  table.change_source(Cell { row: 0, buyer: 1 }, to_imports: true)
+  expect table.purchases[0] == [1, 28.5] and table.imports == [5, 2]
+}
+
+test "a new industry trades with nobody" {
+  var table = vale()
+  table.add_industry("Inns")
+  expect table == Region(
+    "Vale",
+    ["Farms", "Mills", "Inns"],
+    [[1, 30, 0], [3, 0, 0], [0, 0, 0]],
+    [5, 0.5, 0],
+    [10, 200, 100],
+  )
+}
+
+test "what a removed industry sold is imported instead" {
+  var table = vale()
+  table.remove_industry(0)
+  expect table == Region("Vale", ["Mills"], [[0]], [30.5], [200])
+  expect table.remove_industry(0) fails :last_industry
+}
+
+test "an edit that can't be made changes nothing" {
+  var table = vale()
+  table.set(Cell { row: 2, buyer: 1 }, 999_999_999_999.5)
+  before = table
+  expect table.set(Cell { row: 3, buyer: 1 }, 0) fails :no_output
+  expect table.nudge(Cell { row: 2, buyer: 1 }, is_up: true) fails :too_large
+  expect table.change_source(Cell { row: 0, buyer: 1 }, to_imports: true) fails :too_large
+  expect table.remove_industry(0) fails :too_large
+  expect table == before
+}
