@@ -1,21 +1,37 @@
 // The state of the interface, and what the user can do to it. It knows nothing about the screen.
-import ./region { Region }
+import unicode
+import ./region { Cell, Region, amount_rule, name_problem, read_amount, without }
 import ./scenario { Scenario }
+
+part editing
 
 // A table starts with this rise in demand for its first industry, so that there's something to see.
 const opening_demand = 100
 
-pub type Dialog = closed | causes
+pub table Page | title: Str | key: Char {
+  ripple       | "Ripple"   | 'r'
+  table        | "Table"    | 't'
+}
+
+pub type Dialog = closed | causes | amount | new_industry | new_name
 
 pub type App {
   pub readonly current: Scenario,
   // A seller: one of the industries, or imports.
   pub readonly selected: Size = 0,
   pub readonly is_playing: Bool = false,
-  pub dialog: Dialog = :closed,
+  pub readonly cursor: Cell = Cell { row: 0, buyer: 0 },
+  pub readonly page: Page = :ripple,
+  // The scenario before each change to its table or its demand, for undo.
+  history: List<Scenario> = [],
+  pub readonly dialog: Dialog = :closed,
+  // What's in the dialog's field, and why the dialog refused it.
+  pub typed: Text = "",
+  pub readonly problem: Text = "",
   pub notice: Text = "",
 }
   claim @selected <= @current.size()
+  claim @cursor.row <= @current.size() + 1 and @cursor.buyer < @current.size()
 
 pub fn App.new(take region: Region) -> App {
   demand = List.filled_by(region.size(), i => if i == 0 { opening_demand } else { 0 })
@@ -30,12 +46,12 @@ pub fn App.move_selection(edit self, by: Int) {
 
 pub fn App.change_demand(edit self, by: Int) {
   industry = @selected_industry() else return
-  @current = @current.with_demand(industry, @current.ripple.demand[industry] + by)
+  @change_scenario(@current.with_demand(industry, @current.ripple.demand[industry] + by))
 }
 
 pub fn App.clear_demand(edit self) {
   industry = @selected_industry() else return
-  @current = @current.with_demand(industry, 0)
+  if @current.ripple.demand[industry] != 0 { @change_scenario(@current.with_demand(industry, 0)) }
 }
 
 fn App.selected_industry(edit self) -> Size? {
@@ -44,10 +60,19 @@ fn App.selected_industry(edit self) -> Size? {
   none
 }
 
-pub fn App.open_dialog(edit self, take dialog: Dialog) {
+pub fn App.open_page(edit self, page: Page) {
+  @is_playing = @is_playing and page != :table
+  @page = page
+}
+
+pub fn App.open_dialog(edit self, dialog: Dialog, take typed: Text = "") {
   @is_playing = false
   @dialog = dialog
+  @typed = typed
+  @problem.clear()
 }
+
+pub fn App.close_dialog(edit self) { @open_dialog(:closed) }
 
 pub fn App.go_to_round(edit self, round: Size) {
   @is_playing = false

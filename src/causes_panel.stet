@@ -23,6 +23,7 @@ pub fn draw_shares(edit frame: Frame, scenario: Scenario, selected: Size) {
     names,
     selected,
     column,
+    marks_column: false,
     (seller, buyer) => {
       if scenario.seller_row(seller)[buyer] == 0 { return Run { text: "·", style: paint.muted } }
       Run {

@@ -3,12 +3,44 @@ import extra/term_ui as ui
 import ./app { App }
 import ./causes_panel
 import ./paint
+import ./table_page
 
 pub fn show(edit app: App) {
   match app.dialog {
     :closed => {}
     :causes => all_causes(edit app)
+    :amount => {
+      if ask(edit app, "New amount", table_page.describe(app.current, app.cursor)) {
+        app.enter_amount()
+      }
+    }
+    :new_industry => {
+      if ask(edit app, "Add an industry", "What's it called?") { app.enter_new_industry() }
+    }
+    :new_name => {
+      if ask(
+        edit app,
+        "Rename {app.current.region.names[app.cursor.buyer]}",
+        "What's its new name?",
+      ) {
+        app.enter_new_name()
+      }
+    }
   }
+}
+
+// Returns true at Enter.
+fn ask(edit app: App, title: Str, question: Str) -> Bool {
+  var is_entered = false
+  ui.dialog("ask", title, width: :fixed(68), () => {
+    ui.text(question, style: paint.muted)
+    is_entered = ui.text_input("answer", edit app.typed)
+    if not app.problem.is_empty() { ui.text(app.problem, style: paint.warning) }
+    if ui.is_pressed(:escape) { app.close_dialog() }
+    paint.hints([("Enter", "accept"), ("Esc", "cancel")])
+  })
+
+  is_entered
 }
 
 fn all_causes(edit app: App) {
@@ -43,8 +75,8 @@ fn all_causes(edit app: App) {
         )
       }
 
-      if ui.is_pressed(:escape, help: "close") or ui.is_pressed(:enter) { app.dialog = :closed }
-      ui.key_help()
+      if ui.is_pressed(:escape) or ui.is_pressed(:enter) { app.close_dialog() }
+      paint.hints([("↑↓", "scroll"), ("Esc", "close")])
     },
   )
 }

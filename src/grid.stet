@@ -14,6 +14,7 @@ pub fn draw(
   column_names: [Text],
   row: Size,
   column: Size,
+  marks_column: Bool,
   cell: fn(Size, Size) -> Run,
 ) {
   require column < column_names.size
@@ -42,7 +43,7 @@ pub fn draw(
       1,
       width,
       unicode.truncate(column_names[j], width, ""),
-      paint.muted,
+      if j == column and marks_column { paint.accent } else { paint.muted },
     )
     for i, run in cells[j] {
       put_right(edit frame, x + 1, 2 + i, width, run.text, run.style)

@@ -1,7 +1,8 @@
 // Styles, and the drawing that several panels share.
 import big { Integer }
 import unicode
-import extra/tui { Frame, Style }
+import extra/term_ui as ui
+import extra/tui { Frame, Run, Style }
 import ./fraction { cents_text }
 
 pub const plain = Style {}
@@ -67,4 +68,15 @@ pub fn window(count: Size, selected: Size, room: Int) -> Window {
 // Says which part of a list is showing, unless it's all there.
 pub fn Window.note(self) -> Text {
   if @end - @first == @count { "" } else { " ({@first + 1}-{@end} of {@count})" }
+}
+
+// A row of keys, each with what it does.
+pub fn hints(keys: [(Str, Str)]) {
+  var runs = List<Run>()
+  for (key, action) in keys {
+    runs.push(Run { text: key, style: accent })
+    runs.push(Run { text: " {action}  ", style: muted })
+  }
+
+  ui.styled_text(runs, wraps: false)
 }

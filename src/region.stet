@@ -176,3 +176,5 @@ pub fn is_printable(text: Str) -> Bool { not text.chars.any(char => char.is_unsa
 pub const amount_rule = "a number from 0 to under a trillion, with at most 6 decimal places"
 
 pub fn read_amount(text: Str) -> Amount? { Amount.of(try Money.read(text)) }
+
+pub fn amount_text(amount: Amount) -> Text { amount.text().without_trailing_zeros() }

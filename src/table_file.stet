@@ -3,8 +3,8 @@ import csv
 import unicode
 import ./economy { Amount, Output }
 import ./region {
-  Region, amount_rule, imports_name, is_printable, is_same_name, name_problem, output_name,
-  read_amount,
+  Region, amount_rule, amount_text, imports_name, is_printable, is_same_name, name_problem,
+  output_name, read_amount,
 }
 
 pub data BadTable { message: Text }
@@ -110,6 +110,6 @@ pub fn text_of(table: Region) -> Text {
 
 fn write_amounts(edit writer: csv.Writer, label: Str, amounts: [Amount]) {
   writer.write_cell(label)
-  for amount in amounts { writer.write_cell(amount.text().without_trailing_zeros()) }
+  for amount in amounts { writer.write_cell(amount_text(amount)) }
   writer.end_row()
 }

@@ -1,29 +1,60 @@
 // What the screen shows, and what each key does.
 import extra/term_ui as ui
-import extra/tui { Run }
-import ./app { App }
+import ./app { App, Page }
 import ./bars_panel
 import ./causes_panel
 import ./dialogs
 import ./explain
 import ./paint
+import ./scenario { Scenario }
+import ./table_page
 
 const round_time = 600ms
-const notice_time = 6s
 
 // This runs again after every key or timer, so change the state only inside a handler, such as
 // `if ui.is_pressed(…)` or `if ui.every(…)`.
 pub fn show(edit app: App) {
-  ui.label(app.current.region.title, style: paint.strong)
-  ripple_page(app)
-  ui.text(
-    explain.verdict(app.current, app.selected),
-    style: if app.current.is_endless() { paint.warning } else { paint.plain },
-  )
-  status_line(edit app)
-  ripple_keys(edit app)
-  if is_typed('q') { ui.quit() }
+  // A notice stays until the next key.
+  ui.intercept_keys(_ => {
+    app.notice.clear()
+    false
+  })
+
+  title_line(app)
+  match app.page {
+    :ripple => {
+      ripple_page(app)
+      verdict_line(app.current, app.selected)
+      ripple_keys(edit app)
+    }
+    :table => {
+      table_page.show(app.current, app.cursor)
+      verdict_line(app.current, app.cursor.buyer)
+      table_keys(edit app)
+    }
+  }
+
+  page_hints(app)
+  status_line(app)
+  shared_keys(edit app)
   dialogs.show(edit app)
+}
+
+fn title_line(app: App) {
+  ui.row(gap: 1, () => {
+    ui.label(app.current.region.title, style: paint.strong, width: :fill)
+    for page in Page.all {
+      ui.label(
+        " {page.key} {page.title} ",
+        style: if page == app.page { paint.chosen } else { paint.muted },
+      )
+    }
+  })
+}
+
+fn verdict_line(scenario: Scenario, selected: Size) {
+  style = if scenario.is_endless() { paint.warning } else { paint.plain }
+  ui.text(explain.verdict(scenario, selected), style: style)
 }
 
 fn ripple_page(app: App) {
@@ -52,6 +83,16 @@ fn causes_width(columns: Size) -> Size { (columns - 52).clamp(26, max(52, column
 
 fn is_typed(char: Char) -> Bool { ui.is_pressed(:char(char)) }
 
+fn shared_keys(edit app: App) {
+  for page in Page.all {
+    if is_typed(page.key) { app.open_page(page) }
+  }
+
+  if ui.is_pressed(:tab) { app.open_page(Page.all[(Int(app.page) + 1) % Page.all.size]) }
+  if is_typed('u') { app.undo() }
+  if is_typed('q') { ui.quit() }
+}
+
 fn ripple_keys(edit app: App) {
   if ui.is_pressed(:up) { app.move_selection(-1) }
   if ui.is_pressed(:down) { app.move_selection(1) }
@@ -72,31 +113,51 @@ fn ripple_keys(edit app: App) {
   if app.is_playing and ui.every("play", round_time) { app.play_one_round() }
 }
 
-fn status_line(edit app: App) {
-  if app.notice.is_empty() {
-    space = if app.is_playing { "pause" } else { "play" }
-    return hints([
+fn table_keys(edit app: App) {
+  if ui.is_pressed(:up) { app.move_cursor(-1, 0) }
+  if ui.is_pressed(:down) { app.move_cursor(1, 0) }
+  if ui.is_pressed(:page_up) { app.move_cursor(-10, 0) }
+  if ui.is_pressed(:page_down) { app.move_cursor(10, 0) }
+  if ui.is_pressed(:left) { app.move_cursor(0, -1) }
+  if ui.is_pressed(:right) { app.move_cursor(0, 1) }
+
+  if ui.is_pressed(:enter) { app.open_dialog(:amount) }
+  for char in "0123456789.".chars {
+    if is_typed(char) { app.open_dialog(:amount, "{char}") }
+  }
+
+  if is_typed('+') or is_typed('=') { app.nudge(is_up: true) }
+  if is_typed('-') { app.nudge(is_up: false) }
+  if is_typed('i') { app.change_source(to_imports: true) }
+  if is_typed('l') { app.change_source(to_imports: false) }
+  if is_typed('a') { app.open_dialog(:new_industry) }
+  if is_typed('n') { app.open_dialog(:new_name) }
+  if is_typed('x') { app.remove_industry() }
+}
+
+fn page_hints(app: App) {
+  space = if app.is_playing { "pause" } else { "play" }
+  match app.page {
+    :ripple => paint.hints([
       ("↑↓", "pick"),
       ("+ -", "demand"),
       ("← →", "round"),
       ("Space", space),
       ("Enter", "why"),
-      ("q", "quit"),
+    ])
+    :table => paint.hints([
+      ("0-9", "set"),
+      ("+ -", "nudge"),
+      ("i", "import"),
+      ("l", "buy local"),
+      ("a", "add"),
+      ("n", "rename"),
+      ("x", "remove column"),
     ])
   }
-
-  ui.text(app.notice, style: paint.leak)
-
-  // The timer is named after the notice, so a new notice gets its full time.
-  if ui.after(app.notice, notice_time) { app.notice.clear() }
 }
 
-fn hints(keys: [(Str, Str)]) {
-  var runs = List<Run>()
-  for (key, action) in keys {
-    runs.push(Run { text: key, style: paint.accent })
-    runs.push(Run { text: " {action}  ", style: paint.muted })
-  }
-
-  ui.styled_text(runs, wraps: false)
+fn status_line(app: App) {
+  if app.notice.is_empty() { return paint.hints([("u", "undo"), ("q", "quit")]) }
+  ui.text(app.notice, style: paint.leak)
 }

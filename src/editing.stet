@@ -1,0 +1,116 @@
+// Changing the current scenario's table, and undoing that.
+part of app
+
+pub fn App.move_cursor(edit self, rows: Int, columns: Int) {
+  @cursor = within(@current, @cursor.row + rows, @cursor.buyer + columns)
+}
+
+fn within(scenario: Scenario, row: Int, buyer: Int) -> Cell {
+  Cell { row: row.clamp(0, scenario.size() + 1), buyer: buyer.clamp(0, scenario.size() - 1) }
+}
+
+// The scenario may have fewer industries than the one that it replaces.
+fn App.show_scenario(edit self, take scenario: Scenario) {
+  @selected = min(@selected, scenario.size())
+  @cursor = within(scenario, @cursor.row, @cursor.buyer)
+  @current = scenario
+}
+
+fn App.change_scenario(edit self, take scenario: Scenario) {
+  @history.push(@current)
+  @show_scenario(scenario)
+}
+
+fn App.replace_table(edit self, take table: Region, take demand: List<Int>) {
+  if table == @current.region.value and demand == @current.ripple.demand { return }
+  @change_scenario(Scenario(table, demand, @round()))
+}
+
+fn App.edit_table(edit self, change: fn(edit Region) fails region.Refusal) {
+  var table = copy @current.region.value
+  change(edit table)
+  @replace_table(table, @current.ripple.demand)
+}
+
+pub fn App.undo(edit self) {
+  earlier = @history.pop() else {
+    @notice = "There's nothing to undo."
+    return
+  }
+
+  @show_scenario(earlier.at_round(@round()))
+}
+
+pub fn App.nudge(edit self, is_up: Bool) {
+  cell = @cursor
+  if cell.row > @current.size() {
+    @notice = "Type a number to change total output."
+    return
+  }
+
+  @edit_table((edit table) => table.nudge(cell, is_up)) catch refusal { @notice = refusal.message }
+}
+
+pub fn App.change_source(edit self, to_imports: Bool) {
+  cell = @cursor
+  if cell.row >= @current.size() {
+    @notice = "Pick a purchase from a local industry first."
+    return
+  }
+
+  @edit_table((edit table) => table.change_source(cell, to_imports)) catch refusal {
+    @notice = refusal.message
+  }
+}
+
+pub fn App.remove_industry(edit self) {
+  industry = @cursor.buyer
+  name = copy @current.region.names[industry]
+  var table = copy @current.region.value
+  table.remove_industry(industry) catch refusal {
+    @notice = refusal.message
+    return
+  }
+
+  @replace_table(table, without(@current.ripple.demand, industry))
+  @notice = "Removed {name}. What it sold is now imported. Press u to undo."
+}
+
+pub fn App.enter_amount(edit self) {
+  cell = @cursor
+  amount = read_amount(@typed.trim()) else {
+    @problem = "Type {amount_rule}."
+    return
+  }
+
+  @edit_table((edit table) => table.set(cell, amount)) catch refusal {
+    @problem = refusal.message
+    return
+  }
+
+  @close_dialog()
+}
+
+pub fn App.enter_new_industry(edit self) {
+  name = @typed_name(copy @current.region.names) else return
+  var table = copy @current.region.value
+  table.add_industry(name)
+  @replace_table(table, @current.ripple.demand + [0])
+  @cursor = within(@current, 0, @current.size() - 1)
+  @close_dialog()
+}
+
+pub fn App.enter_new_name(edit self) {
+  name = @typed_name(without(@current.region.names, @cursor.buyer)) else return
+  var table = copy @current.region.value
+  table.rename(@cursor.buyer, name)
+  @replace_table(table, @current.ripple.demand)
+  @close_dialog()
+}
+
+fn App.typed_name(edit self, others: [Text]) -> Text? {
+  name = copy unicode.trim(@typed)
+  problem = name_problem(name, others) else return name
+  @problem = "That won't do: {problem}."
+  none
+}

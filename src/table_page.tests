@@ -1,0 +1,65 @@
+import ./player { Player, down, escape, right }
+import ./samples { Sample }
+
+test "the table shows amounts, what's left for wages, and multipliers" {
+  var user = Player()
+  expect user.press("t{down}").contains("Construction buys $112 from Sawmills to make $400: 28.00¢")
+  expect user.line("Sawmills") == "Sawmills ▸112 16 0 0 2 0"
+  expect user.line("Wages") == "Wages, profit 128.00 40.00 60.00 54.00 35.00 360.00"
+  expect user.line("Multiplier") == "Multiplier 1.96 2.23 1.65 1.65 1.67 1.43"
+}
+
+test "an edit changes the round that's showing, and undo takes it back" {
+  var user = Player()
+  before = user.press(right)
+  _ = user.press("t{down}200.5\r+r")
+  expect user.line("Sawmills").starts_with("Sawmills · +51.13 ")
+  expect user.press("uu") == before
+  expect user.press("u").contains("nothing to undo")
+}
+
+test "a bad amount stays in its box, and the table is left alone" {
+  var user = Player()
+  expect user.press("t1.2.3q\r").contains("Type a number from 0") and not user.session.has_quit()
+  _ = user.press(escape)
+  expect user.press("{down.repeat(7)}0\r").contains("Total output must be above 0.")
+  expect user.app.current.region.value == Sample.cedar_valley.region()
+}
+
+test "more imports alone change no local figure" {
+  var user = Player()
+  _ = user.press(right + right)
+  before = user.app.current.report
+  _ = user.press("t{down.repeat(6)}99999\r")
+  after = user.app.current.report
+  expect after.industries == before.industries and after.local == before.local
+  expect after.imports != before.imports
+}
+
+test "importing boards instead of buying them locally lowers the multiplier" {
+  var user = Player()
+  _ = user.press("t{down}{"i".repeat(23)}")
+  expect user.app.current.region.purchases == Sample.imported_lumber.region().purchases
+  expect user.app.current.region.imports == Sample.imported_lumber.region().imports
+  expect user.line("Multiplier").starts_with("Multiplier 1.44 ")
+}
+
+test "multipliers go when an edit reaches the edge, and come back when it's left" {
+  var user = Player(:gull_island)
+  screen = user.press("t300\r").replace("\n", " ")
+  expect screen.contains("never die away. Hotels uses up $100.00 of its own output for each $100")
+  expect user.line("Multiplier") == "Multiplier n/a n/a n/a n/a"
+  expect user.press("-").contains("The rounds die away.")
+}
+
+test "industries are added, renamed and removed, and keep their demand" {
+  var user = Player(:gull_island)
+  expect user.press("{down}+taimports\r").contains(`"imports" is a row of its own`)
+  _ = user.press(escape)
+  expect user.press("aFISHING\r").contains("two industries are called")
+  _ = user.press(escape)
+  _ = user.press("aBars\rnCafés\r{player.left.repeat(4)}x")
+  expect user.app.current.region.names == ["Restaurants", "Fishing", "Ferries", "Cafés"]
+  expect user.app.current.ripple.demand == [10, 0, 0, 0]
+  expect user.press("xxxx").contains("at least one industry")
+}
