@@ -1,4 +1,4 @@
-Cedar Valley with imported lumber,Construction,Sawmills,Logging,Transport,Energy,Services
+Imported lumber,Construction,Sawmills,Logging,Transport,Energy,Services
 Construction,0,2,3,6,8,18
 Sawmills,20,16,0,0,2,0
 Logging,0,84,15,0,4,0

@@ -11,31 +11,84 @@ const opening_demand = 100
 pub table Page | title: Str | key: Char {
   ripple       | "Ripple"   | 'r'
   table        | "Table"    | 't'
+  compare      | "Compare"  | 'c'
 }
 
 pub type Dialog = closed | causes | amount | new_industry | new_name
 
+pub type Side = Int where 0 <= it <= 1
+
+// What to put back in order to undo a change.
+data Undo { side: Side, scenario: Scenario }
+
 pub type App {
+  // The keys act on `current`, which is scenario A if `side` is 0, and B if it's 1.
   pub readonly current: Scenario,
+  pub readonly other: Scenario,
+  pub readonly side: Side = 0,
   // A seller: one of the industries, or imports.
   pub readonly selected: Size = 0,
   pub readonly is_playing: Bool = false,
   pub readonly cursor: Cell = Cell { row: 0, buyer: 0 },
   pub readonly page: Page = :ripple,
-  // The scenario before each change to its table or its demand, for undo.
-  history: List<Scenario> = [],
+  history: List<Undo> = [],
   pub readonly dialog: Dialog = :closed,
   // What's in the dialog's field, and why the dialog refused it.
   pub typed: Text = "",
   pub readonly problem: Text = "",
   pub notice: Text = "",
 }
+  // The scenarios are always compared in the same round.
+  claim @current.round() == @other.round()
   claim @selected <= @current.size()
   claim @cursor.row <= @current.size() + 1 and @cursor.buyer < @current.size()
 
-pub fn App.new(take region: Region) -> App {
-  demand = List.filled_by(region.size(), i => if i == 0 { opening_demand } else { 0 })
-  App { current: Scenario(region, demand, 0) }
+pub fn App.new(take a: Region, take b: Region) -> App {
+  demand = opening_demand_for(a)
+  current = Scenario(a, demand, 0)
+  App {
+    current,
+    other: if a == b { current } else { Scenario(b, demand_carried_to(b, current), 0) },
+  }
+}
+
+fn opening_demand_for(table: Region) -> List<Int> {
+  List.filled_by(table.size(), i => if i == 0 { opening_demand } else { 0 })
+}
+
+// The same change in demand as `earlier` has, for the industries that the two tables share.
+fn demand_carried_to(table: Region, earlier: Scenario) -> List<Int> {
+  demand =
+    table.names.map(name => earlier.region.find(name).map(i => earlier.ripple.demand[i]) else 0)
+  if demand.all(dollars => dollars == 0) { opening_demand_for(table) } else { demand }
+}
+
+// Scenario A, and then B.
+pub fn App.scenarios(self) -> [Scenario; 2] {
+  if @side == 0 { [@current, @other] } else { [@other, @current] }
+}
+
+// The selection stays with the same industry, if the other scenario has it.
+pub fn App.switch_scenario(edit self) {
+  claim @current == old @other and @other == old @current
+
+  same = if @selected == @current.size() {
+    @other.size()
+  } else {
+    @other.region.find(@current.region.names[@selected]) else 0
+  }
+
+  swap(edit @current, edit @other)
+  @side = 1 - @side
+  @selected = same
+  @cursor = within(@current, @cursor.row, @cursor.buyer)
+}
+
+// Makes the other scenario a copy of this one, and goes to it.
+pub fn App.duplicate_scenario(edit self) {
+  @switch_scenario()
+  @change_scenario(@other)
+  @notice = "This scenario is now a copy of the other. Change it, then press c to compare."
 }
 
 pub fn App.round(self) -> Size { @current.round() }
@@ -79,9 +132,16 @@ pub fn App.go_to_round(edit self, round: Size) {
   @show_round(round)
 }
 
-fn App.show_round(edit self, round: Size) { @current = @current.at_round(round) }
+fn App.show_round(edit self, round: Size) {
+  claim @round() == round
 
-fn App.has_settled(self) -> Bool { @current.has_settled() }
+  (@current, @other) = (@current.at_round(round), @other.at_round(round))
+}
+
+// Whether playing on would change nothing that's on the screen.
+fn App.has_settled(self) -> Bool {
+  @current.has_settled() and (@page != :compare or @other.has_settled())
+}
 
 // Once the ripple has settled, playing starts it again.
 pub fn App.toggle_playing(edit self) {

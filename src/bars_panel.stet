@@ -33,7 +33,7 @@ pub fn draw(edit frame: Frame, scenario: Scenario, selected: Size) {
     titles.size,
     i => max(least_widths[i], paint.widest(lines.map(line => line.cells[i]))) + 1,
   )
-  name_width = paint.widest(scenario.region.names).clamp(9, max(9, frame.columns / 6)) + 2
+  name_width = paint.name_width(scenario.region.names, frame.columns)
   bar_width = max(frame.columns - name_width - widths.sum() - 1, 0)
   axis = Axis(axis_figures(scenario), bar_width)
   for row, line in lines {

@@ -11,13 +11,16 @@ fn within(scenario: Scenario, row: Int, buyer: Int) -> Cell {
 
 // The scenario may have fewer industries than the one that it replaces.
 fn App.show_scenario(edit self, take scenario: Scenario) {
+  require scenario.round() == @round()
+  claim @current == scenario and @other == old @other
+
   @selected = min(@selected, scenario.size())
   @cursor = within(scenario, @cursor.row, @cursor.buyer)
   @current = scenario
 }
 
 fn App.change_scenario(edit self, take scenario: Scenario) {
-  @history.push(@current)
+  @history.push(Undo { side: @side, scenario: @current })
   @show_scenario(scenario)
 }
 
@@ -38,7 +41,8 @@ pub fn App.undo(edit self) {
     return
   }
 
-  @show_scenario(earlier.at_round(@round()))
+  if earlier.side != @side { @switch_scenario() }
+  @show_scenario(earlier.scenario.at_round(@round()))
 }
 
 pub fn App.nudge(edit self, is_up: Bool) {

@@ -31,7 +31,7 @@ fn run_on_screen(edit app: App) -> ui.Ending {
 
 fn main() -> u8 {
   _ = cli.read<Options>("ripple") catch e { return cli.report(e) }
-  var app = App(Sample.cedar_valley.region())
+  var app = App(Sample.cedar_valley.region(), Sample.imported_lumber.region())
   ending = run_on_screen(edit app) catch e {
     return io.report(1, "ripple: can't use the terminal: {e}")
   }

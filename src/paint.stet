@@ -33,6 +33,12 @@ pub fn put_right(edit frame: Frame, x: Int, y: Int, width: Int, text: Str, style
   frame.put(x, y, unicode.pad_start(text, width), style)
 }
 
+// Room for these names and "All local" after the selection's mark, without crowding out the
+// figures.
+pub fn name_width(names: [Text], columns: Int) -> Int {
+  widest(names).clamp(9, max(9, columns / 6)) + 2
+}
+
 // The mark shows the selection on a terminal that has no styles.
 pub fn put_name(edit frame: Frame, y: Int, width: Int, name: Str, is_selected: Bool, style: Style) {
   if is_selected {
@@ -45,7 +51,10 @@ pub fn put_name(edit frame: Frame, y: Int, width: Int, name: Str, is_selected: B
 // A title on a line across the top of the frame. The note is left out if there's no room for it.
 pub fn heading(edit frame: Frame, title: Str, note: Str = "") {
   frame.put(0, 0, "─".repeat(frame.columns), muted)
-  frame.put(0, 0, unicode.truncate("{title} ", frame.columns), accent)
+  if not title.is_empty() {
+    frame.put(0, 0, unicode.truncate("{title} ", frame.columns), accent)
+  }
+
   start = frame.columns - unicode.display_width(note) - 1
   if not note.is_empty() and start > unicode.display_width(title) + 1 {
     frame.put(start, 0, " {note}", muted)

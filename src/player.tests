@@ -14,8 +14,12 @@ pub const escape = "\x1b"
 
 pub type Player { pub app: App, pub session: ui.Session }
 
-pub fn Player.new(sample: Sample = :cedar_valley, size: (Int, Int) = (80, 24)) -> Player {
-  Player { app: App(sample.region()), session: ui.Session.new(size) }
+pub fn Player.new(
+  sample: Sample = :cedar_valley,
+  other: Sample = :imported_lumber,
+  size: (Int, Int) = (80, 24),
+) -> Player {
+  Player { app: App(sample.region(), other.region()), session: ui.Session.new(size) }
 }
 
 pub fn Player.frame(edit self) -> Frame {
@@ -30,7 +34,7 @@ pub fn Player.press(edit self, keys: Str) -> Text {
 
 // The line's words, leaving out any bar and the selection's mark.
 pub fn without_bars(line: Str) -> Text {
-  line.words().filter(word => not word.chars.all(char => char is '▀'..='▟' | '▸')).join(" ")
+  line.words().filter(word => not word.chars.all(char => char is '▀'..='▟' | '▸' | '│')).join(" ")
 }
 
 // The first line of the screen that starts with `start`.

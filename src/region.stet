@@ -34,6 +34,12 @@ pub fn Region.new(
 
 pub fn Region.size(self) -> Size { @names.size }
 
+pub fn Region.find(self, name: Str) -> Size? {
+  claim if result is some(industry) { industry < @size() }
+
+  @names.find_where(each => is_same_name(each, name))
+}
+
 pub fn Region.economy(self) -> Economy {
   claim result.purchases == @purchases and result.outputs == @outputs
 

@@ -3,6 +3,7 @@ import extra/term_ui as ui
 import ./app { App, Page }
 import ./bars_panel
 import ./causes_panel
+import ./compare_page
 import ./dialogs
 import ./explain
 import ./paint
@@ -32,6 +33,10 @@ pub fn show(edit app: App) {
       verdict_line(app.current, app.cursor.buyer)
       table_keys(edit app)
     }
+    :compare => {
+      compare_page.show(app.scenarios(), app.side, app.selected)
+      ripple_keys(edit app)
+    }
   }
 
   page_hints(app)
@@ -42,6 +47,7 @@ pub fn show(edit app: App) {
 
 fn title_line(app: App) {
   ui.row(gap: 1, () => {
+    ui.label(" {compare_page.side_letter(app.side)} ", style: paint.chosen)
     ui.label(app.current.region.title, style: paint.strong, width: :fill)
     for page in Page.all {
       ui.label(
@@ -89,6 +95,8 @@ fn shared_keys(edit app: App) {
   }
 
   if ui.is_pressed(:tab) { app.open_page(Page.all[(Int(app.page) + 1) % Page.all.size]) }
+  if is_typed('s') { app.switch_scenario() }
+  if is_typed('d') { app.duplicate_scenario() }
   if is_typed('u') { app.undo() }
   if is_typed('q') { ui.quit() }
 }
@@ -138,7 +146,7 @@ fn table_keys(edit app: App) {
 fn page_hints(app: App) {
   space = if app.is_playing { "pause" } else { "play" }
   match app.page {
-    :ripple => paint.hints([
+    :ripple | :compare => paint.hints([
       ("↑↓", "pick"),
       ("+ -", "demand"),
       ("← →", "round"),
@@ -158,6 +166,12 @@ fn page_hints(app: App) {
 }
 
 fn status_line(app: App) {
-  if app.notice.is_empty() { return paint.hints([("u", "undo"), ("q", "quit")]) }
-  ui.text(app.notice, style: paint.leak)
+  if not app.notice.is_empty() { return ui.text(app.notice, style: paint.leak) }
+  other = compare_page.side_letter(1 - app.side)
+  paint.hints([
+    ("s", "switch to {other}"),
+    ("d", "duplicate as {other}"),
+    ("u", "undo"),
+    ("q", "quit"),
+  ])
 }

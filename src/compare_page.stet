@@ -1,0 +1,227 @@
+// The two scenarios side by side, in the same round. Industries are matched by name.
+import big { Integer }
+import unicode
+import extra/term_ui as ui
+import extra/tui { Frame, Style }
+import ./bar { Axis }
+import ./bars_panel { axis_figures, bar_of, dollars, multiplier_cell }
+import ./explain
+import ./paint { figure, put_right, signed, withheld }
+import ./report { Figures }
+import ./scenario { Scenario }
+import ./region
+
+// A row is an industry that either scenario may lack, the region's sum, or imports.
+type Place = seller(Size) | all_local | absent
+data Row { name: Text, places: [Place; 2], is_selected: Bool }
+
+// The top block has the production and its bars, and the bottom one the demand and multipliers.
+type Block = production | drivers
+
+// A block's heading and titles, and its rows for the region's sum and for imports.
+const extra_rows = 4
+
+// `selected` is a seller in `scenarios[side]`.
+pub fn show(scenarios: [Scenario; 2], side: Size, selected: Size) {
+  rows = industry_rows(scenarios, side, selected)
+  ui.with_size((_, height) => {
+    top = min(rows.size + extra_rows, (height + 2) / 2)
+    ui.column(height: :fill, gap: if height > 2 * top - 2 { 1 } else { 0 }, () => {
+      ui.canvas(height: :fixed(top), (edit frame) => {
+        draw(edit frame, :production, scenarios, side, rows, selected == scenarios[side].size())
+      })
+
+      ui.canvas((edit frame) => draw(edit frame, :drivers, scenarios, side, rows, false))
+    })
+  })
+
+  summary(scenarios)
+}
+
+fn industry_rows(scenarios: [Scenario; 2], side: Size, selected: Size) -> List<Row> {
+  var rows = Map<Text, Row>()
+  for at, scenario in scenarios {
+    for i, name in scenario.region.names {
+      blank = Row { name, places: [:absent, :absent], is_selected: false }
+      edit row = rows.get_or_insert(unicode.name_key(name), blank)
+      row.places[at] = :seller(i)
+      if at == side and i == selected { row.is_selected = true }
+    }
+  }
+
+  rows.values()
+}
+
+fn figures_at(scenario: Scenario, place: Place) -> Figures? {
+  match place {
+    :seller(seller) => scenario.seller_figures(seller)
+    :all_local => scenario.report.local
+    :absent => none
+  }
+}
+
+fn cells(block: Block, scenario: Scenario, place: Place) -> List<Text> {
+  figures = figures_at(scenario, place) else return titles(block).map(_ => "–")
+  if block == :drivers and place is :seller(i) {
+    return [
+      dollars(scenario.ripple.demand[i]),
+      signed(figures.change),
+      multiplier_cell(scenario, i),
+    ]
+  }
+
+  [figure(figures.so_far), figures.eventual.map(end => figure(end.total)) else withheld]
+}
+
+fn titles(block: Block) -> List<Text> {
+  match block {
+    :production => ["So far", "Total"]
+    :drivers => ["Demand", "Round", "Mult."]
+  }
+}
+
+// The figure in a block's last column, which is the one that's compared.
+fn compared(block: Block, scenario: Scenario, place: Place) -> Integer? {
+  if block == :drivers and place is :seller(i) { return scenario.multiplier(i)?.cents() }
+  figures_at(scenario, place)?.eventual?.total
+}
+
+fn difference(block: Block, scenarios: [Scenario; 2], row: Row) -> Text {
+  if row.places.any(place => place is :absent) { return "–" }
+  a = compared(block, scenarios[0], row.places[0]) else return withheld
+  b = compared(block, scenarios[1], row.places[1]) else return withheld
+  signed(b.sub(a))
+}
+
+fn draw(
+  edit frame: Frame,
+  block: Block,
+  scenarios: [Scenario; 2],
+  side: Size,
+  industries: [Row],
+  are_imports_selected: Bool,
+) {
+  var footer = List<Row>()
+  if block == :production {
+    footer.push(Row { name: "All local", places: [:all_local, :all_local], is_selected: false })
+    places: [Place; 2] = [:seller(scenarios[0].size()), :seller(scenarios[1].size())]
+    footer.push(Row { name: region.imports_name, places, is_selected: are_imports_selected })
+  }
+
+  at = industries.find_where(row => row.is_selected) else industries.size
+  shown = paint.window(industries.size, at, frame.rows - 2 - footer.size)
+  rows = industries[shown.first..shown.end] + footer
+  differences = rows.map(row => difference(block, scenarios, row))
+  name_width = paint.name_width(industries.map(row => row.name), frame.columns) + 1
+  difference_width = max(paint.widest(differences), 7) + 1
+  half = max((frame.columns - name_width - difference_width) / 2, 0)
+
+  paint.heading(edit frame, if block == :production { "Round {scenarios[0].round()}" } else { "" })
+  frame.put(
+    2,
+    1,
+    if shown.note().is_empty() { "Industry" } else { shown.note().trim() },
+    paint.muted,
+  )
+  put_right(edit frame, frame.columns - difference_width, 1, difference_width, "B − A", paint.muted)
+  for i, row in rows {
+    paint.put_name(edit frame, i + 2, name_width, row.name, row.is_selected, style_of(row))
+    put_right(
+      edit frame,
+      frame.columns - difference_width,
+      i + 2,
+      difference_width,
+      differences[i],
+      style_of(row),
+    )
+  }
+
+  // Both sides share one scale, or equal bars could stand for different amounts.
+  extent = axis_figures(scenarios[0]) + axis_figures(scenarios[1])
+  widest_cell = paint.widest(
+    rows.flat_map(
+      row => cells(block, scenarios[0], row.places[0]) + cells(block, scenarios[1], row.places[1])
+    )
+  )
+  for at_side, scenario in scenarios {
+    var column = Frame.new((half, frame.rows))
+    column.put(0, 0, "─".repeat(half), paint.muted)
+    if block == :production {
+      title = unicode.truncate(" {side_letter(at_side)}: {scenario.region.title} ", half)
+      column.put(0, 0, title, if at_side == side { paint.chosen } else { paint.strong })
+    }
+
+    draw_side(edit column, block, scenario, at_side, rows, max(widest_cell, 6) + 1, extent)
+    frame.put_frame(name_width + at_side * half, 0, column)
+  }
+}
+
+pub fn side_letter(side: Size) -> Str {
+  if side == 0 { "A" } else { "B" }
+}
+
+fn style_of(row: Row) -> Style {
+  if row.places[0] is :all_local { paint.strong } else { paint.plain }
+}
+
+fn draw_side(
+  edit frame: Frame,
+  block: Block,
+  scenario: Scenario,
+  side: Size,
+  rows: [Row],
+  cell_width: Int,
+  extent: [Integer],
+) {
+  width = frame.columns - 2
+  axis = Axis(extent, max(width - 2 * cell_width - 1, 0))
+  put_cells(edit frame, 1, width, cell_width, titles(block), paint.muted)
+  for i, row in rows {
+    place = row.places[side]
+    if block == :production and place is :seller(seller) {
+      axis.draw(
+        edit frame,
+        cell_width + 2,
+        i + 2,
+        bar_of(scenario.seller_figures(seller), seller == scenario.size()),
+      )
+    }
+
+    put_cells(edit frame, i + 2, width, cell_width, cells(block, scenario, place), style_of(row))
+  }
+}
+
+// Spreads the cells evenly, after a line that divides this side from what's on its left.
+fn put_cells(edit frame: Frame, y: Int, width: Int, cell_width: Int, texts: [Text], style: Style) {
+  frame.put(0, y, "│", paint.muted)
+  for i, text in texts {
+    put_right(
+      edit frame,
+      1 + i * max(width - cell_width, 0) / (texts.size - 1),
+      y,
+      cell_width,
+      text,
+      style,
+    )
+  }
+}
+
+fn summary(scenarios: [Scenario; 2]) {
+  if scenarios[0].report.local.eventual is some(a)
+      and scenarios[1].report.local.eventual is some(b) {
+    more = b.total.sub(a.total)
+    amount = if more.is_zero() {
+      "as much as"
+    } else {
+      "${figure(more.abs())} {if more.negative { "less" } else { "more" }} than"
+    }
+
+    ui.text("The rounds die away in both. In the end, B makes {amount} A locally.")
+  }
+
+  for side, scenario in scenarios {
+    if scenario.is_endless() {
+      ui.text("{side_letter(side)}: {explain.verdict(scenario, 0)}", style: paint.warning)
+    }
+  }
+}
