@@ -1,5 +1,6 @@
 // The state of the interface, and what the user can do to it. It knows nothing about the screen.
 import unicode
+import ./opening { Source }
 import ./region { Cell, Region, amount_rule, name_problem, read_amount, without }
 import ./scenario { Scenario }
 
@@ -14,7 +15,7 @@ pub table Page | title: Str | key: Char {
   compare      | "Compare"  | 'c'
 }
 
-pub type Dialog = closed | causes | amount | new_industry | new_name
+pub type Dialog = closed | causes | amount | new_industry | new_name | open | help
 
 pub type Side = Int where 0 <= it <= 1
 
@@ -32,6 +33,11 @@ pub type App {
   pub readonly cursor: Cell = Cell { row: 0, buyer: 0 },
   pub readonly page: Page = :ripple,
   history: List<Undo> = [],
+  // Every table as it was when it was opened, so as to tell which have been edited.
+  opened: List<Frozen<Region>>,
+  // What the Open dialog offers, and which of those is picked.
+  pub readonly sources: List<Source> = [],
+  pub picked_source: Size = 0,
   pub readonly dialog: Dialog = :closed,
   // What's in the dialog's field, and why the dialog refused it.
   pub typed: Text = "",
@@ -46,10 +52,8 @@ pub type App {
 pub fn App.new(take a: Region, take b: Region) -> App {
   demand = opening_demand_for(a)
   current = Scenario(a, demand, 0)
-  App {
-    current,
-    other: if a == b { current } else { Scenario(b, demand_carried_to(b, current), 0) },
-  }
+  other = if a == b { current } else { Scenario(b, demand_carried_to(b, current), 0) }
+  App { current, other, opened: [current.region, other.region] }
 }
 
 fn opening_demand_for(table: Region) -> List<Int> {
@@ -152,4 +156,38 @@ pub fn App.toggle_playing(edit self) {
 pub fn App.play_one_round(edit self) {
   @show_round(@round() + 1)
   if @has_settled() { @is_playing = false }
+}
+
+pub fn App.offer_sources(edit self) {
+  @open_dialog(:open)
+  files = opening.file_sources() catch e {
+    @problem = "Can't list this folder: {e.unquoted()}"
+    []
+  }
+
+  @sources = opening.sample_sources() + files
+  @picked_source = 0
+}
+
+pub fn App.open_picked_source(edit self) {
+  table = @sources[@picked_source].open() catch e {
+    @problem = e.message
+    return
+  }
+
+  @go_to_round(0)
+  @change_scenario(Scenario(table, demand_carried_to(table, @current), 0))
+  @opened.push(@current.region)
+  @selected = 0
+  @close_dialog()
+}
+
+// The tables that exist only in this run.
+pub fn App.edited_tables(self) -> List<Region> {
+  var edited = List<Region>()
+  for scenario in @scenarios() {
+    if not @opened.has(scenario.region) { _ = edited.push_unique(scenario.region.value) }
+  }
+
+  edited
 }

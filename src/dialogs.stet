@@ -2,6 +2,7 @@
 import extra/term_ui as ui
 import ./app { App }
 import ./causes_panel
+import ./compare_page { side_letter }
 import ./paint
 import ./table_page
 
@@ -9,6 +10,8 @@ pub fn show(edit app: App) {
   match app.dialog {
     :closed => {}
     :causes => all_causes(edit app)
+    :open => choose_table(edit app)
+    :help => help(edit app)
     :amount => {
       if ask(edit app, "New amount", table_page.describe(app.current, app.cursor)) {
         app.enter_amount()
@@ -79,4 +82,75 @@ fn all_causes(edit app: App) {
       paint.hints([("↑↓", "scroll"), ("Esc", "close")])
     },
   )
+}
+
+fn choose_table(edit app: App) {
+  ui.dialog("open", "Open a table as scenario {side_letter(app.side)}", width: :fixed(72), () => {
+    sources = app.sources
+    app.picked_source = ui.list(
+      "sources",
+      sources.size,
+      app.picked_source,
+      height: :fixed(min(sources.size, 12)),
+      i => {
+        match sources[i] {
+          :sample(sample) => ui.label("{sample.region().title.pad_end(17)}{sample.lesson}")
+          :file(name) => ui.label(name)
+        }
+      },
+    )
+
+    if app.problem.is_empty() {
+      ui.text(
+        "The .csv files in the working folder are listed after the samples.",
+        style: paint.muted,
+      )
+    } else {
+      ui.text(app.problem, style: paint.warning)
+    }
+
+    if ui.is_pressed(:enter) { app.open_picked_source() }
+    if ui.is_pressed(:escape) { app.close_dialog() }
+    paint.hints([("↑↓", "pick"), ("Enter", "open"), ("Esc", "cancel")])
+  })
+}
+
+const introduction = "To make more, an industry buys more from its suppliers, who buy more from theirs. Each step is a round. Wages, profit and imports start no new round. A multiplier is all the local production that $1 of final demand leads to."
+
+const keys: List<(Text, Text)> = [
+  ("r t c Tab", "go to the Ripple, Table or Compare page"),
+  ("↑ ↓", "pick a bar; Enter shows whose purchases moved it"),
+  ("+ -  > <  0", "change final demand by $10 or $100, or clear it"),
+  ("→ ←  Home", "step through the rounds, or go back to round 0"),
+  ("Space", "play or pause the rounds"),
+  ("s  d", "switch scenario, or duplicate this one as the other"),
+  ("o  u  q", "open a table, undo, quit"),
+  ("In the table", ""),
+  ("0-9  + -", "type an amount, or move it by 1% of the buyer's output"),
+  ("i  l", "import that much instead, or buy it locally instead"),
+  ("a  n  x", "add an industry, or rename or remove this column's"),
+]
+
+fn help(edit app: App) {
+  ui.dialog("help", "Regional Ripple Explorer", width: :fixed(74), gap: 1, () => {
+    ui.text(introduction)
+    ui.column(
+      () => for (key, action) in keys {
+        ui.row(() => {
+          ui.label(
+            key,
+            style: if action.is_empty() { paint.strong } else { paint.accent },
+            width: :fixed(14),
+          )
+          ui.label(action)
+        })
+      }
+    )
+
+    if ui.is_pressed(:escape) or ui.is_pressed(:enter) or ui.is_pressed(:char('?')) {
+      app.close_dialog()
+    }
+
+    paint.hints([("Esc", "close")])
+  })
 }

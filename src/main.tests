@@ -1,9 +1,11 @@
 // These tests run the real main on a fake terminal. Time is simulated, so waiting takes no time.
 import sockets { FakeSignals }
-import system { FakeEnv, FakeLog, FakeStdin, FakeStdout }
+import system { FakeDisk, FakeEnv, FakeLog, FakeStdin, FakeStdout }
 import unix { FakeTerminal }
+import extra/tui
 
 with Env = FakeEnv.new(),
+  Fs, Disk, FileInfo, FileControl = FakeDisk.new(),
   Log = FakeLog.new(),
   Signals = FakeSignals.new(),
   Stdin = FakeStdin { input: [], stays_open: true },
@@ -35,4 +37,47 @@ test "the terminal is put back after SIGTERM" {
 test "it says so if there's no terminal" {
   Terminal.attached = false
   expect main() == 1 and Log.lines.any(line => line.contains("can't use the terminal"))
+}
+
+// Only the cells that change are sent, so the output has to be played on a terminal to be read.
+fn last_screen() -> Text {
+  (drawing, _) = Stdout.out.cut_bytes("\x1b[?1049l")
+  var screen = tui.Pane.new(80, 24, 0)
+  _ = screen.push(drawing)
+  screen.frame(0).text()
+}
+
+const mill_town = "Mill Town,Mills\nMills,1\nImports,0\nTotal output,4\n"
+
+test "the tables on the command line become scenarios A and B" {
+  run_as_written()
+  io.save("a.csv", mill_town)
+  io.save("b.csv", "Pit Town,Mills\nMills,1\nTotal output,2")
+  Env.arguments = ["a.csv", "b.csv"]
+  Stdin.after(1s, "c")
+  Stdin.after(2s, "q")
+  expect main() == 0 and last_screen().contains("B makes $66.67 more than A")
+  expect not Stdout.out.contains("You edited")
+}
+
+test "a table that can't be read is reported before the screen opens" {
+  run_as_written()
+  io.save("bad.csv", "T,Mills\nMills,1,2")
+  (file, message) = each(
+    ("bad.csv", `ripple: bad.csv: line 2: expected 1 amount after "Mills", but found 2`),
+    ("gone.csv", "ripple: gone.csv: no such file or folder"),
+  )
+  Env.arguments = [file]
+  expect main() == 1 and Log.lines == [message] and Stdout.out.is_empty()
+}
+
+test "an edited table is printed however the run ends, and its file is left alone" {
+  run_as_written()
+  io.save("a.csv", mill_town)
+  Env.arguments = ["a.csv"]
+  Stdin.after(1s, "t2.5\r")
+  Stdin.after(2s, each("q", "\x03"))
+  _ = main()
+  expect Stdout.out.ends_with("\nMill Town,Mills\nMills,2.5\nImports,0\nTotal output,4\n\n")
+  expect io.read_text("a.csv") == mill_town
 }

@@ -97,6 +97,8 @@ fn shared_keys(edit app: App) {
   if ui.is_pressed(:tab) { app.open_page(Page.all[(Int(app.page) + 1) % Page.all.size]) }
   if is_typed('s') { app.switch_scenario() }
   if is_typed('d') { app.duplicate_scenario() }
+  if is_typed('o') { app.offer_sources() }
+  if is_typed('?') { app.open_dialog(:help) }
   if is_typed('u') { app.undo() }
   if is_typed('q') { ui.quit() }
 }
@@ -171,7 +173,9 @@ fn status_line(app: App) {
   paint.hints([
     ("s", "switch to {other}"),
     ("d", "duplicate as {other}"),
+    ("o", "open"),
     ("u", "undo"),
+    ("?", "help"),
     ("q", "quit"),
   ])
 }
