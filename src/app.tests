@@ -1,0 +1,100 @@
+// Whole sessions of keys, chosen at random.
+import system { FakeDisk }
+import ./player { Player, down, escape, home, left, right, up }
+import ./samples { Sample }
+
+with Fs, Disk, FileInfo, FileControl = FakeDisk.new()
+
+// Each is complete, so that a session gets past the dialogs.
+const moves: List<Text> = [
+  up,
+  down,
+  down,
+  left,
+  right,
+  right,
+  home,
+  "\x1b[5~",
+  "\x1b[6~",
+  "\t",
+  "r",
+  "t",
+  "c",
+  "+",
+  "-",
+  ">",
+  "<",
+  "0",
+  " ",
+  "\r",
+  escape,
+  "?",
+  "s",
+  "d",
+  "u",
+  "i",
+  "l",
+  "x",
+  "t999\r",
+  "t0\r",
+  "t0.000001\r",
+  "t999999999999\r",
+  "ta製鉄所 with a name that's far too long to fit\r",
+  "tnMills\r",
+  "o{down}{down}\r",
+  "o\x1b[6~\r",
+]
+
+type Columns = Int where 1 <= it <= 130
+type Rows = Int where 1 <= it <= 40
+
+fn is_same(a: Scenario, b: Scenario) -> Bool {
+  a.region == b.region and a.ripple.demand == b.ripple.demand
+}
+
+test "no keys on any screen leave stale figures, or change both scenarios" (
+  sample: Sample,
+  columns: Columns,
+  rows: Rows,
+  choices: [u8; 24],
+) {
+  set_time_limit(120s)
+  run_as_written()
+  var user = Player(sample, size: (columns, rows))
+  for choice in choices {
+    (before, side) = (user.app.scenarios(), user.app.side)
+    keys = moves[choice % moves.size]
+    _ = user.press(keys)
+
+    // Only duplicating and undoing reach the scenario that wasn't picked.
+    spared = if keys is "d" | "u" { 1 - user.app.side } else { 1 - side }
+    expect is_same(user.app.scenarios()[spared], before[spared])
+  }
+
+  for shown in user.app.scenarios() {
+    expect shown == Scenario(shown.region.value, shown.ripple.demand, user.app.round())
+  }
+}
+
+test "every page and dialog can be drawn at any size" {
+  run_as_written()
+  var user = Player(
+    each(Sample.cedar_valley, Sample.runaway_gulch),
+    size: (each(1, 12, 30, 60), each(1, 5, 9, 14)),
+  )
+  for keys in ["{down}<{right}{right}", "\r", escape, "c", "t", "1", escape, "o", escape, "?"] {
+    _ = user.press(keys)
+  }
+
+  expect user.app.dialog == :help
+}
+
+test "undoing everything gives back the starting scenarios" (choices: [u8; 12]) {
+  set_time_limit(120s)
+  run_as_written()
+  var user = Player()
+  start = user.app.scenarios()
+  for choice in choices { _ = user.press(moves[choice % moves.size]) }
+  for _ in choices { user.app.undo() }
+  expect is_same(user.app.scenarios()[0], start[0]) and is_same(user.app.scenarios()[1], start[1])
+}
