@@ -46,7 +46,10 @@ pub data Bar { reached: Integer, earlier: Integer, goal: Integer, is_import: Boo
 
 pub fn Axis.draw(self, edit frame: Frame, x: Int, y: Int, bar: Bar) {
   reached = @eighths(bar.reached)
-  earlier = @eighths(bar.earlier)
+
+  // A bar that has shrunk has gained nothing, and where it was before may be off the axis.
+  has_shrunk = bar.earlier.magnitude.compare(bar.reached.magnitude) > 0
+  earlier = if has_shrunk { reached } else { @eighths(bar.earlier) }
   goal = @eighths(bar.goal)
   for cell in 0..@width {
     is_rise = cell >= @zero

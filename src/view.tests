@@ -1,4 +1,5 @@
 import ./player { Player, down, home, left, right, up }
+import ./region
 
 test "new houses reach the sawmills in round 1, and the forest in round 2" {
   var player = Player()
@@ -59,4 +60,11 @@ test "rounds that never die away are explained, and have no multipliers or total
   expect player.line("Mines") == "Mines · +13.50 13.50 n/a n/a n/a"
   expect player.line("All local").ends_with("n/a n/a")
     and player.line("Imports").ends_with("n/a n/a")
+}
+
+test "a rise and a fall can cancel exactly, leaving no bar at all" {
+  table = region.Region("Seesaw", ["Left", "Right"], [[0, 1], [1, 0]], [0, 0], [1, 1])
+  var player = Player { app: App(table, table), session: ui.Session.new((80, 24)) }
+  _ = player.press("{down}<{right}")
+  expect player.line("Left") == "Left +100 -100.00 0.00 n/a n/a n/a"
 }
