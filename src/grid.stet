@@ -42,7 +42,7 @@ pub fn draw(
       x + 1,
       1,
       width,
-      unicode.truncate(column_names[j], width, ""),
+      column_title(column_names, j, width),
       if j == column and marks_column { paint.accent } else { paint.muted },
     )
     for i, run in cells[j] {
@@ -50,6 +50,16 @@ pub fn draw(
     }
 
     x += widths[j]
+  }
+}
+
+// The start of a name reads best in a narrow column, unless another name starts the same way.
+fn column_title(names: [Text], column: Size, width: Int) -> Text {
+  start = unicode.truncate(names[column], width, "")
+  if names.count(name => name.starts_with(start)) == 1 {
+    start
+  } else {
+    paint.shorten(names[column], width)
   }
 }
 

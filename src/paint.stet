@@ -25,8 +25,18 @@ pub fn signed(cents: Integer) -> Text { cents_text(cents, widest_figure, shows_p
 
 pub fn widest(texts: [Text]) -> Int { texts.map(text => unicode.display_width(text)).max() else 0 }
 
+// Cuts out a name's middle, since long names such as "Manufacture of …" often differ only at the
+// end.
+pub fn shorten(name: Str, width: Int) -> Text {
+  if unicode.display_width(name) <= width or width < 5 { return unicode.truncate(name, width) }
+  ending = unicode.truncate_start(name, (width + 1) / 2)
+  unicode.truncate(name, width - unicode.display_width(ending), "") + ending
+}
+
 pub fn put_left(edit frame: Frame, x: Int, y: Int, width: Int, text: Str, style: Style) {
-  if width > 0 { frame.put(x, y, unicode.fit(text, width), style) }
+  if width > 0 {
+    frame.put(x, y, unicode.pad_end(shorten(text, width), width), style)
+  }
 }
 
 pub fn put_right(edit frame: Frame, x: Int, y: Int, width: Int, text: Str, style: Style) {
