@@ -7,6 +7,7 @@
 - **Do wages get spent again?** No. Only purchases between industries make a round, so these are
   Type I multipliers. A table can list households as an industry to get Type II.
 - **Should edits be saved?** The spec only speaks of opening tables, so the program writes no file.
+  It prints the edited tables when it ends.
 
 ## Rules that must always hold
 1. I'm told that the rounds die away only if they do, and that they don't only if they don't, even
@@ -19,3 +20,22 @@
 6. What I see belongs to the table, the demand and the round on the screen, however I got there,
    and changing one scenario never changes the other.
 7. My table is read exactly as I wrote it, or I'm told what's wrong with it.
+
+## Other rules
+- Round 0 is the change in final demand itself. Imports for one round's production count in the next
+  round, as local purchases do.
+- The model is linear, so demand can fall by any amount, and can change for several industries at once.
+- An industry may buy more than it makes. Its wages and profit then show in red, and the verdict
+  depends on the whole table as usual.
+- If several groups of industries keep the rounds going, the explanation names only the one that's
+  complete earliest in the table's order.
+- Each figure is rounded by itself, a half away from zero. One that needs more than 10 characters
+  is written with an exponent. "B − A" is the difference between the two rounded figures.
+- Industries are matched by name, whatever its case, both in a file and between scenarios. None may
+  be called Imports or Total output.
+- Opening a table goes back to round 0, and keeps the change in demand for industries of the same
+  name. If that leaves none, the first industry gets +100.
+- Removing an industry turns what it sold to the others into their imports.
+- Undo takes back changes to demand and tables, in either scenario, but not steps through the rounds.
+- Playing stops when all that's to come rounds to 0.00, and otherwise goes on until it's paused.
+- The program exits with 1 if a table on the command line can't be read, and with 130 after Ctrl-C.

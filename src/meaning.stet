@@ -3,6 +3,7 @@ import big { Integer, power }
 import ./economy {
   Amount, Economy, ordered, orders_are_monotone, round_of, scaling_keeps_order, spent,
 }
+import ./region { Region }
 import ./verdict { feeds_itself, leaves_surplus }
 
 // If a mix feeds itself, then after a demand for that mix no round is smaller than the first.
@@ -142,5 +143,13 @@ proof fn spends_less(
     scaling_keeps_order(weight, fewer[last], larger[last])
     scaling_keeps_order(weight * fewer[last], low[last].units, high[last].units)
     scaling_keeps_order(high[last].units, weight * fewer[last], weight * larger[last])
+  }
+}
+
+// So `buying_less_locally_never_makes_more` covers any two tables that have the same total outputs.
+pub proof fn scale_depends_only_on_outputs(a: Region, b: Region) {
+  require a.outputs == b.outputs
+  claim if a.economy() returns first and b.economy() returns second {
+    first.scale == second.scale and first.weights == second.weights
   }
 }
