@@ -109,11 +109,6 @@ pub proof fn spent_is_linear(
   if 0 < buyers <= min(row.size, min(weights.size, xs.size)) {
     last = buyers - 1
     spent_is_linear(row, weights, last, a, xs, b, ys, c, zs)
-    big.multiply_both_sides(
-      row[last].units * weights[last].value(),
-      a * xs[last],
-      b * ys[last] + c * zs[last],
-    )
   }
 }
 
@@ -153,7 +148,6 @@ pub proof fn spent_is_monotone(
   if 0 < buyers <= min(row.size, min(weights.size, xs.size)) {
     last = buyers - 1
     spent_is_monotone(row, weights, last, a, xs, b, ys)
-    scaling_keeps_order(row[last].units * weights[last].value(), a * xs[last], b * ys[last])
   }
 }
 

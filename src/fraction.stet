@@ -1,5 +1,4 @@
-// Exact fractions. Every figure is one of these until it's drawn, so that the only rounding in the
-// program is the display's.
+// Exact fractions, and their rounding for display, which is the only rounding in the program.
 import big { Integer }
 
 // It isn't kept in lowest terms, so compare two with `equals`.

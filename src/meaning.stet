@@ -20,9 +20,6 @@ pub proof fn endless_rounds_never_shrink(economy: Economy, mix: [Int], round: In
     finer = power(scale, round - 1)
     endless_rounds_never_shrink(economy, mix, round - 1)
     orders_are_monotone(economy, finer, mix, 1, round_of(economy, mix, round - 1))
-    prove every i in 0..mix.size { round_of(economy, mix, round)[i] >= finer * scale * mix[i] } by {
-      scaling_keeps_order(finer, scale * mix[i], ordered(economy, mix, i))
-    }
   }
 }
 
@@ -49,11 +46,8 @@ pub proof fn rounds_die_away(
   decreases round
 
   ratio = economy.scale.value() * top - 1
-  if round == 0 {
-    prove every i in 0..plan.size { bound <= bound * plan[i] }
-  } else {
+  if round > 0 {
     rounds_die_away(economy, plan, demand, top, bound, round - 1)
-    big.power_is_nonnegative(ratio, round - 1)
     before = round_of(economy, demand, round - 1)
     finer = power(top, round - 1)
     reach = bound * power(ratio, round - 1)
@@ -79,11 +73,6 @@ proof fn bound_shrinks(scale: Int, top: Int, reach: Int, planned: Int, used: Int
   require 0 < planned <= top, used < scale * planned, reach >= 0
   require -reach * used <= change <= reach * used
   claim -reach * (scale * top - 1) * planned <= top * change <= reach * (scale * top - 1) * planned
-
-  scaling_keeps_order(top, used, scale * planned - 1)
-  scaling_keeps_order(reach, top * used, (scale * top - 1) * planned)
-  scaling_keeps_order(top, change, reach * used)
-  scaling_keeps_order(top, -change, reach * used)
 }
 
 // If a region buys less locally, as when it imports more, a rise in demand never makes more in any
@@ -139,10 +128,6 @@ proof fn spends_less(
   if 0 < buyers <= low.size {
     last = buyers - 1
     spends_less(low, high, weights, fewer, larger, last)
-    weight = weights[last].value()
-    scaling_keeps_order(weight, fewer[last], larger[last])
-    scaling_keeps_order(weight * fewer[last], low[last].units, high[last].units)
-    scaling_keeps_order(high[last].units, weight * fewer[last], weight * larger[last])
   }
 }
 

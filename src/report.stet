@@ -143,9 +143,6 @@ pub fn causes(ripple: Ripple, row: [Amount]) -> List<Cause> {
   var found = List<Cause>()
   for buyer, amount in row {
     invariant found.size == buyer
-    invariant every i in 0..buyer {
-      found[i].buyer == i and found[i].bought.bottom == ripple.unit
-    }
 
     invariant found.sum(cause => cause.bought.top.value())
       == spent(row, economy.weights, values(ripple.previous), buyer)

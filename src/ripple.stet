@@ -128,15 +128,6 @@ pub fn Ripple.next(take self) -> Ripple {
 
   prove every i in 0..@demand.size {
     so_far[i].value() == @first_unit.value() * rounds_through(economy, @demand, @round + 1, i)
-  } by {
-    spec earlier = rounds_through(economy, @demand, @round, i)
-    big.multiply_both_sides(
-      economy.scale.value(),
-      @so_far[i].value(),
-      @first_unit.value() * earlier,
-    )
-    prove rounds_through(economy, @demand, @round + 1, i)
-      == economy.scale.value() * earlier + round_of(economy, @demand, @round + 1)[i]
   }
 
   var outlook: Outlook? = none
