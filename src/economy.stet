@@ -57,8 +57,10 @@ pub fn divide_exactly(dividend: Integer, divisor: Integer) -> Integer {
   take division.quotient
 }
 
+pub spec fn added(numbers: [Integer]) -> Int { numbers.sum(number => number.value()) }
+
 pub fn sum_of(numbers: [Integer]) -> Integer {
-  claim result.value() == numbers.sum(number => number.value())
+  claim result.value() == added(numbers)
 
   var sum = Integer.from_int(0)
   for number in numbers { sum = sum.add(number) }

@@ -31,12 +31,13 @@ pub fn Fraction.plus(self, other: Fraction) -> Fraction {
   Fraction(@top.mul(other.bottom).add(other.top.mul(@bottom)), @bottom.mul(other.bottom))
 }
 
-// Whether `cents` is the nearest whole number of hundredths to `top / bottom`.
+// Whether `cents` is the nearest whole number of hundredths to `top / bottom`. A half goes away
+// from zero, so that a fall in demand shows the same digits as a rise.
 pub spec fn is_nearest(cents: Int, top: Int, bottom: Int) -> Bool {
-  -bottom <= 2 * (cents * bottom - 100 * top) <= bottom
+  error = 2 * (cents * bottom - 100 * top)
+  if top < 0 { -bottom <= error < bottom } else { -bottom < error <= bottom }
 }
 
-// A half goes away from zero, so that a fall in demand shows the same digits as a rise.
 pub fn nearest_cents(top: Integer, bottom: Integer) -> Integer {
   require bottom.sign() > 0
   claim is_nearest(result.value(), top.value(), bottom.value())
@@ -44,7 +45,11 @@ pub fn nearest_cents(top: Integer, bottom: Integer) -> Integer {
   top.mul_int(100).div_rounded(bottom, :half_up) else panic("the bottom isn't zero")
 }
 
-pub fn Fraction.cents(self) -> Integer { nearest_cents(@top, @bottom) }
+pub fn Fraction.cents(self) -> Integer {
+  claim is_nearest(result.value(), @top.value(), @bottom.value())
+
+  nearest_cents(@top, @bottom)
+}
 
 pub fn Fraction.text(self, width: Int, shows_plus: Bool = false) -> Text {
   cents_text(@cents(), width, shows_plus)

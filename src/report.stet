@@ -1,6 +1,6 @@
 // The figures that the screen shows for a ripple.
 import big { Integer }
-import ./economy { Amount, ordered, spent, spent_is_linear, sum_of, values }
+import ./economy { Amount, added, ordered, spent, spent_is_linear, sum_of, values }
 import ./fraction { Fraction, is_nearest, nearest_cents }
 import ./ripple { Ripple }
 
@@ -20,8 +20,40 @@ pub type Figures {
 // `local` is all the industries together. It doesn't include `imports`.
 pub data Report { industries: List<Figures>, local: Figures, imports: Figures }
 
+// Each figure of industry `i`'s bar is its own in the ripple, to the nearest cent.
+pub spec fn shows_industry(figures: Figures, ripple: Ripple, i: Int) -> Bool {
+  unit = ripple.unit.value()
+  0 <= i < ripple.demand.size
+    and is_nearest(figures.change.value(), ripple.change[i].value(), unit)
+    and is_nearest(figures.so_far.value(), ripple.so_far[i].value(), unit)
+    and (figures.eventual is none) == (ripple.judged.verdict is :endless(_))
+    and if figures.eventual is some(end) and ripple.outlook is some(ahead) {
+      is_nearest(end.to_come.value(), ahead.to_come[i].value(), unit)
+        and is_nearest(end.total.value(), ahead.total[i].value(), unit)
+    }
+}
+
+// Each figure is the exact sum of the industries', to the nearest cent.
+pub spec fn shows_local(figures: Figures, ripple: Ripple) -> Bool {
+  unit = ripple.unit.value()
+  is_nearest(figures.change.value(), added(ripple.change), unit)
+    and is_nearest(figures.so_far.value(), added(ripple.so_far), unit)
+    and (figures.eventual is none) == (ripple.judged.verdict is :endless(_))
+    and if figures.eventual is some(end) and ripple.outlook is some(ahead) {
+      is_nearest(end.to_come.value(), added(ahead.to_come), unit)
+        and is_nearest(end.total.value(), added(ahead.total), unit)
+    }
+}
+
+pub spec fn is_report_of(report: Report, ripple: Ripple) -> Bool {
+  report.industries.size == ripple.demand.size
+    and (every i, figures in report.industries { shows_industry(figures, ripple, i) })
+    and shows_local(report.local, ripple)
+}
+
 pub fn report_of(ripple: Ripple, imports: [Amount]) -> Report {
   require imports.size == ripple.demand.size
+  claim is_report_of(result, ripple)
 
   Report {
     industries: List.filled_by(ripple.demand.size, i => industry_figures(ripple, i)),
@@ -32,24 +64,14 @@ pub fn report_of(ripple: Ripple, imports: [Amount]) -> Report {
 
 fn industry_figures(ripple: Ripple, i: Size) -> Figures {
   require i < ripple.demand.size
-  claim is_nearest(result.change.value(), ripple.change[i].value(), ripple.unit.value())
-  claim is_nearest(result.so_far.value(), ripple.so_far[i].value(), ripple.unit.value())
-  claim (result.eventual is none) == (ripple.judged.verdict is :endless(_))
-  claim if result.eventual is some(end) and ripple.outlook is some(ahead) {
-    is_nearest(end.total.value(), ahead.total[i].value(), ripple.unit.value())
-  }
+  claim shows_industry(result, ripple, i)
 
   exact = ripple.outlook.map(ahead => Eventual { to_come: ahead.to_come[i], total: ahead.total[i] })
   rounded(ripple.change[i], ripple.so_far[i], exact, ripple.unit)
 }
 
 fn local_figures(ripple: Ripple) -> Figures {
-  claim is_nearest(
-    result.so_far.value(),
-    ripple.so_far.sum(each => each.value()),
-    ripple.unit.value(),
-  )
-  claim (result.eventual is none) == (ripple.judged.verdict is :endless(_))
+  claim shows_local(result, ripple)
 
   if ripple.outlook is some(ahead) {
     proof sums_add(ripple.so_far, ahead.to_come, ahead.total)
@@ -66,7 +88,7 @@ fn local_figures(ripple: Ripple) -> Figures {
 proof fn sums_add(xs: [Integer], ys: [Integer], zs: [Integer]) {
   require ys.size == xs.size, zs.size == xs.size
   require every i in 0..xs.size { xs[i].value() + ys[i].value() == zs[i].value() }
-  claim xs.sum(x => x.value()) + ys.sum(y => y.value()) == zs.sum(z => z.value())
+  claim added(xs) + added(ys) == added(zs)
 
   last = xs.size - 1
   if last >= 0 { sums_add(xs[..last], ys[..last], zs[..last]) }
@@ -112,7 +134,8 @@ fn rounded(change: Integer, so_far: Integer, exact: Eventual?, unit: Integer) ->
   claim is_nearest(result.so_far.value(), so_far.value(), unit.value())
   claim (result.eventual is none) == (exact is none)
   claim if result.eventual is some(shown) and exact is some(end) {
-    is_nearest(shown.total.value(), end.total.value(), unit.value())
+    is_nearest(shown.to_come.value(), end.to_come.value(), unit.value())
+      and is_nearest(shown.total.value(), end.total.value(), unit.value())
   }
 
   Figures {
