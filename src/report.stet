@@ -1,8 +1,12 @@
 // The figures that the screen shows for a ripple.
 import big { Integer }
-import ./economy { Amount, added, ordered, spent, spent_is_linear, sum_of, values }
+import ./economy {
+  Amount, Economy, added, ordered, round_of, spent, spent_is_linear, sum_of, values,
+}
 import ./fraction { Fraction, is_nearest, nearest_cents }
-import ./ripple { Ripple }
+import ./ripple { Ripple, rounds_through }
+
+part proofs/report
 
 pub data Eventual { to_come: Integer, total: Integer }
 
@@ -45,15 +49,56 @@ pub spec fn shows_local(figures: Figures, ripple: Ripple) -> Bool {
     }
 }
 
-pub spec fn is_report_of(report: Report, ripple: Ripple) -> Bool {
+// What's imported in `round`, which is for the round before's production. It's on the same scale as
+// `round_of`.
+pub spec fn imported_in(economy: Economy, imports: [Amount], demand: [Int], round: Int) -> Int {
+  if round <= 0 { return 0 }
+  spent(imports, economy.weights, round_of(economy, demand, round - 1), imports.size)
+}
+
+// The imports of the rounds from 0 to `round`, added up, on the same scale.
+pub spec fn imported_through(
+  economy: Economy,
+  imports: [Amount],
+  demand: [Int],
+  round: Int,
+) -> Int {
+  if round <= 0 { return 0 }
+  economy.scale.value() * imported_through(economy, imports, demand, round - 1)
+    + imported_in(economy, imports, demand, round)
+}
+
+// The total is what's imported in order to make the industries' totals. What's to come is for this
+// round's production and all that follows it.
+pub spec fn shows_imports(figures: Figures, ripple: Ripple, imports: [Amount]) -> Bool {
+  (economy, demand, round) = (ripple.judged.economy, ripple.demand, ripple.round)
+  finer = ripple.first_unit.value() * economy.scale.value()
+  unit = ripple.unit.value() * economy.scale.value()
+  is_nearest(figures.change.value(), finer * imported_in(economy, imports, demand, round), unit)
+    and is_nearest(
+      figures.so_far.value(),
+      finer * imported_through(economy, imports, demand, round),
+      unit,
+    )
+    and (figures.eventual is none) == (ripple.judged.verdict is :endless(_))
+    and if figures.eventual is some(end) and ripple.outlook is some(ahead) {
+      to_come = spent(imports, economy.weights, values(ripple.change), imports.size)
+        + spent(imports, economy.weights, values(ahead.to_come), imports.size)
+      total = spent(imports, economy.weights, values(ahead.total), imports.size)
+      is_nearest(end.to_come.value(), to_come, unit) and is_nearest(end.total.value(), total, unit)
+    }
+}
+
+pub spec fn is_report_of(report: Report, ripple: Ripple, imports: [Amount]) -> Bool {
   report.industries.size == ripple.demand.size
     and (every i, figures in report.industries { shows_industry(figures, ripple, i) })
     and shows_local(report.local, ripple)
+    and shows_imports(report.imports, ripple, imports)
 }
 
 pub fn report_of(ripple: Ripple, imports: [Amount]) -> Report {
   require imports.size == ripple.demand.size
-  claim is_report_of(result, ripple)
+  claim is_report_of(result, ripple, imports)
 
   Report {
     industries: List.filled_by(ripple.demand.size, i => industry_figures(ripple, i)),
@@ -85,44 +130,27 @@ fn local_figures(ripple: Ripple) -> Figures {
   rounded(sum_of(ripple.change), sum_of(ripple.so_far), exact, ripple.unit)
 }
 
-proof fn sums_add(xs: [Integer], ys: [Integer], zs: [Integer]) {
-  require ys.size == xs.size, zs.size == xs.size
-  require every i in 0..xs.size { xs[i].value() + ys[i].value() == zs[i].value() }
-  claim added(xs) + added(ys) == added(zs)
-
-  last = xs.size - 1
-  if last >= 0 { sums_add(xs[..last], ys[..last], zs[..last]) }
-}
-
 // Imports are bought alongside local goods, so what's made in one round is imported for in the
 // next, and the imports for this round's production are still to come.
 fn import_figures(ripple: Ripple, imports: [Amount]) -> Figures {
   require imports.size == ripple.demand.size
-  claim (result.eventual is none) == (ripple.judged.verdict is :endless(_))
+  claim shows_imports(result, ripple, imports)
 
   economy = ripple.judged.economy
-  size = imports.size
-  earlier = List.filled_by(size, i => ripple.so_far[i].sub(ripple.change[i]))
+  earlier = List.filled_by(imports.size, i => ripple.so_far[i].sub(ripple.change[i]))
   var exact: Eventual? = none
   if ripple.outlook is some(ahead) {
-    later = List.filled_by(size, i => ripple.change[i].add(ahead.to_come[i]))
-    proof spent_is_linear(
-      imports,
-      economy.weights,
-      size,
-      1,
-      values(ahead.total),
-      1,
-      values(earlier),
-      1,
-      values(later),
-    )
+    later = List.filled_by(imports.size, i => ripple.change[i].add(ahead.to_come[i]))
+    proof spending_adds(imports, economy.weights, ripple.change, ahead.to_come, later)
+    proof spending_adds(imports, economy.weights, earlier, later, ahead.total)
     exact = Eventual {
       to_come: economy.spent_on(imports, later),
       total: economy.spent_on(imports, ahead.total),
     }
   }
 
+  proof change_is_this_rounds_imports(ripple, imports)
+  proof so_far_is_all_rounds_imports(ripple, imports, values(earlier))
   change = economy.spent_on(imports, ripple.previous).mul(economy.scale)
   rounded(change, economy.spent_on(imports, earlier), exact, ripple.unit.mul(economy.scale))
 }

@@ -26,7 +26,7 @@ pub type Ripple {
   pub readonly demand: List<Int>,
   pub readonly round: Size,
   pub readonly unit: Integer,
-  first_unit: Integer,
+  pub readonly first_unit: Integer,
   pub readonly previous: List<Integer>,
   pub readonly change: List<Integer>,
   pub readonly so_far: List<Integer>,
@@ -44,6 +44,14 @@ pub type Ripple {
   }
   claim every i in 0..@demand.size {
     @so_far[i].value() == @first_unit.value() * rounds_through(@judged.economy, @demand, @round, i)
+  }
+  claim every i in 0..@demand.size {
+    @previous[i].value()
+      == if @round == 0 {
+        0
+      } else {
+        @first_unit.value() * round_of(@judged.economy, @demand, @round - 1)[i]
+      }
   }
   // After round 0, the whole of a change is what the round before ordered.
   claim every i in 0..@demand.size {

@@ -3,7 +3,7 @@
 import ./economy { Amount }
 import ./fraction { Fraction }
 import ./region { Region }
-import ./report { Report, is_report_of, report_of, shows_industry }
+import ./report { Report, is_report_of, report_of, shows_imports, shows_industry }
 import ./ripple { Ripple }
 import ./verdict { Judged }
 
@@ -15,7 +15,7 @@ pub type Scenario {
   // The figures always belong to this table.
   claim is_for(@ripple.judged.value, @region.value)
   claim @report.value == report_of(@ripple.value, @region.imports)
-  claim is_report_of(@report.value, @ripple.value)
+  claim is_report_of(@report.value, @ripple.value, @region.imports)
 
 spec fn is_for(judged: Judged, region: Region) -> Bool {
   judged.economy.purchases == region.purchases and judged.economy.outputs == region.outputs
@@ -88,6 +88,7 @@ pub fn Scenario.seller_row(self, seller: Size) -> [Amount] {
 
 pub fn Scenario.seller_figures(self, seller: Size) -> read report.Figures {
   claim if seller < @size() { shows_industry(result, @ripple.value, seller) }
+  claim if seller == @size() { shows_imports(result, @ripple.value, @region.imports) }
 
   if seller == @size() { @report.imports } else { @report.industries[seller] }
 }

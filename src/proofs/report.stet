@@ -1,0 +1,100 @@
+// The lemmas that the report's claims need. None of this runs.
+part of report
+
+proof fn sums_add(xs: [Integer], ys: [Integer], zs: [Integer]) {
+  require ys.size == xs.size, zs.size == xs.size
+  require every i in 0..xs.size { xs[i].value() + ys[i].value() == zs[i].value() }
+  claim added(xs) + added(ys) == added(zs)
+
+  last = xs.size - 1
+  if last >= 0 { sums_add(xs[..last], ys[..last], zs[..last]) }
+}
+
+proof fn spending_adds(
+  row: [Amount],
+  weights: [Integer],
+  xs: [Integer],
+  ys: [Integer],
+  sums: [Integer],
+) {
+  require xs.size == sums.size, ys.size == sums.size
+  require every i in 0..sums.size { xs[i].value() + ys[i].value() == sums[i].value() }
+  claim spent(row, weights, values(xs), row.size) + spent(row, weights, values(ys), row.size)
+    == spent(row, weights, values(sums), row.size)
+
+  spent_is_linear(row, weights, row.size, 1, values(sums), 1, values(xs), 1, values(ys))
+}
+
+proof fn change_is_this_rounds_imports(ripple: Ripple, imports: [Amount]) {
+  claim spent(imports, ripple.judged.economy.weights, values(ripple.previous), imports.size)
+    == ripple.first_unit.value()
+      * imported_in(ripple.judged.economy, imports, ripple.demand, ripple.round)
+
+  economy = ripple.judged.economy
+  before = round_of(economy, ripple.demand, ripple.round - 1)
+  factor = if ripple.round == 0 { 0 } else { ripple.first_unit.value() }
+  spent_is_linear(
+    imports,
+    economy.weights,
+    imports.size,
+    1,
+    values(ripple.previous),
+    factor,
+    before,
+    0,
+    before,
+  )
+}
+
+proof fn so_far_is_all_rounds_imports(ripple: Ripple, imports: [Amount], earlier: [Int]) {
+  require earlier.size == ripple.demand.size
+  require every i in 0..earlier.size {
+    earlier[i] == ripple.so_far[i].value() - ripple.change[i].value()
+  }
+
+  claim spent(imports, ripple.judged.economy.weights, earlier, imports.size)
+    == ripple.first_unit.value() * ripple.judged.economy.scale.value()
+      * imported_through(ripple.judged.economy, imports, ripple.demand, ripple.round)
+
+  economy = ripple.judged.economy
+  finer = ripple.first_unit.value() * economy.scale.value()
+  imports_for_earlier(economy, imports, ripple.demand, ripple.round, finer, earlier)
+}
+
+// Importing for all the earlier rounds' production at once comes to the same as round by round.
+proof fn imports_for_earlier(
+  economy: Economy,
+  imports: [Amount],
+  demand: [Int],
+  round: Int,
+  factor: Int,
+  earlier: [Int],
+) {
+  require earlier.size == demand.size
+  require every i in 0..demand.size {
+    earlier[i] == factor * rounds_through(economy, demand, round - 1, i)
+  }
+
+  claim spent(imports, economy.weights, earlier, imports.size)
+    == factor * imported_through(economy, imports, demand, round)
+  decreases round
+
+  if round <= 0 {
+    spent_is_linear(imports, economy.weights, imports.size, 1, earlier, 0, earlier, 0, earlier)
+  } else {
+    before = range_list(0, demand.size).map(i => rounds_through(economy, demand, round - 2, i))
+    last = round_of(economy, demand, round - 1)
+    imports_for_earlier(economy, imports, demand, round - 1, 1, before)
+    spent_is_linear(
+      imports,
+      economy.weights,
+      imports.size,
+      1,
+      earlier,
+      factor * economy.scale.value(),
+      before,
+      factor,
+      last,
+    )
+  }
+}
