@@ -3,10 +3,10 @@ import big { Integer }
 import extra/tui { Frame, Run }
 import ./bar { Axis, Bar }
 import ./bars_panel { dollars }
-import ./fraction { Fraction }
+import ./fraction { Fraction, is_nearest }
 import ./grid
 import ./paint { figure, put_left, put_right, signed }
-import ./report { Cause }
+import ./report { Cause, bought_by, is_cause }
 import ./scenario { Scenario }
 import ./region
 
@@ -42,8 +42,33 @@ pub fn share(scenario: Scenario, seller: Size, buyer: Size) -> Text {
 
 // The buyers whose purchases changed, the largest change first.
 pub fn ranked_causes(scenario: Scenario, seller: Size) -> List<Cause> {
+  require seller <= scenario.size()
+  claim every cause in result {
+    is_cause(cause, scenario.ripple.value, scenario.seller_row(seller))
+  }
+
+  // Added up exactly and then rounded, their purchases are the change that the seller's bar shows.
+  claim if scenario.round() > 0 {
+    is_nearest(
+      scenario.seller_figures(seller).change.value(),
+      bought_by(result),
+      scenario.ripple.unit.value(),
+    )
+  }
+
+  proof report.causes_explain_the_imports(
+    scenario.report.imports, scenario.ripple.value, scenario.region.imports,
+  )
   var found = report.causes(scenario.ripple.value, scenario.seller_row(seller))
+  spec whole = bought_by(found)
+  prove if scenario.round() > 0 {
+    is_nearest(scenario.seller_figures(seller).change.value(), whole, scenario.ripple.unit.value())
+  } by {
+    cases seller == scenario.size()
+  }
+
   found.retain(cause => cause.bought.sign() != 0)
+  prove bought_by(found) == whole
   found.sort_with((a, b) => a.bought.top.magnitude.compare(b.bought.top.magnitude) > 0)
   found
 }

@@ -1,9 +1,9 @@
 // The figures that the screen shows for a ripple.
-import big { Integer }
+import big { Integer, power }
 import ./economy {
   Amount, Economy, added, ordered, round_of, spent, spent_is_linear, sum_of, values,
 }
-import ./fraction { Fraction, is_nearest, nearest_cents }
+import ./fraction { Fraction, is_nearest, nearest_cents, rounding_ignores_factor }
 import ./ripple { Ripple, rounds_through }
 
 part proofs/report
@@ -179,39 +179,83 @@ fn rounded(change: Integer, so_far: Integer, exact: Eventual?, unit: Integer) ->
 // `buyer` changed its production by `made` in the round before, and so its purchases by `bought`.
 pub data Cause { buyer: Size, made: Fraction, bought: Fraction }
 
+// `made` is the buyer's own change in the round before, and `bought` is that times the share of its
+// output that it spends on `row`.
+pub spec fn is_cause(cause: Cause, ripple: Ripple, row: [Amount]) -> Bool {
+  (economy, buyer, made, bought) = (ripple.judged.economy, cause.buyer, cause.made, cause.bought)
+  last = ripple.round - 1
+  buyer < row.size
+    and row.size == ripple.demand.size
+    and bought.bottom == ripple.unit
+    and if last < 0 {
+      made.top.value() == 0
+    } else {
+      made.top.value() * power(economy.scale.value(), last)
+        == round_of(economy, ripple.demand, last)[buyer] * made.bottom.value()
+    }
+    and made.bottom == bought.bottom
+    and bought.top.value() * economy.outputs[buyer].units == made.top.value() * row[buyer].units
+}
+
+// What these buyers bought between them, times the ripple's `unit`.
+pub spec fn bought_by(found: [Cause]) -> Int { found.sum(cause => cause.bought.top.value()) }
+
 // What each buyer spent in this round on `row`, which is a seller's row of the table, or imports.
 pub fn causes(ripple: Ripple, row: [Amount]) -> List<Cause> {
   require row.size == ripple.demand.size
   claim result.size == row.size
-  claim every i in 0..row.size {
-    result[i].buyer == i and result[i].bought.bottom == ripple.unit
-  }
-
-  claim result.sum(cause => cause.bought.top.value())
+  claim every i, cause in result { cause.buyer == i and is_cause(cause, ripple, row) }
+  claim bought_by(result)
     == spent(row, ripple.judged.economy.weights, values(ripple.previous), row.size)
 
-  economy = ripple.judged.economy
+  spec economy = ripple.judged.economy
   var found = List<Cause>()
-  for buyer, amount in row {
+  for buyer in 0..row.size {
     invariant found.size == buyer
+    invariant every i, cause in found { cause.buyer == i and is_cause(cause, ripple, row) }
+    invariant bought_by(found) == spent(row, economy.weights, values(ripple.previous), buyer)
 
-    invariant found.sum(cause => cause.bought.top.value())
-      == spent(row, economy.weights, values(ripple.previous), buyer)
-
-    made = ripple.previous[buyer]
-    found.push(Cause {
-      buyer,
-      made: Fraction(made.mul(economy.scale), ripple.unit),
-      bought: Fraction(economy.weights[buyer].mul(made).mul_int(amount.units), ripple.unit),
-    })
+    found.push(cause_of(ripple, row, buyer))
   }
 
   found
 }
 
+fn cause_of(ripple: Ripple, row: [Amount], buyer: Size) -> Cause {
+  require row.size == ripple.demand.size, buyer < row.size
+  claim result.buyer == buyer and is_cause(result, ripple, row)
+
+  proof previous_in_dollars(ripple, buyer)
+  (economy, made) = (ripple.judged.economy, ripple.previous[buyer])
+  Cause {
+    buyer,
+    made: Fraction(made.mul(economy.scale), ripple.unit),
+    bought: Fraction(economy.weights[buyer].mul(made).mul_int(row[buyer].units), ripple.unit),
+  }
+}
+
 pub proof fn causes_explain_the_whole_change(ripple: Ripple, seller: Size) {
   require ripple.round > 0, seller < ripple.demand.size
-  claim causes(ripple, ripple.judged.economy.purchases[seller])
-      .sum(cause => cause.bought.top.value())
+  claim bought_by(causes(ripple, ripple.judged.economy.purchases[seller]))
     == ripple.change[seller].value()
+}
+
+// Added up exactly and then rounded, the buyers' imports are the change in the Imports bar.
+pub proof fn causes_explain_the_imports(figures: Figures, ripple: Ripple, imports: [Amount]) {
+  require shows_imports(figures, ripple, imports)
+  claim is_nearest(
+    figures.change.value(),
+    spent(imports, ripple.judged.economy.weights, values(ripple.previous), imports.size),
+    ripple.unit.value(),
+  )
+
+  economy = ripple.judged.economy
+  bought = spent(imports, economy.weights, values(ripple.previous), imports.size)
+  change_is_this_rounds_imports(ripple, imports)
+  rounding_ignores_factor(
+    figures.change.value(),
+    bought,
+    ripple.unit.value(),
+    economy.scale.value(),
+  )
 }

@@ -83,10 +83,14 @@ pub fn Scenario.seller_name(self, seller: Size) -> Str {
 }
 
 pub fn Scenario.seller_row(self, seller: Size) -> [Amount] {
+  require seller <= @size()
+  claim result == if seller < @size() { @region.purchases[seller] } else { @region.imports }
+
   if seller == @size() { @region.imports } else { @region.purchases[seller] }
 }
 
 pub fn Scenario.seller_figures(self, seller: Size) -> read report.Figures {
+  require seller <= @size()
   claim if seller < @size() { shows_industry(result, @ripple.value, seller) }
   claim if seller == @size() { shows_imports(result, @ripple.value, @region.imports) }
 

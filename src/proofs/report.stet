@@ -98,3 +98,12 @@ proof fn imports_for_earlier(
     )
   }
 }
+
+proof fn previous_in_dollars(ripple: Ripple, buyer: Size) {
+  require buyer < ripple.demand.size
+  claim if ripple.round > 0 {
+    (economy, last) = (ripple.judged.economy, ripple.round - 1)
+    ripple.previous[buyer].value() * economy.scale.value() * power(economy.scale.value(), last)
+      == round_of(economy, ripple.demand, last)[buyer] * ripple.unit.value()
+  }
+}
