@@ -1,10 +1,11 @@
 // What a verdict's evidence, and a table, say about the rounds themselves. None of this runs.
 import big { Integer, power }
 import ./economy {
-  Amount, Economy, ordered, orders_are_monotone, round_of, scaling_keeps_order, spent,
+  Amount, Economy, ordered, orders_are_linear, orders_are_monotone, round_of, scaling_keeps_order,
+  spent,
 }
 import ./region { Region }
-import ./verdict { feeds_itself, leaves_surplus }
+import ./verdict { feeds_itself, is_total, leaves_surplus }
 
 // If a mix feeds itself, then after a demand for that mix no round is smaller than the first.
 pub proof fn endless_rounds_never_shrink(economy: Economy, mix: [Int], round: Int) {
@@ -73,6 +74,103 @@ proof fn bound_shrinks(scale: Int, top: Int, reach: Int, planned: Int, used: Int
   require 0 < planned <= top, used < scale * planned, reach >= 0
   require -reach * used <= change <= reach * used
   claim -reach * (scale * top - 1) * planned <= top * change <= reach * (scale * top - 1) * planned
+}
+
+// Where the rounds die away, Leontief's equation has only one solution. So a total that satisfies
+// it is the total, however it was found.
+pub proof fn there_is_only_one_total(
+  economy: Economy,
+  plan: [Int],
+  demand: [Int],
+  xs: [Int],
+  x_divisor: Int,
+  ys: [Int],
+  y_divisor: Int,
+) {
+  require leaves_surplus(economy, plan)
+  require is_total(economy, demand, xs, x_divisor), is_total(economy, demand, ys, y_divisor)
+  claim every i in 0..demand.size { y_divisor * xs[i] == x_divisor * ys[i] }
+
+  gap = range_list(0, demand.size).map(i => y_divisor * xs[i] - x_divisor * ys[i])
+  orders_are_linear(economy, 1, gap, y_divisor, xs, -x_divisor, ys)
+  nothing_makes_itself(economy, plan, gap)
+}
+
+proof fn nothing_makes_itself(economy: Economy, plan: [Int], made: [Int]) {
+  require leaves_surplus(economy, plan), made.size == plan.size
+  require every i in 0..made.size { economy.scale.value() * made[i] == ordered(economy, made, i) }
+  claim every i in 0..made.size { made[i] == 0 }
+
+  opposite = made.map(dollars => -dollars)
+  orders_are_linear(economy, 1, opposite, -1, made, 0, made)
+  enough_is_never_negative(economy, plan, made)
+  enough_is_never_negative(economy, plan, opposite)
+}
+
+// If each industry makes at least what's ordered from it, none makes less than nothing. Otherwise
+// take the one that's lowest for its part in the plan: the surplus would put its orders above it.
+proof fn enough_is_never_negative(economy: Economy, plan: [Int], made: [Int]) {
+  require leaves_surplus(economy, plan), made.size == plan.size
+  require every i in 0..made.size { economy.scale.value() * made[i] >= ordered(economy, made, i) }
+  claim every i in 0..made.size { made[i] >= 0 }
+
+  if made.size > 0 {
+    low = lowest(made, plan, made.size)
+    lowest_is_lowest(made, plan, made.size)
+    orders_are_monotone(economy, made[low], plan, plan[low], made)
+    surplus_rules_out_negative(
+      economy.scale.value(),
+      plan[low],
+      ordered(economy, plan, low),
+      made[low],
+      ordered(economy, made, low),
+    )
+    prove every i in 0..made.size { made[i] >= 0 } by {
+      prove made[low] * plan[i] <= plan[low] * made[i]
+    }
+  }
+}
+
+proof fn surplus_rules_out_negative(scale: Int, planned: Int, used: Int, made: Int, orders: Int) {
+  require planned > 0,
+    used < scale * planned,
+    orders <= scale * made,
+    made * used <= planned * orders
+  claim made >= 0
+}
+
+// Which of the first `count` industries has the lowest `made / plan`.
+spec fn lowest(made: [Int], plan: [Int], count: Int) -> Int {
+  claim 0 <= result < max(count, 1)
+
+  if count <= 1 or count > made.size or count > plan.size { return 0 }
+  (low, last) = (lowest(made, plan, count - 1), count - 1)
+  if made[low] * plan[last] <= plan[low] * made[last] { low } else { last }
+}
+
+proof fn lowest_is_lowest(made: [Int], plan: [Int], count: Int) {
+  require 0 < count <= made.size, plan.size == made.size, every i in 0..plan.size { plan[i] > 0 }
+  claim every i in 0..count {
+    low = lowest(made, plan, count)
+    made[low] * plan[i] <= plan[low] * made[i]
+  }
+
+  decreases count
+
+  if count > 1 {
+    lowest_is_lowest(made, plan, count - 1)
+    (before, low) = (lowest(made, plan, count - 1), lowest(made, plan, count))
+    prove made[low] * plan[before] <= plan[low] * made[before]
+    prove every i in 0..count - 1 { made[low] * plan[i] <= plan[low] * made[i] } by {
+      ratios_are_ordered(made[low], plan[low], made[before], plan[before], made[i], plan[i])
+    }
+  }
+}
+
+// If a/b <= c/d and c/d <= e/f, then a/b <= e/f.
+proof fn ratios_are_ordered(a: Int, b: Int, c: Int, d: Int, e: Int, f: Int) {
+  require b > 0, d > 0, f > 0, a * d <= b * c, c * f <= d * e
+  claim a * f <= b * e
 }
 
 // If a region buys less locally, as when it imports more, a rise in demand never makes more in any

@@ -5,7 +5,7 @@ import ./fraction { Fraction }
 import ./region { Region }
 import ./report { Report, is_report_of, report_of, shows_imports, shows_industry }
 import ./ripple { Ripple }
-import ./verdict { Judged }
+import ./verdict { Judged, is_multiplier }
 
 pub type Scenario {
   pub readonly region: Frozen<Region>,
@@ -64,7 +64,11 @@ pub fn Scenario.with_demand(self, industry: Size, dollars: Int) -> Scenario {
 pub fn Scenario.is_endless(self) -> Bool { @ripple.judged.verdict is :endless(_) }
 
 pub fn Scenario.multiplier(self, industry: Size) -> Fraction? {
+  require industry < @size()
   claim (result is none) == @is_endless()
+  claim if result is some(multiplier) {
+    is_multiplier(multiplier, @ripple.judged.economy, industry)
+  }
 
   :dies_away(solution) = @ripple.judged.verdict else return none
   solution.multipliers[industry]

@@ -1,7 +1,7 @@
 // Whether an economy's rounds die away, and the totals that they approach if they do. Either answer
 // comes with evidence, which is checked here against the table itself.
 import big { Integer }
-import ./economy { Economy, ordered, sum_of, values }
+import ./economy { Economy, added, ordered, sum_of, values }
 import ./elimination
 import ./fraction { Fraction }
 
@@ -30,6 +30,42 @@ pub spec fn is_total(economy: Economy, demand: [Int], total: [Int], divisor: Int
   }
 }
 
+pub spec fn one_dollar_for(industry: Int, size: Int) -> [Int] {
+  claim result.size == max(size, 0)
+  claim every i in 0..size {
+    result[i] == if i == industry { 1 } else { 0 }
+  }
+
+  range_list(0, size).map(i => if i == industry { 1 } else { 0 })
+}
+
+// `total` is what $1 of final demand for `industry` leads to, and `multiplier` is its sum.
+pub spec fn is_sum_for_one_dollar(
+  multiplier: Fraction,
+  economy: Economy,
+  industry: Int,
+  total: [Integer],
+) -> Bool {
+  is_total(
+    economy,
+    one_dollar_for(industry, economy.outputs.size),
+    values(total),
+    multiplier.bottom.value(),
+  ) and multiplier.top.value() == added(total)
+}
+
+// The equation has only one solution, as src/meaning.stet proves, so only one number fits.
+pub spec fn is_multiplier(multiplier: Fraction, economy: Economy, industry: Int) -> Bool {
+  any total: List<Integer> { is_sum_for_one_dollar(multiplier, economy, industry, total) }
+}
+
+pub spec fn has_multipliers(solution: Solution, economy: Economy) -> Bool {
+  solution.multipliers.size == economy.outputs.size
+    and every i, multiplier in solution.multipliers {
+      is_multiplier(multiplier, economy, i) and multiplier.bottom == solution.divisor
+    }
+}
+
 // Multipliers and totals can only be had from a Solution, so an endless economy has none to show.
 pub type Verdict = dies_away(Solution) | endless(mix: List<Integer>)
 
@@ -49,6 +85,7 @@ pub type Judged { pub readonly economy: Economy, pub readonly verdict: Verdict }
     :dies_away(solution) => leaves_surplus(@economy, values(solution.plan))
     :endless(mix) => feeds_itself(@economy, values(mix))
   }
+  claim if @verdict is :dies_away(solution) { has_multipliers(solution, @economy) }
 
 pub fn judge(take economy: Economy) -> Judged {
   claim result.economy == economy
@@ -77,19 +114,30 @@ fn solution_of(
   take inverse: List<List<Integer>>,
   take divisor: Integer,
 ) -> Solution {
-  claim leaves_surplus(economy, values(result.plan))
+  claim leaves_surplus(economy, values(result.plan)) and has_multipliers(result, economy)
 
   if divisor.sign() <= 0 { panic("every pivot was positive") }
   size = economy.size()
   plan = solve(economy, inverse, divisor, List.filled(size, 1))
   check_leaves_surplus(economy, plan)
 
-  multipliers = List.filled_by(size, industry => {
-    one_dollar = List.filled_by(size, i => if i == industry { 1 } else { 0 })
-    Fraction(sum_of(solve(economy, inverse, divisor, one_dollar)), divisor)
-  })
-
+  multipliers = List.filled_by(size, industry => multiplier_of(economy, inverse, divisor, industry))
   Solution { inverse, divisor, plan, multipliers }
+}
+
+fn multiplier_of(
+  economy: Economy,
+  inverse: [List<Integer>],
+  divisor: Integer,
+  industry: Size,
+) -> Fraction {
+  claim is_multiplier(result, economy, industry) and result.bottom == divisor
+
+  one_dollar = List.filled_by(economy.size(), i => if i == industry { 1 } else { 0 })
+  total = solve(economy, inverse, divisor, one_dollar)
+  multiplier = Fraction(sum_of(total), divisor)
+  prove is_sum_for_one_dollar(multiplier, economy, industry, total)
+  multiplier
 }
 
 fn solve(
