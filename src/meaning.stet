@@ -96,7 +96,7 @@ pub proof fn there_is_only_one_total(
   nothing_makes_itself(economy, plan, gap)
 }
 
-proof fn nothing_makes_itself(economy: Economy, plan: [Int], made: [Int]) {
+pub proof fn nothing_makes_itself(economy: Economy, plan: [Int], made: [Int]) {
   require leaves_surplus(economy, plan), made.size == plan.size
   require every i in 0..made.size { economy.scale.value() * made[i] == ordered(economy, made, i) }
   claim every i in 0..made.size { made[i] == 0 }
@@ -109,7 +109,7 @@ proof fn nothing_makes_itself(economy: Economy, plan: [Int], made: [Int]) {
 
 // If each industry makes at least what's ordered from it, none makes less than nothing. Otherwise
 // take the one that's lowest for its part in the plan: the surplus would put its orders above it.
-proof fn enough_is_never_negative(economy: Economy, plan: [Int], made: [Int]) {
+pub proof fn enough_is_never_negative(economy: Economy, plan: [Int], made: [Int]) {
   require leaves_surplus(economy, plan), made.size == plan.size
   require every i in 0..made.size { economy.scale.value() * made[i] >= ordered(economy, made, i) }
   claim every i in 0..made.size { made[i] >= 0 }
