@@ -7,6 +7,9 @@ import ./fraction { Fraction }
 pub const imports_name = "Imports"
 pub const output_name = "Total output"
 
+// The least amount that's too large, in millionths.
+const trillion = 1_000_000_000_000_000_000
+
 // `purchases[seller][buyer]` is bought inside the region, and `imports[buyer]` outside it, in order
 // to make `outputs[buyer]`.
 pub type Region {
@@ -52,10 +55,32 @@ pub proof fn imports_never_return(a: Region, b: Region) {
   claim a.economy() == b.economy()
 }
 
+// All that `buyer` spends on goods, inside the region and outside it, in millionths.
+spec fn Region.spending(self, buyer: Int) -> Int {
+  if not 0 <= buyer < @imports.size { return 0 }
+  @purchases.sum(row => units_at(row, buyer)) + @imports[buyer].units
+}
+
+spec fn units_at(row: [Amount], buyer: Int) -> Int {
+  if 0 <= buyer < row.size { row[buyer].units } else { 0 }
+}
+
 // What's left of `buyer`'s output for wages and profit. It's negative if the industry makes a loss.
 pub fn Region.value_added(self, buyer: Size) -> Fraction {
+  require buyer < @size()
+  claim result.top.value() == @outputs[buyer].units - @spending(buyer)
+  claim result.bottom.value() == 1_000_000
+
   var left = Integer.from_int(@outputs[buyer].units - @imports[buyer].units)
-  for row in @purchases { left = left.sub_int(row[buyer].units) }
+  for at, row in @purchases {
+    invariant left.value()
+      == @outputs[buyer].units
+        - @imports[buyer].units
+        - @purchases[..at].sum(each => units_at(each, buyer))
+
+    left = left.sub_int(row[buyer].units)
+  }
+
   Fraction(left, Integer.from_int(Money(1).units))
 }
 
@@ -73,10 +98,32 @@ pub fn Region.amount(self, cell: Cell) -> Amount {
   if cell.row == @size() { @imports[cell.buyer] } else { @outputs[cell.buyer] }
 }
 
+// The table is as it was `before`, apart from its amounts in these two cells.
+spec fn Region.differs_only_at(self, before: Region, first: Cell, second: Cell) -> Bool {
+  size = @names.size
+  @title == before.title and @names == before.names and every buyer in 0..size {
+    (every seller in 0..size {
+      first.is_at(seller, buyer)
+        or second.is_at(seller, buyer)
+        or @purchases[seller][buyer] == before.purchases[seller][buyer]
+    })
+      and (first.is_at(size, buyer)
+        or second.is_at(size, buyer)
+        or @imports[buyer] == before.imports[buyer])
+      and (first.is_at(size + 1, buyer)
+        or second.is_at(size + 1, buyer)
+        or @outputs[buyer] == before.outputs[buyer])
+  }
+}
+
+spec fn Cell.is_at(self, row: Int, buyer: Int) -> Bool { @row == row and @buyer == buyer }
+
 pub fn Region.set(edit self, cell: Cell, amount: Amount) {
   require cell.row <= @size() + 1, cell.buyer < @size()
   claim @names == old @names
+  claim fails == (cell.row == @size() + 1 and amount == 0)
   claim if succeeds { @amount(cell) == amount } else { self == old self }
+  claim @differs_only_at(old self, cell, cell)
   claim if cell.row == @size() { @purchases == old @purchases and @outputs == old @outputs }
 
   if cell.row < @size() {
@@ -93,6 +140,14 @@ pub fn Region.step(self, buyer: Size) -> Money { Money.units(max(@outputs[buyer]
 
 // Moves a purchase a step up or down, stopping at 0.
 pub fn Region.nudge(edit self, cell: Cell, is_up: Bool) {
+  require cell.row <= @size(), cell.buyer < @size()
+  spec was = (old self).amount(cell).units
+  spec one_step = (old self).step(cell.buyer).units
+  spec wanted = if is_up { was + one_step } else { max(was - one_step, 0) }
+  claim fails == (wanted >= trillion)
+  claim if succeeds { @amount(cell).units == wanted } else { self == old self }
+  claim @differs_only_at(old self, cell, cell)
+
   (amount, step) = (@amount(cell), @step(cell.buyer))
   @set(cell, checked(if is_up { amount + step } else { amount - min(amount, step) }))
 }
@@ -101,9 +156,22 @@ pub fn Region.nudge(edit self, cell: Cell, is_up: Bool) {
 pub fn Region.change_source(edit self, cell: Cell, to_imports: Bool) {
   require cell.row < @size(), cell.buyer < @size()
 
+  spec was_local = (old @purchases)[cell.row][cell.buyer].units
+  spec was_imported = (old @imports)[cell.buyer].units
+  spec source = if to_imports { was_local } else { was_imported }
+  spec destination = if to_imports { was_imported } else { was_local }
+  spec amount = min(source, (old self).step(cell.buyer).units)
+  claim fails == (destination + amount >= trillion)
+  claim if fails {
+    self == old self
+  } else {
+    @imports[cell.buyer].units == was_imported + (if to_imports { amount } else { -amount })
+  }
+
   // The buyer spends as much as before.
   claim @purchases[cell.row][cell.buyer] + @imports[cell.buyer]
     == (old @purchases)[cell.row][cell.buyer] + (old @imports)[cell.buyer]
+  claim @differs_only_at(old self, cell, Cell { row: @size(), buyer: cell.buyer })
 
   (local, imported, step) =
     (@purchases[cell.row][cell.buyer], @imports[cell.buyer], @step(cell.buyer))
@@ -122,6 +190,10 @@ fn checked(money: Money) -> Amount {
 // The new industry makes 100, and neither buys nor sells anything yet.
 pub fn Region.add_industry(edit self, take name: Text) {
   claim @size() == (old self).size() + 1
+  claim @title == old @title and @names == old @names + [name]
+  claim @imports == old @imports + [0] and @outputs == old @outputs + [100]
+  claim every seller, row in old @purchases { @purchases[seller] == row + [0] }
+  claim every amount in @purchases[@size() - 1] { amount == 0 }
 
   @names.push(name)
   @purchases = @purchases.map(row => row + [0])
@@ -130,14 +202,54 @@ pub fn Region.add_industry(edit self, take name: Text) {
   @outputs.push(100)
 }
 
+// Where the industry that's now at `at` was before `removed` was taken out.
+spec fn former(at: Int, removed: Int) -> Int {
+  if at < removed { at } else { at + 1 }
+}
+
 // Its customers still need what it sold them, so they import that instead.
 pub fn Region.remove_industry(edit self, industry: Size) {
   require industry < @size()
   claim if succeeds { @size() == (old self).size() - 1 } else { self == old self }
+  spec before = old self
+  claim fails
+    == (before.size() == 1 or any buyer in 0..before.size() {
+      buyer != industry
+        and before.imports[buyer].units + before.purchases[industry][buyer].units >= trillion
+    })
+
+  claim if succeeds {
+    @title == before.title
+      and @names == before.names.without(industry)
+      and @outputs == before.outputs.without(industry)
+  }
+
+  claim if succeeds {
+    every seller in 0..@size() {
+      @purchases[seller] == before.purchases[former(seller, industry)].without(industry)
+    }
+  }
+
+  claim if succeeds {
+    every buyer in 0..@size() {
+      was_at = former(buyer, industry)
+      @imports[buyer] == before.imports[was_at] + before.purchases[industry][was_at]
+    }
+  }
+
+  // No money appears or vanishes: each industry that's left spends as much as before.
+  claim if succeeds {
+    every buyer in 0..@size() { @spending(buyer) == before.spending(former(buyer, industry)) }
+  }
 
   if @size() == 1 { fail Refusal.last_industry }
   var imports = List<Amount>()
   for buyer, sold in @purchases[industry] {
+    invariant imports.size == if buyer <= industry { buyer } else { buyer - 1 }
+    invariant every i in 0..imports.size {
+      imports[i] == @imports[former(i, industry)] + @purchases[industry][former(i, industry)]
+    }
+
     if buyer != industry { imports.push(checked(@imports[buyer] + sold)) }
   }
 
@@ -156,7 +268,12 @@ pub fn without<T: Copy>(items: [T], at: Size) -> List<T> {
   kept
 }
 
-pub fn Region.rename(edit self, industry: Size, take name: Text) { @names[industry] = name }
+pub fn Region.rename(edit self, industry: Size, take name: Text) {
+  require industry < @size()
+  claim self == Region { ..old self, names: (old @names).with_item_at(industry, name) }
+
+  @names[industry] = name
+}
 
 pub fn is_same_name(a: Str, b: Str) -> Bool { unicode.name_key(a) == unicode.name_key(b) }
 
