@@ -48,6 +48,10 @@ pub type App {
   claim @current.round() == @other.round()
   claim @selected <= @current.size()
   claim @cursor.row <= @current.size() + 1 and @cursor.buyer < @current.size()
+  // Whatever the user does, the scenario that isn't picked afterwards keeps its table and demand.
+  claim every method {
+    @other.is_set_up_as(if @side == old @side { old @other } else { old @current })
+  }
 
 pub fn App.new(take a: Region, take b: Region) -> App {
   demand = opening_demand_for(a)
@@ -74,7 +78,7 @@ pub fn App.scenarios(self) -> [Scenario; 2] {
 
 // The selection stays with the same industry, if the other scenario has it.
 pub fn App.switch_scenario(edit self) {
-  claim @current == old @other and @other == old @current
+  claim @current == old @other and @other == old @current and @side == 1 - old @side
 
   same = if @selected == @current.size() {
     @other.size()
@@ -90,6 +94,8 @@ pub fn App.switch_scenario(edit self) {
 
 // Makes the other scenario a copy of this one, and goes to it.
 pub fn App.duplicate_scenario(edit self) {
+  claim @current == old @current and @other == old @current
+
   @switch_scenario()
   @change_scenario(@other)
   @notice = "This scenario is now a copy of the other. Change it, then press c to compare."
@@ -132,12 +138,14 @@ pub fn App.open_dialog(edit self, dialog: Dialog, take typed: Text = "") {
 pub fn App.close_dialog(edit self) { @open_dialog(:closed) }
 
 pub fn App.go_to_round(edit self, round: Size) {
+  claim @round() == round and @current.is_set_up_as(old @current)
+
   @is_playing = false
   @show_round(round)
 }
 
 fn App.show_round(edit self, round: Size) {
-  claim @round() == round
+  claim @round() == round and @current.is_set_up_as(old @current)
 
   (@current, @other) = (@current.at_round(round), @other.at_round(round))
 }

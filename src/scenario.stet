@@ -41,10 +41,13 @@ pub fn Scenario.size(self) -> Size { @region.size() }
 
 pub fn Scenario.round(self) -> Size { @ripple.round }
 
+// It has the same table and the same change in demand, though it may be in another round.
+pub spec fn Scenario.is_set_up_as(self, other: Scenario) -> Bool {
+  @region == other.region and @ripple.demand == other.ripple.demand
+}
+
 pub fn Scenario.at_round(self, round: Size) -> Scenario {
-  claim result.region == @region
-    and result.ripple.demand == @ripple.demand
-    and result.round() == round
+  claim result.is_set_up_as(self) and result.round() == round
 
   if round == @round() { return self }
   if round == @round() + 1 { return assemble(@region, (copy @ripple.value).next()) }
