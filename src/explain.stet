@@ -1,14 +1,18 @@
 // A scenario's verdict, in words.
 import big { Integer }
-import ./economy { sum_of }
-import ./fraction { Fraction }
+import ./economy { Economy, added, ordered, sum_of, values }
+import ./fraction { is_nearest, nearest_cents }
 import ./paint { figure }
 import ./scenario { Scenario }
+import ./verdict as verdicts { feeds_itself }
 
 const most_names = 4
 
 pub fn verdict(scenario: Scenario, selected: Size) -> Text {
-  if scenario.ripple.judged.verdict is :endless(mix) { return why_endless(scenario, mix) }
+  if scenario.ripple.judged.verdict is :endless(mix) {
+    return why_endless(scenario, loop_of(scenario.ripple.judged.economy, mix))
+  }
+
   if selected == scenario.size() {
     return "The rounds die away. Imports leave the region, and start no further round."
   }
@@ -18,17 +22,47 @@ pub fn verdict(scenario: Scenario, selected: Size) -> Text {
   "The rounds die away. $1 of demand for {name} makes ${figure(multiplier.cents())} locally in all."
 }
 
-fn why_endless(scenario: Scenario, mix: [Integer]) -> Text {
-  economy = scenario.ripple.judged.economy
+// Making $100 of a mix of the members' goods takes `needed` cents of those same goods.
+data Loop { members: List<Size>, needed: Integer }
+
+// What making `mix` orders from those of the first `count` industries that are in it, times
+// `scale`.
+spec fn used_up(economy: Economy, mix: [Int], count: Int) -> Int {
+  if count <= 0 or count > mix.size { return 0 }
+  last = count - 1
+  used_up(economy, mix, last) + if mix[last] > 0 { ordered(economy, mix, last) } else { 0 }
+}
+
+fn loop_of(economy: Economy, mix: [Integer]) -> Loop {
+  proved require feeds_itself(economy, values(mix))
+  claim every i in 0..mix.size { result.members.has(i) == (mix[i].value() > 0) }
+  claim is_nearest(
+    result.needed.value(),
+    100 * used_up(economy, values(mix), mix.size),
+    added(mix) * economy.scale.value(),
+  )
+
+  // The explanation never blames a loop that takes less than it makes.
+  claim result.needed.value() >= 100 * 100
+
   orders = economy.orders(mix)
-  var names = List<Text>(), used = Integer.from_int(0)
+  var members = List<Size>(), used = Integer.from_int(0)
   for i, made in mix {
+    invariant every j in 0..mix.size { members.has(j) == (j < i and mix[j].value() > 0) }
+    invariant used.value() == used_up(economy, values(mix), i)
+    invariant used.value() >= added(mix[..i]) * economy.scale.value()
+
     if made.is_zero() { continue }
-    names.push(scenario.region.names[i])
+    members.push(i)
     used = used.add(orders[i])
   }
 
-  needed = figure(Fraction(used.mul_int(100), sum_of(mix).mul(economy.scale)).cents())
+  Loop { members, needed: nearest_cents(used.mul_int(100), sum_of(mix).mul(economy.scale)) }
+}
+
+fn why_endless(scenario: Scenario, found: Loop) -> Text {
+  names = found.members.map(member => scenario.region.names[member])
+  needed = figure(found.needed)
   cause = if names.size == 1 {
     "{names[0]} uses up ${needed} of its own output for each $100 that it makes"
   } else {

@@ -1,6 +1,7 @@
 // Generated economies for the tests. The numbers are small, so that many tables have industries
 // that don't trade with each other, and many fall exactly on the edge of dying away.
 import ./economy { Amount, Economy, Output }
+import ./region { Region }
 
 pub type Purchase = Int where 0 <= it <= 4
 pub type Made = Int where 1 <= it <= 12
@@ -21,6 +22,18 @@ pub fn MadeUp.economy(self) -> Economy {
       i => List.filled_by(@size, j => Amount.units(@purchases[i][j] * 1_000_000)),
     ),
     List.filled_by(@size, j => Output.units(@outputs[j] * 1_000_000)),
+  )
+}
+
+// Each industry imports 1, so they spend different shares of their outputs on that.
+pub fn MadeUp.region(self, names: [Text]) -> Region {
+  economy = @economy()
+  Region(
+    "Made up",
+    names[..@size],
+    economy.purchases,
+    List<Amount>.filled(@size, 1),
+    economy.outputs,
   )
 }
 
