@@ -21,6 +21,15 @@ type Block = production | drivers
 // A block's heading and titles, and its rows for the region's sum and for imports.
 const extra_rows = 4
 
+// So that the columns don't shift from round to round while the figures are of the usual size.
+const least_cell_width = 6
+
+// Names give way to wide figures, but only down to this.
+const least_name_width = 7
+
+// The line that divides a side from what's on its left, and a space on its right.
+const side_margin = 2
+
 // `selected` is a seller in `scenarios[side]`.
 pub fn show(scenarios: [Scenario; 2], side: Size, selected: Size) {
   rows = industry_rows(scenarios, side, selected)
@@ -112,8 +121,11 @@ fn draw(
   shown = paint.window(industries.size, at, frame.rows - 2 - footer.size)
   rows = industries[shown.first..shown.end] + footer
   differences = rows.map(row => difference(block, scenarios, row))
-  name_width = paint.name_width(industries.map(row => row.name), frame.columns) + 1
   difference_width = max(paint.widest(differences), 7) + 1
+  widths = cell_widths(block, scenarios, rows)
+  spare = frame.columns - difference_width - 2 * (widths.sum() + side_margin)
+  wanted = paint.name_width(industries.map(row => row.name), frame.columns) + 1
+  name_width = spare.clamp(least_name_width, wanted)
   half = max((frame.columns - name_width - difference_width) / 2, 0)
 
   paint.heading(edit frame, if block == :production { "Round {scenarios[0].round()}" } else { "" })
@@ -138,11 +150,6 @@ fn draw(
 
   // Both sides share one scale, or equal bars could stand for different amounts.
   extent = axis_figures(scenarios[0]) + axis_figures(scenarios[1])
-  widest_cell = paint.widest(
-    rows.flat_map(
-      row => cells(block, scenarios[0], row.places[0]) + cells(block, scenarios[1], row.places[1])
-    )
-  )
   for at_side, scenario in scenarios {
     var column = Frame.new((half, frame.rows))
     column.put(0, 0, "─".repeat(half), paint.muted)
@@ -151,9 +158,21 @@ fn draw(
       column.put(0, 0, title, if at_side == side { paint.chosen } else { paint.strong })
     }
 
-    draw_side(edit column, block, scenario, at_side, rows, max(widest_cell, 6) + 1, extent)
+    draw_side(edit column, block, scenario, at_side, rows, widths, extent)
     frame.put_frame(name_width + at_side * half, 0, column)
   }
+}
+
+// Each of a side's columns is as wide as it needs to be on either side, with a space before it.
+fn cell_widths(block: Block, scenarios: [Scenario; 2], rows: [Row]) -> List<Int> {
+  lines = rows.flat_map(row => [
+    cells(block, scenarios[0], row.places[0]),
+    cells(block, scenarios[1], row.places[1]),
+  ])
+  List.filled_by(
+    titles(block).size,
+    i => max(paint.widest(lines.map(line => line[i])), least_cell_width) + 1,
+  )
 }
 
 pub fn side_letter(side: Size) -> Str {
@@ -170,39 +189,33 @@ fn draw_side(
   scenario: Scenario,
   side: Size,
   rows: [Row],
-  cell_width: Int,
+  widths: [Int],
   extent: [Integer],
 ) {
-  width = frame.columns - 2
-  axis = Axis(extent, max(width - 2 * cell_width - 1, 0))
-  put_cells(edit frame, 1, width, cell_width, titles(block), paint.muted)
+  spare = max(frame.columns - side_margin - widths.sum(), 0)
+  axis = Axis(extent, max(spare - 1, 0))
+  put_cells(edit frame, 1, widths, spare, titles(block), paint.muted)
   for i, row in rows {
     place = row.places[side]
     if block == :production and place is :seller(seller) {
       axis.draw(
         edit frame,
-        cell_width + 2,
+        widths[0] + 2,
         i + 2,
         bar_of(scenario.seller_figures(seller), seller == scenario.size()),
       )
     }
 
-    put_cells(edit frame, i + 2, width, cell_width, cells(block, scenario, place), style_of(row))
+    put_cells(edit frame, i + 2, widths, spare, cells(block, scenario, place), style_of(row))
   }
 }
 
-// Spreads the cells evenly, after a line that divides this side from what's on its left.
-fn put_cells(edit frame: Frame, y: Int, width: Int, cell_width: Int, texts: [Text], style: Style) {
+// Shares the `spare` room out between the cells, so that none of them covers another.
+fn put_cells(edit frame: Frame, y: Int, widths: [Int], spare: Int, texts: [Text], style: Style) {
   frame.put(0, y, "│", paint.muted)
   for i, text in texts {
-    put_right(
-      edit frame,
-      1 + i * max(width - cell_width, 0) / (texts.size - 1),
-      y,
-      cell_width,
-      text,
-      style,
-    )
+    x = 1 + widths[..i].sum() + i * spare / (texts.size - 1)
+    put_right(edit frame, x, y, widths[i], text, style)
   }
 }
 

@@ -1,4 +1,7 @@
-import ./player { Player, down, right }
+import ./economy { Amount }
+import ./made_up { MadeUp }
+import ./player { Player, down, right, without_bars }
+import ./region { Region }
 
 test "the same demand makes less where the lumber is imported" {
   var user = Player()
@@ -39,4 +42,133 @@ test "an endless side has no totals, no multipliers and no differences" {
   expect user.line("Saloons").starts_with("Saloons 100.00 n/a 100.00 100.")
   expect user.line("All local").ends_with(" n/a")
   expect screen.contains("Saloons │ +100 +100.00 n/a │ +100 +100.00 1.")
+}
+
+test "a wide figure doesn't cover the last digit of the demand beside it" {
+  var user = Player()
+  screen = user.press("c{">".repeat(9)}")
+  expect screen.contains("Construction │ +1000 +1000.00 1.96 │ +100 +100.00 1.44 -0.52")
+  expect screen.contains("Industry │ Demand Round Mult. │ Demand Round Mult. B − A")
+}
+
+// B lists its industries in another order and another case, and may lack some of A's.
+const a_names: List<Text> = ["Ale", "Bread", "Coal", "Dye", "Eggs"]
+const b_names: List<Text> = ["COAL", "ale", "Flax", "Eggs", "Bread"]
+
+type Round = Int where 0 <= it <= 12
+type Columns = Int where 80 <= it <= 130
+
+// One side's cells in a row, and the cents that are compared.
+data Half { text: Text, cents: Integer? }
+
+fn production_half(figures: Figures) -> Half {
+  total = figures.eventual?.total
+  Half {
+    text: "{figure(figures.so_far)} {total.map(cents => figure(cents)) else "n/a"}",
+    cents: total,
+  }
+}
+
+fn drivers_half(scenario: Scenario, i: Size) -> Half {
+  demand = scenario.ripple.demand[i]
+  asked = if demand == 0 { "·" } else if demand > 0 { "+{demand}" } else { "{demand}" }
+  change = signed(scenario.report.industries[i].change)
+  multiplier = scenario.multiplier(i)?.cents()
+  Half {
+    text: "{asked} {change} {multiplier.map(cents => figure(cents)) else "n/a"}",
+    cents: multiplier,
+  }
+}
+
+fn plain_line(name: Str, a: Half?, b: Half?, blank: Str) -> Text {
+  more = match (a, b) {
+    (some(Half { cents: some(x), .. }), some(Half { cents: some(y), .. })) => signed(y.sub(x))
+    (some(_), some(_)) => "n/a"
+    else => "–"
+  }
+
+  "{name} {a.map(half => half.text) else blank} {b.map(half => half.text) else blank} {more}"
+}
+
+// The lines of both blocks that have figures, from the reports, which are proved.
+fn plain_lines(a: Scenario, b: Scenario) -> List<Text> {
+  only_in_b =
+    b.region.names.filter(name => not a.region.names.any(each => each.equals_no_case_ascii(name)))
+  var production = List<Text>(), drivers = List<Text>()
+  for name in a.region.names + only_in_b {
+    in_a = a.region.names.find_where(each => each.equals_no_case_ascii(name))
+    in_b = b.region.names.find_where(each => each.equals_no_case_ascii(name))
+    made_in_a = in_a.map(i => production_half(a.report.industries[i]))
+    made_in_b = in_b.map(i => production_half(b.report.industries[i]))
+    production.push(plain_line(name, made_in_a, made_in_b, "– –"))
+    drivers.push(
+      plain_line(
+        name,
+        in_a.map(i => drivers_half(a, i)),
+        in_b.map(i => drivers_half(b, i)),
+        "– – –",
+      )
+    )
+  }
+
+  local =
+    plain_line("All local", production_half(a.report.local), production_half(b.report.local), "")
+  imports =
+    plain_line("Imports", production_half(a.report.imports), production_half(b.report.imports), "")
+  production + [local, imports] + drivers
+}
+
+fn plain_summary(a: Scenario, b: Scenario) -> Text? {
+  more = (try b.report.local.eventual).total.sub((try a.report.local.eventual).total)
+  amount = match more.sign() {
+    0 => "as much as"
+    1 => "${figure(more)} more than"
+    else => "${figure(more.neg())} less than"
+  }
+
+  "The rounds die away in both. In the end, B makes {amount} A locally."
+}
+
+fn expect_plain_page(a: Scenario, b: Scenario, columns: Int, side: Size) {
+  var session = ui.Session.new((columns, 40))
+  frame = session.render((edit provider) => with ui.View = edit provider { show([a, b], side, 0) })
+
+  lines = frame.text().lines().map(line => without_bars(line))
+  labels = a_names + b_names + ["All local", "Imports"]
+  rows = lines.filter(
+    line => labels.any(label => line.starts_with("{label} ")) and not line.contains(" of ")
+  )
+  expect rows == plain_lines(a, b)
+
+  // The summary is last, and may be wrapped.
+  start = lines.find_where(line => line.contains("in both"))
+  expect start.map(at => lines[at..].filter(line => not line.is_empty()).join(" "))
+    == plain_summary(a, b)
+  expect lines.any(line => line.starts_with("A: The rounds never")) == a.is_endless()
+  expect lines.any(line => line.starts_with("B: The rounds never")) == b.is_endless()
+}
+
+test "every figure and difference belongs to its own industry and side" (
+  first: MadeUp,
+  second: MadeUp,
+  round: Round,
+  columns: Columns,
+  is_b_picked: Bool,
+) {
+  a = Scenario(first.region(a_names), first.demand(), round)
+  b = Scenario(second.region(b_names), second.demand(), round)
+  expect_plain_page(a, b, columns, if is_b_picked { 1 } else { 0 })
+}
+
+test "figures of every width are whole on a standard screen" {
+  zeros = each(0..12)
+  bought = Amount.units(10.pow(zeros) * 1_000_000)
+  a = Scenario(Region("A", ["Ale", "Bread"], [[0, 0], [bought, 0]], [1, 1], [1, 1]), [-9990, 10], 1)
+  b = Scenario(
+    Region("B", ["Bread", "ale"], [[0, 1], [0, 0]], [bought, 0], [1, 2]),
+    [99_990, 10],
+    1,
+  )
+  expect_plain_page(a, b, 80, 0)
+  expect_plain_page(b, a, 80, 0)
 }
