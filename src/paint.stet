@@ -39,8 +39,15 @@ pub fn put_left(edit frame: Frame, x: Int, y: Int, width: Int, text: Str, style:
   }
 }
 
+// Part of a figure would read as another number, so one that the frame's edge would cut is left
+// out.
 pub fn put_right(edit frame: Frame, x: Int, y: Int, width: Int, text: Str, style: Style) {
-  frame.put(x, y, unicode.pad_start(text, width), style)
+  end = x + width
+  if text.is_empty() or (end <= frame.columns and end >= unicode.display_width(text)) {
+    frame.put(x, y, unicode.pad_start(text, width), style)
+  } else if x + 1 < frame.columns {
+    frame.put(min(end, frame.columns) - 1, y, "…", style)
+  }
 }
 
 // Room for these names and "All local" after the selection's mark, without crowding out the

@@ -68,3 +68,19 @@ test "a rise and a fall can cancel exactly, leaving no bar at all" {
   _ = player.press("{down}<{right}")
   expect player.line("Left") == "Left +100 -100.00 0.00 n/a n/a n/a"
 }
+
+fn numbers_in(screen: Str) -> List<Text> {
+  words = screen.replace("▸", " ").words()
+  words.filter(word => word.to_float() is not none).map(word => copy word)
+}
+
+test "a narrow screen never shows just part of a figure" {
+  keys = "{">".repeat(11)}{down}{right}{right}{each("r", "c", "t123456.789\r")}"
+  var wide = Player(size: (200, 40)), narrow = Player(size: (80, 40))
+  whole = numbers_in(wide.press(keys))
+  _ = narrow.press(keys)
+  for columns in 12..=80 {
+    narrow.session.resize((columns, 40))
+    expect numbers_in(narrow.press("")).filter(number => not whole.has(number)) == []
+  }
+}
