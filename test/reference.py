@@ -5,66 +5,15 @@ The large table has 71 industries, as a national summary table does, and outputs
 factors to speak of, which is the worst case for exact arithmetic.
 """
 import decimal
-import fcntl
-import os
-import pty
 import random
-import re
-import select
-import struct
-import subprocess
-import termios
+import sys
 import time
 from decimal import Decimal
 
+sys.dont_write_bytecode = True
+from terminal import Terminal
+
 decimal.getcontext().prec = 80
-COLUMNS, ROWS = 120, 150
-END_OF_FRAME = b"\x1b[?2026l"
-
-
-class Terminal:
-    """Understands just the escape codes that move the cursor and erase."""
-
-    def __init__(self, path):
-        self.keyboard, far_end = pty.openpty()
-        fcntl.ioctl(far_end, termios.TIOCSWINSZ, struct.pack("4H", ROWS, COLUMNS, 0, 0))
-        self.program = subprocess.Popen([os.environ["PROGRAM"], path], stdin=far_end, stdout=far_end)
-        os.close(far_end)
-        self.cells = [[" "] * COLUMNS for _ in range(ROWS)]
-        self.row = self.column = 0
-        self.unread = b""
-
-    def draw(self, text):
-        for numbers, code, char in re.findall(r"\x1b\[([?\d;]*)([A-Za-z])|(.)", text):
-            if code == "H":
-                self.row, self.column = (int(n) - 1 for n in numbers.split(";"))
-            elif code == "K":
-                start = 0 if numbers == "2" else self.column
-                self.cells[self.row][start:] = " " * (COLUMNS - start)
-            elif char:
-                self.cells[self.row][self.column] = char
-                self.column += 1
-
-    def press(self, keys, until):
-        """Returns the screen's lines, without their bars, once one of them has `until`."""
-        os.write(self.keyboard, keys.encode())
-        while True:
-            assert select.select([self.keyboard], [], [], 60)[0], f"it never showed {until}"
-            self.unread += os.read(self.keyboard, 65536)
-            frames, _, self.unread = self.unread.rpartition(END_OF_FRAME)
-            self.draw(frames.decode())
-            lines = [re.sub("[▀-▟▸]", " ", "".join(row)) for row in self.cells]
-            if any(until in line for line in lines):
-                return lines
-
-    def quit(self):
-        os.write(self.keyboard, b"q")
-        try:
-            while os.read(self.keyboard, 65536):
-                pass
-        except OSError:
-            pass  # On Linux, this is how a read says that the program has closed the terminal.
-        assert self.program.wait() == 0
 
 
 def check(size, last_round):
@@ -86,7 +35,7 @@ def check(size, last_round):
         multipliers = [1 + sum(multipliers[i] * shares[i][j] for i in range(size)) for j in range(size)]
 
     started = time.monotonic()
-    terminal = Terminal("table.csv")
+    terminal = Terminal("table.csv", rows=150)
     try:
         terminal.press("", until="Round 0")
         lines = terminal.press("\x1b[B<<<", until="-300.00")
