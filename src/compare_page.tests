@@ -1,6 +1,7 @@
+import ./app { App }
 import ./economy { Amount }
 import ./made_up { MadeUp }
-import ./player { Player, down, right, without_bars }
+import ./player { Player, bar_cells, cents_in, down, plain_bar_cells, right, without_bars }
 import ./region { Region }
 
 test "the same demand makes less where the lumber is imported" {
@@ -171,4 +172,28 @@ test "figures of every width are whole on a standard screen" {
   )
   expect_plain_page(a, b, 80, 0)
   expect_plain_page(b, a, 80, 0)
+}
+
+test "both sides' bars are drawn on one scale, which the longer side fills" {
+  var user = Player()
+  screen = user.press("c{right}{each(">", "s>")}")
+  rows = screen.lines()[3..11].filter(line => not line.contains("All local"))
+  var bars = List<(Int, Int)>(), sellers = List<Figures>()
+  for side, scenario in user.app.scenarios() {
+    bars.append(rows.map(row => bar_cells(row.split_text("│").get(side + 1) else "")))
+    sellers.append(scenario.report.industries + [scenario.report.imports])
+  }
+
+  totals = sellers.map(figures => cents_in(figures.eventual?.total else panic("it dies away")))
+  room = 11  // What each side has between its two figures, on 80 columns.
+  expect bars == sellers.map(figures => plain_bar_cells(figures, totals.max() else 0, room))
+}
+
+test "the selection is in the picked scenario, and stays with its industry" {
+  a = Region("A", ["Ale", "Bread", "Coal"], [[0, 0, 0], [0, 0, 0], [0, 0, 0]], [0, 0, 0], [1, 1, 1])
+  b = Region("B", ["COAL", "ale"], [[0, 0], [0, 0]], [0, 0], [1, 1])
+  var user = Player { app: App(a, b), session: ui.Session.new((80, 24)) }
+  expect user.press("c{down}{down}s+").contains("▸ Coal │ · 0.00 1.00 │ +10 +10.00 1.00 0.00")
+  expect user.press(down).contains("▸ Ale") and user.press(down).contains("▸ Imports")
+  expect user.press("s").contains("▸ Imports")
 }

@@ -1,7 +1,9 @@
 // Plays the program without a terminal, for the tests of the screens.
+import big { Integer }
 import extra/term_ui as ui
 import extra/tui { Frame }
 import ./app { App }
+import ./report { Figures }
 import ./samples { Sample }
 import ./view
 
@@ -43,4 +45,21 @@ pub fn Player.line(edit self, start: Str) -> Text {
   lines = screen.lines().map(line => without_bars(line))
   lines.first_where(line => line.starts_with(start))
     else panic("no line starts with {start} in {screen}")
+}
+
+// How many cells of the bar in `text` are solid, and how many it has with the shaded ones.
+pub fn bar_cells(text: Str) -> (Int, Int) {
+  all = text.char_list().count(char => char is '▀'..='▟')
+  (all - text.count("░"), all)
+}
+
+// The same for a bar of these figures, where `longest` cents fill `room` cells.
+pub fn plain_bar_cells(figures: Figures, longest: Int, room: Int) -> (Int, Int) {
+  so_far = cents_in(figures.so_far)
+  total = cents_in(figures.eventual?.total else figures.so_far)
+  ((so_far * room).ceil_div(longest), (total * room).ceil_div(longest))
+}
+
+pub fn cents_in(figure: Integer) -> Int {
+  figure.abs().to_int() else panic("it's of the usual size")
 }

@@ -1,4 +1,5 @@
-import ./player { Player, down, home, left, right, up }
+import ./economy { Amount, Output }
+import ./player { Player, down, home, left, right, up, without_bars }
 import ./region
 
 test "new houses reach the sawmills in round 1, and the forest in round 2" {
@@ -83,4 +84,45 @@ test "a narrow screen never shows just part of a figure" {
     narrow.session.resize((columns, 40))
     expect numbers_in(narrow.press("")).filter(number => not whole.has(number)) == []
   }
+}
+
+// Each industry buys a different amount from each, so no two have the same figures.
+fn busy_region(output: Int) -> region.Region {
+  size = 20
+  purchases = List.filled_by(
+    size,
+    i => List.filled_by(size, j => Amount.units((7 * i + 3 * j + 1) * 1_000_000)),
+  )
+  outputs = List.filled(size, Output.units(output * 1_000_000))
+  region.Region(
+    "Busy",
+    List.filled_by(size, i => "Trade{i}"),
+    purchases,
+    List<Amount>.filled(size, 5),
+    outputs,
+  )
+}
+
+// The causes are beside some of the rows, and start with a buyer's name or with "16 others".
+fn without_causes(row: Str) -> Text {
+  (start, sum) = row.cut_text(" others")
+  copy (if sum is none { row.cut_text(" Trade").0 } else { start.cut_last(' ').0 })
+}
+
+fn industry_rows(screen: Str) -> List<Text> {
+  rows = screen.lines().map(line => without_bars(line)).filter(line => line.starts_with("Trade"))
+  rows.map(row => without_causes(row))
+}
+
+test "a scrolled page has the selected industry, and each row is as it is on a tall screen" {
+  keys = "{right}{right}{each("r", "c", "t")}{down.repeat(each(0, 9, 19))}"
+  app = App(busy_region(3000), busy_region(4000))
+  var tall = Player { app, session: ui.Session.new((300, 80)) }
+  var short = Player { app, session: ui.Session.new((300, 20)) }
+  whole = industry_rows(tall.press(keys))
+  screen = short.press(keys)
+  rows = industry_rows(screen)
+  expect 7 <= rows.size < whole.size
+  expect rows.filter(row => not whole.has(row)) == []
+  expect screen.contains("▸ Trade{keys.count(down)} ")
 }
