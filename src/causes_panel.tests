@@ -1,3 +1,4 @@
+import ./made_up { MadeUp }
 import ./player { Player, down, escape, right }
 import ./samples { Sample }
 
@@ -34,4 +35,33 @@ test "the table and the selected bar's causes share the screen, and Enter shows 
     and screen.contains("Why Sawmills +28.00")
   expect user.press("\r").contains("Construction +100.00 × 28.00¢ = +28.00")
   expect user.press(escape) == screen
+}
+
+type Round = Int where 1 <= it <= 6
+
+test "however few lines fit, they add up to the bar's change, apart from rounding" (
+  table: MadeUp,
+  round: Round,
+) {
+  scenario = Scenario(table.region(["A", "B", "C", "D", "E"]), table.demand(), round)
+  for seller in 0..=table.size {
+    found = ranked_causes(scenario, seller)
+    for room in 1..=5 {
+      lines = lines_for(scenario, seller, found, room)
+      var gap = copy scenario.seller_figures(seller).change
+      for line in lines { gap = gap.sub(line.cents) }
+
+      // The change and each line may be out by half a cent.
+      expect lines.size == min(found.size, room)
+      expect gap.abs().to_int() is some(cents) and 2 * cents <= lines.size + 1
+    }
+  }
+}
+
+test "a rise and a fall among the buyers that don't fit offset each other" {
+  var frame = Frame.new((28, 4))
+  draw(edit frame, Scenario(Sample.cedar_valley.region(), [100, -100, 50, 0, 0, 0], 1), 5)
+  lines = frame.text().lines().map(line => player.without_bars(line))
+  expect lines[0].starts_with("Why Services +13.00")
+  expect lines[2..] == ["Construction +14.00", "2 others -1.00"]
 }

@@ -55,3 +55,24 @@ test "what's written reads back the same" (
 test "no text makes the reader panic" (start: Text, rest: Text) {
   _ = problem("T,A{start}\nA,{rest}\nTotal output,1")
 }
+
+// The digits of a number of millionths, written with none of the program's code.
+fn plain_text(units: Int) -> Text { "{units / 1_000_000}.{(units % 1_000_000).zero_pad(6)}" }
+
+test "each amount lands in its own cell, in whatever order the rows come" (
+  amounts: [[Amount; 3]; 4],
+  outputs: [Output; 3],
+  ranks: [u8; 5],
+) {
+  labels: List<Text> = ["MILLS", "inns", "Farms", "imports", "total output"]
+  units =
+    amounts.map(row => row.map(amount => amount.units)) + [outputs.map(output => output.units)]
+  var text = "Vale,Mills,Inns,Farms\n"
+  for row in [0, 1, 2, 3, 4].sorted_by(row => ranks[row]) {
+    text.add("{labels[row]},{units[row].map(each => plain_text(each)).join(",")}\n")
+  }
+
+  purchases = amounts[..3].map(row => copy row[..])
+  expect parse(text)
+    == Region("Vale", ["Mills", "Inns", "Farms"], purchases, copy amounts[3][..], copy outputs[..])
+}

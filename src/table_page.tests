@@ -63,3 +63,13 @@ test "industries are added, renamed and removed, and keep their demand" {
   expect user.app.current.ripple.demand == [10, 0, 0, 0]
   expect user.press("xxxx").contains("at least one industry")
 }
+
+test "the lines under the table are about the cursor's column" {
+  var user = Player()
+  screen = user.press("t{right}{down}{down}")
+  expect screen.contains("Sawmills buys $84 from Logging to make $200: 42.00¢ per $1.")
+  expect screen.contains("$1 of demand for Sawmills makes $2.23 locally")
+  expect user.press(down.repeat(4))
+    .contains("Sawmills buys $16 from outside the region to make $200: 8.00¢")
+  expect user.press(down).contains("Sawmills makes $200 with the purchases in its column.")
+}

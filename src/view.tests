@@ -126,3 +126,29 @@ test "a scrolled page has the selected industry, and each row is as it is on a t
   expect rows.filter(row => not whole.has(row)) == []
   expect screen.contains("▸ Trade{keys.count(down)} ")
 }
+
+// Presses Space, and returns the round that playing stops in, or the 60th.
+fn last_round_played(edit player: Player) -> Size {
+  _ = player.press(" ")
+  for _ in 0..60 {
+    player.session.advance(round_time)
+    _ = player.frame()
+  }
+
+  player.app.round()
+}
+
+test "playing stops in the first round that has nothing to come on the page" {
+  // After round n, halves of $100 have 100 / 2^n to come, and tenths have 100 / (9 * 10^n).
+  tenths = region.Region("Tenths", ["Mills"], [[1]], [0], [10])
+  halves = region.Region("Halves", ["Mills"], [[1]], [0], [2])
+  (keys, round) = each(("", 4), ("<<", 4), ("s", 15), ("c", 15))
+  var player = Player { app: App(tenths, halves), session: ui.Session.new((80, 24)) }
+  _ = player.press(keys)
+  expect last_round_played(edit player) == round
+}
+
+test "playing goes on if the rounds never die away" {
+  var player = Player(:runaway_gulch)
+  expect last_round_played(edit player) == 60 and player.app.is_playing
+}
