@@ -96,8 +96,9 @@ pub fn App.switch_scenario(edit self) {
 pub fn App.duplicate_scenario(edit self) {
   claim @current == old @current and @other == old @current
 
+  @history.push(Undo { side: 1 - @side, scenario: @other })
+  @other = @current
   @switch_scenario()
-  @change_scenario(@other)
   @notice = "This scenario is now a copy of the other. Change it, then press c to compare."
 }
 

@@ -197,3 +197,11 @@ test "the selection is in the picked scenario, and stays with its industry" {
   expect user.press(down).contains("▸ Ale") and user.press(down).contains("▸ Imports")
   expect user.press("s").contains("▸ Imports")
 }
+
+test "duplicating keeps the selection and the cursor, whatever the other scenario had" {
+  var user = Player(other: :gull_island)
+  _ = user.press("t{down.repeat(7)}{right.repeat(5)}r{down.repeat(each(1, 6))}")
+  (selected, cursor) = (user.app.selected, user.app.cursor)
+  _ = user.press("d")
+  expect user.app.side == 1 and user.app.selected == selected and user.app.cursor == cursor
+}
