@@ -38,11 +38,6 @@ pub spec fn is_nearest(cents: Int, top: Int, bottom: Int) -> Bool {
   if top < 0 { -bottom <= error < bottom } else { -bottom < error <= bottom }
 }
 
-pub proof fn rounding_ignores_factor(cents: Int, top: Int, bottom: Int, factor: Int) {
-  require factor > 0
-  claim is_nearest(cents, factor * top, factor * bottom) == is_nearest(cents, top, bottom)
-}
-
 pub fn nearest_cents(top: Integer, bottom: Integer) -> Integer {
   require bottom.sign() > 0
   claim is_nearest(result.value(), top.value(), bottom.value())

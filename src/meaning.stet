@@ -125,9 +125,9 @@ pub proof fn enough_is_never_negative(economy: Economy, plan: [Int], made: [Int]
       made[low],
       ordered(economy, made, low),
     )
-    prove every i in 0..made.size { made[i] >= 0 } by {
-      prove made[low] * plan[i] <= plan[low] * made[i]
-    }
+
+    // The lowest isn't negative, so none of them is.
+    prove made[low] >= 0
   }
 }
 
@@ -157,20 +157,7 @@ proof fn lowest_is_lowest(made: [Int], plan: [Int], count: Int) {
 
   decreases count
 
-  if count > 1 {
-    lowest_is_lowest(made, plan, count - 1)
-    (before, low) = (lowest(made, plan, count - 1), lowest(made, plan, count))
-    prove made[low] * plan[before] <= plan[low] * made[before]
-    prove every i in 0..count - 1 { made[low] * plan[i] <= plan[low] * made[i] } by {
-      ratios_are_ordered(made[low], plan[low], made[before], plan[before], made[i], plan[i])
-    }
-  }
-}
-
-// If a/b <= c/d and c/d <= e/f, then a/b <= e/f.
-proof fn ratios_are_ordered(a: Int, b: Int, c: Int, d: Int, e: Int, f: Int) {
-  require b > 0, d > 0, f > 0, a * d <= b * c, c * f <= d * e
-  claim a * f <= b * e
+  if count > 1 { lowest_is_lowest(made, plan, count - 1) }
 }
 
 // If a region buys less locally, as when it imports more, a rise in demand never makes more in any

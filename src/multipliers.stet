@@ -28,9 +28,7 @@ pub proof fn a_multiplier_is_at_least_one(
   } by {
     made = values(total)
     enough_is_never_negative(economy, plan, made)
-    orders_are_monotone(economy, 0, made, 1, made)
     prove made[industry] >= multiplier.bottom.value()
-    prove added(total) >= total[industry].value()
   }
 }
 
@@ -51,7 +49,6 @@ pub proof fn the_total_is_demand_times_multipliers(ripple: Ripple) {
 
   if ripple.judged.verdict is :dies_away(solution) and ripple.outlook is some(ahead) {
     (demand, size) = (ripple.demand, ripple.demand.size)
-    prove first_of(demand, size) == demand
     first_demands_multiply(
       ripple.judged.economy,
       solution,
@@ -60,7 +57,6 @@ pub proof fn the_total_is_demand_times_multipliers(ripple: Ripple) {
       values(ahead.total),
       ripple.unit.value(),
     )
-    values_add_up(ahead.total)
   }
 }
 
@@ -93,7 +89,6 @@ proof fn first_demands_multiply(
   } else {
     (last, bottom) = (count - 1, solution.divisor.value())
     multiplier = solution.multipliers[last]
-    prove is_multiplier(multiplier, economy, last)
     prove every one_dollar: List<Integer> {
       if is_sum_for_one_dollar(multiplier, economy, last, one_dollar) {
         bottom * total.sum() == divisor * multiplied(demand, solution, count)
@@ -113,12 +108,6 @@ proof fn first_demands_multiply(
         rest,
       )
       first_demands_multiply(economy, solution, demand, last, rest, divisor * bottom)
-      sums_are_linear(rest, bottom, total, times, own)
-      values_add_up(one_dollar)
-      prove bottom * (bottom * total.sum() + times * multiplier.top.value())
-        == bottom * (divisor * multiplied(demand, solution, last))
-      prove bottom * total.sum() + times * multiplier.top.value()
-        == divisor * multiplied(demand, solution, last)
     }
   }
 }
@@ -149,14 +138,3 @@ proof fn totals_combine(
 
   orders_are_linear(economy, 1, rest, bottom, total, -divisor * demand[industry], own)
 }
-
-proof fn sums_are_linear(xs: [Int], b: Int, ys: [Int], c: Int, zs: [Int]) {
-  require ys.size == xs.size, zs.size == xs.size
-  require every i in 0..xs.size { xs[i] == b * ys[i] + c * zs[i] }
-  claim xs.sum() == b * ys.sum() + c * zs.sum()
-
-  last = xs.size - 1
-  if last >= 0 { sums_are_linear(xs[..last], b, ys[..last], c, zs[..last]) }
-}
-
-proof fn values_add_up(numbers: [Integer]) { claim values(numbers).sum() == added(numbers) }

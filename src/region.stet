@@ -72,15 +72,7 @@ pub fn Region.value_added(self, buyer: Size) -> Fraction {
   claim result.bottom.value() == 1_000_000
 
   var left = Integer.from_int(@outputs[buyer].units - @imports[buyer].units)
-  for at, row in @purchases {
-    invariant left.value()
-      == @outputs[buyer].units
-        - @imports[buyer].units
-        - @purchases[..at].sum(each => units_at(each, buyer))
-
-    left = left.sub_int(row[buyer].units)
-  }
-
+  for row in @purchases { left = left.sub_int(row[buyer].units) }
   Fraction(left, Integer.from_int(Money(1).units))
 }
 

@@ -3,7 +3,7 @@ import big { Integer, power }
 import ./economy {
   Amount, Economy, added, ordered, round_of, spent, spent_is_linear, sum_of, values,
 }
-import ./fraction { Fraction, is_nearest, nearest_cents, rounding_ignores_factor }
+import ./fraction { Fraction, is_nearest, nearest_cents }
 import ./ripple { Ripple, rounds_through }
 
 part proofs/report
@@ -212,7 +212,6 @@ pub fn causes(ripple: Ripple, row: [Amount]) -> List<Cause> {
   var found = List<Cause>()
   for buyer in 0..row.size {
     invariant found.size == buyer
-    invariant every i, cause in found { cause.buyer == i and is_cause(cause, ripple, row) }
     invariant bought_by(found) == spent(row, economy.weights, values(ripple.previous), buyer)
 
     found.push(cause_of(ripple, row, buyer))
@@ -249,13 +248,5 @@ pub proof fn causes_explain_the_imports(figures: Figures, ripple: Ripple, import
     ripple.unit.value(),
   )
 
-  economy = ripple.judged.economy
-  bought = spent(imports, economy.weights, values(ripple.previous), imports.size)
   change_is_this_rounds_imports(ripple, imports)
-  rounding_ignores_factor(
-    figures.change.value(),
-    bought,
-    ripple.unit.value(),
-    economy.scale.value(),
-  )
 }

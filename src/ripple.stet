@@ -134,10 +134,6 @@ pub fn Ripple.next(take self) -> Ripple {
     change[i].value() == @first_unit.value() * round_of(economy, @demand, @round + 1)[i]
   }
 
-  prove every i in 0..@demand.size {
-    so_far[i].value() == @first_unit.value() * rounds_through(economy, @demand, @round + 1, i)
-  }
-
   var outlook: Outlook? = none
   if @outlook is some(ahead) {
     outlook = ahead.next(economy, @demand, @unit, @change, change)

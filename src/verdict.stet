@@ -135,9 +135,7 @@ fn multiplier_of(
 
   one_dollar = List.filled_by(economy.size(), i => if i == industry { 1 } else { 0 })
   total = solve(economy, inverse, divisor, one_dollar)
-  multiplier = Fraction(sum_of(total), divisor)
-  prove is_sum_for_one_dollar(multiplier, economy, industry, total)
-  multiplier
+  Fraction(sum_of(total), divisor)
 }
 
 fn solve(
