@@ -32,3 +32,10 @@ test "endless bars have no goal, and are drawn on the scale that the legend give
   room = 43  // What the names and figures leave of 100 columns.
   expect bars == scenario.report.industries.map(figures => plain_bar_cells(figures, 100_000, room))
 }
+
+test "the part of a bar that stands out as new starts where the round before left it" {
+  (before, _) = drawn(:cedar_valley, 100, 1)
+  (now, _) = drawn(:cedar_valley, 100, 2)
+  expect bar_of(now.report.industries[1], is_import: false).earlier
+    == before.report.industries[1].so_far
+}

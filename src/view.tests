@@ -115,7 +115,8 @@ fn industry_rows(screen: Str) -> List<Text> {
 }
 
 test "a scrolled page has the selected industry, and each row is as it is on a tall screen" {
-  keys = "{right}{right}{each("r", "c", "t")}{down.repeat(each(0, 9, 19))}"
+  (page, lists) = each(("r", 2), ("c", 2), ("t", 1))
+  keys = "{right}{right}{page}{down.repeat(each(0, 9, 19))}"
   app = App(busy_region(3000), busy_region(4000))
   var tall = Player { app, session: ui.Session.new((300, 80)) }
   var short = Player { app, session: ui.Session.new((300, 20)) }
@@ -124,7 +125,7 @@ test "a scrolled page has the selected industry, and each row is as it is on a t
   rows = industry_rows(screen)
   expect 7 <= rows.size < whole.size
   expect rows.filter(row => not whole.has(row)) == []
-  expect screen.contains("▸ Trade{keys.count(down)} ")
+  expect screen.count("▸ Trade{keys.count(down)} ") == lists
 }
 
 // Presses Space, and returns the round that playing stops in, or the 60th.
