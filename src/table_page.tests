@@ -73,3 +73,20 @@ test "the lines under the table are about the cursor's column" {
     .contains("Sawmills buys $16 from outside the region to make $200: 8.00¢")
   expect user.press(down).contains("Sawmills makes $200 with the purchases in its column.")
 }
+
+test "an edit that's refused says why, and leaves the table as it was" {
+  (setup, keys, message) = each(
+    (down.repeat(7), "+", "Type a number to change total output."),
+    (down.repeat(6), "l", "Pick a purchase from a local industry first."),
+    ("999999999999\r", "+", "An amount must be under a trillion."),
+    ("{down}999999999999\r", "l", "An amount must be under a trillion."),
+    ("{down}999999999999\r{right}", "x", "An amount must be under a trillion."),
+    ("", "nImports\r", `"Imports" is a row of its own`),
+    ("", "nLOGGING\r", `two industries are called "LOGGING"`),
+  )
+
+  var user = Player()
+  _ = user.press("t{setup}")
+  before = user.app.current
+  expect user.press(keys).contains(message) and user.app.current == before
+}
