@@ -31,11 +31,15 @@
   complete earliest in the table's order.
 - Each figure is rounded by itself, a half away from zero. One that needs more than 10 characters
   is written with an exponent. "B − A" is the difference between the two rounded figures.
+- A figure is never shown in part. One that the edge of a narrow screen would cut is left out, with
+  "…" in its place if that fits. On the Compare page, names are shortened first.
 - Industries are matched by name, whatever its case, both in a file and between scenarios. None may
   be called Imports or Total output.
 - Opening a table goes back to round 0, and keeps the change in demand for industries of the same
   name. If that leaves none, the first industry gets +100.
 - Removing an industry turns what it sold to the others into their imports.
+- Switching scenarios keeps the selection on the same industry, if the other has it, and duplicating
+  one always does.
 - Undo takes back changes to demand and tables, in either scenario, but not steps through the rounds.
 - Playing stops when all that's to come rounds to 0.00, and otherwise goes on until it's paused.
 - The program exits with 1 if a table on the command line can't be read, and with 130 after Ctrl-C.
