@@ -81,3 +81,14 @@ test "an edited table is printed however the run ends, and its file is left alon
   expect Stdout.out.ends_with("\nMill Town,Mills\nMills,2.5\nImports,0\nTotal output,4\n\n")
   expect io.read_text("a.csv") == mill_town
 }
+
+test "an edited table is printed even if another has taken its place" {
+  run_as_written()
+  io.save("a.csv", mill_town)
+  Env.arguments = ["a.csv"]
+  Stdin.after(1s, "t2.5\r")
+  Stdin.after(2s, each("o\r", "sd"))
+  Stdin.after(3s, "q")
+  expect main() == 0
+  expect Stdout.out.ends_with("\nMill Town,Mills\nMills,2.5\nImports,0\nTotal output,4\n\n")
+}
