@@ -98,3 +98,23 @@ test "undoing everything gives back the starting scenarios" (choices: [u8; 12]) 
   for _ in choices { user.app.undo() }
   expect is_same(user.app.scenarios()[0], start[0]) and is_same(user.app.scenarios()[1], start[1])
 }
+
+fn is_table_edit(keys: Str) -> Bool {
+  keys is "+" | "-" | "i" | "l" | "x" or (keys.starts_with("t") and keys.ends_with("\r"))
+}
+
+test "an edited table is kept until it's edited again or undone" (choices: [u8; 24]) {
+  set_time_limit(120s)
+  run_as_written()
+  var user = Player()
+  _ = user.press("t5\rs7\r")  // Both scenarios have something to lose from the start.
+  for choice in choices {
+    (kept, shown) = (user.app.edited_tables(), user.app.current.region.value)
+    keys = moves[choice % moves.size]
+    _ = user.press(keys)
+    _ = user.press(escape)
+
+    lost = kept.filter(table => not user.app.edited_tables().has(table))
+    expect lost.is_empty() or keys == "u" or (is_table_edit(keys) and lost == [shown])
+  }
+}
