@@ -20,6 +20,8 @@
 6. What I see belongs to the table, the demand and the round on the screen, however I got there,
    and changing one scenario never changes the other.
 7. My table is read exactly as I wrote it, or I'm told what's wrong with it.
+8. A table that I've edited is printed when the program ends, unless I've edited it again or undone
+   the edit.
 
 ## Other rules
 - Round 0 is the change in final demand itself. Imports for one round's production count in the next

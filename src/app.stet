@@ -19,8 +19,9 @@ pub type Dialog = closed | causes | amount | new_industry | new_name | open | he
 
 pub type Side = Int where 0 <= it <= 1
 
-// What to put back in order to undo a change.
-data Undo { side: Side, scenario: Scenario }
+// What to put back in order to undo a change. It `was_replaced` if an unrelated scenario took its
+// place, and not an edit of it.
+data Undo { side: Side, scenario: Scenario, was_replaced: Bool }
 
 pub type App {
   // The keys act on `current`, which is scenario A if `side` is 0, and B if it's 1.
@@ -96,7 +97,7 @@ pub fn App.switch_scenario(edit self) {
 pub fn App.duplicate_scenario(edit self) {
   claim @current == old @current and @other == old @current
 
-  @history.push(Undo { side: 1 - @side, scenario: @other })
+  @history.push(Undo { side: 1 - @side, scenario: @other, was_replaced: true })
   @other = @current
   @switch_scenario()
   @notice = "This scenario is now a copy of the other. Change it, then press c to compare."
@@ -185,16 +186,17 @@ pub fn App.open_picked_source(edit self) {
   }
 
   @go_to_round(0)
-  @change_scenario(Scenario(table, demand_carried_to(table, @current), 0))
+  @change_scenario(Scenario(table, demand_carried_to(table, @current), 0), is_unrelated: true)
   @opened.push(@current.region)
   @selected = 0
   @close_dialog()
 }
 
-// The tables that exist only in this run.
+// The tables that exist only in this run: any that were replaced, and then A's and B's.
 pub fn App.edited_tables(self) -> List<Region> {
+  replaced = @history.filter(undo => undo.was_replaced).map(undo => undo.scenario)
   var edited = List<Region>()
-  for scenario in @scenarios() {
+  for scenario in replaced + @scenarios() {
     if not @opened.has(scenario.region) { _ = edited.push_unique(scenario.region.value) }
   }
 

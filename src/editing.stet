@@ -19,8 +19,8 @@ fn App.show_scenario(edit self, take scenario: Scenario) {
   @current = scenario
 }
 
-fn App.change_scenario(edit self, take scenario: Scenario) {
-  @history.push(Undo { side: @side, scenario: @current })
+fn App.change_scenario(edit self, take scenario: Scenario, is_unrelated: Bool = false) {
+  @history.push(Undo { side: @side, scenario: @current, was_replaced: is_unrelated })
   @show_scenario(scenario)
 }
 

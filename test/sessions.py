@@ -96,8 +96,8 @@ class Session:
         self.terminal = Terminal("east.csv", "north.csv", rows=32)
         self.terminal.press("", until="Round 0")
 
-    def change(self, scenario):
-        self.history.append((self.side, self.sides[self.side]))
+    def change(self, scenario, is_unrelated=False):
+        self.history.append((self.side, self.sides[self.side], is_unrelated))
         self.sides[self.side] = scenario
 
     def step(self):
@@ -112,7 +112,7 @@ class Session:
             return keys
         if kind == "o":
             at = self.rng.randrange(len(self.files))
-            self.change(opened(self.files[at], current))
+            self.change(opened(self.files[at], current), is_unrelated=True)
             self.round = 0
             return "o" + DOWN * (SAMPLES + at) + "\r"
 
@@ -120,9 +120,9 @@ class Session:
         if kind in ("s", "d"):
             self.side = 1 - self.side
         if kind == "d":
-            self.change(current)
+            self.change(current, is_unrelated=True)
         if kind == "u" and self.history:
-            self.side, earlier = self.history.pop()
+            self.side, earlier, _ = self.history.pop()
             self.sides[self.side] = earlier
         return "r" + kind
 
@@ -161,7 +161,8 @@ class Session:
 
     def quit(self):
         unedited = [file.csv() for file in self.files]
-        edited = dict.fromkeys(side.csv() for side in self.sides if side.csv() not in unedited)
+        replaced = [scenario for _, scenario, was_replaced in self.history if was_replaced]
+        edited = dict.fromkeys(side.csv() for side in replaced + self.sides if side.csv() not in unedited)
         note = "You edited this table. To keep it, copy it into a .csv file."
         printed = self.terminal.quit()
         assert printed == "".join(f"{note}\n\n{table}\n" for table in edited), (printed, edited)
