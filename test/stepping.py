@@ -1,0 +1,51 @@
+#!/usr/bin/env python3
+"""Checks that the built program, $PROGRAM, doesn't work its rounds out again when it has no need to.
+
+Exact figures get longer in every round, so that's slow in a late one. Each session is measured in
+processor time, against one that only steps forward, so the machine's speed doesn't matter.
+"""
+import random
+import resource
+import sys
+
+sys.dont_write_bytecode = True
+from terminal import Terminal
+
+RIGHT, LEFT = "\x1b[C", "\x1b[D"
+SIZE, LATE_ROUND = 30, 150
+
+# Each industry spends about 95% of its output locally, so the rounds last at least this long.
+rng = random.Random(SIZE)
+names = [f"Trade{i}" for i in range(SIZE)]
+outputs = [rng.randint(10**5, 10**7) for _ in names]
+flows = [[rng.randint(0, output * 19 // (10 * SIZE)) for output in outputs] for _ in names]
+with open("echo.csv", "w") as file:
+    for label, row in zip(["Long echo"] + names + ["Total output"], [names] + flows + [outputs]):
+        file.write(",".join(map(str, [label] + row)) + "\n")
+
+
+def seconds_used():
+    usage = resource.getrusage(resource.RUSAGE_CHILDREN)
+    return usage.ru_utime + usage.ru_stime
+
+
+def cost(keys):
+    """The processor time of a session that steps to the late round, and then takes these keys."""
+    before = seconds_used()
+    terminal = Terminal("echo.csv", rows=24)
+    try:
+        terminal.press("", until="Round 0")
+        terminal.press(RIGHT * LATE_ROUND + keys + "r?", until="To make more")
+        terminal.press("?", until="Cents a column buys")
+        terminal.quit()
+    finally:
+        terminal.program.kill()
+    return seconds_used() - before
+
+
+sessions = {"stepping all the way back": LEFT * LATE_ROUND}
+
+forward = cost("")
+ratios = {name: round(cost(keys) / forward, 1) for name, keys in sessions.items()}
+print(f"times the {forward:.1f} s of stepping forward: {ratios}")
+assert max(ratios.values()) <= 8, "a session took far longer than its rounds do"
