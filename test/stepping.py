@@ -11,7 +11,7 @@ import sys
 sys.dont_write_bytecode = True
 from terminal import Terminal
 
-RIGHT, LEFT = "\x1b[C", "\x1b[D"
+UP, DOWN, RIGHT, LEFT, PAGE_DOWN = "\x1b[A", "\x1b[B", "\x1b[C", "\x1b[D", "\x1b[6~"
 SIZE, LATE_ROUND = 30, 150
 
 # Each industry spends about 95% of its output locally, so the rounds last at least this long.
@@ -43,7 +43,17 @@ def cost(keys):
     return seconds_used() - before
 
 
-sessions = {"stepping all the way back": LEFT * LATE_ROUND}
+# None of these changes the demand, the local purchases or the outputs, which are all that the rounds
+# depend on.
+moves = [LEFT] * 6 + [RIGHT] * 4 + [UP, DOWN, "r", "c", "s", "d", "\r\r"]
+sessions = {
+    "stepping all the way back": LEFT * LATE_ROUND,
+    "stepping to and fro": (LEFT * 3 + RIGHT * 3) * 15,
+    "looking around at random": "".join(rng.choices(moves, k=100)),
+    "renaming": "t" + "".join(f"nName{i}\r" for i in range(40)),
+    "changing imports": "t" + PAGE_DOWN * (SIZE // 10) + "+" * 40,
+    "duplicating and undoing": "du" * 40,
+}
 
 forward = cost("")
 ratios = {name: round(cost(keys) / forward, 1) for name, keys in sessions.items()}
