@@ -97,7 +97,7 @@ pub fn App.switch_scenario(edit self) {
 pub fn App.duplicate_scenario(edit self) {
   claim @current == old @current and @other == old @current
 
-  @history.push(Undo { side: 1 - @side, scenario: @other, was_replaced: true })
+  @history.push(Undo { side: 1 - @side, scenario: @other.without_trail(), was_replaced: true })
   @other = @current
   @switch_scenario()
   @notice = "This scenario is now a copy of the other. Change it, then press c to compare."

@@ -72,7 +72,8 @@ test "no keys on any screen leave stale figures, or change both scenarios" (
   }
 
   for shown in user.app.scenarios() {
-    expect shown == Scenario(shown.region.value, shown.ripple.demand, user.app.round())
+    fresh = Scenario(shown.region.value, shown.ripple.demand, user.app.round())
+    expect shown.without_trail() == fresh.without_trail()
   }
 }
 

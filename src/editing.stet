@@ -20,13 +20,18 @@ fn App.show_scenario(edit self, take scenario: Scenario) {
 }
 
 fn App.change_scenario(edit self, take scenario: Scenario, is_unrelated: Bool = false) {
-  @history.push(Undo { side: @side, scenario: @current, was_replaced: is_unrelated })
+  @history.push(Undo {
+    side: @side,
+    scenario: @current.without_trail(),
+    was_replaced: is_unrelated,
+  })
+
   @show_scenario(scenario)
 }
 
 fn App.replace_table(edit self, take table: Region, take demand: List<Int>) {
   if table == @current.region.value and demand == @current.ripple.demand { return }
-  @change_scenario(Scenario(table, demand, @round()))
+  @change_scenario(@current.with_table(table, demand))
 }
 
 fn App.edit_table(edit self, change: fn(edit Region) fails region.Refusal) {

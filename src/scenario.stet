@@ -11,30 +11,62 @@ pub type Scenario {
   pub readonly region: Frozen<Region>,
   pub readonly ripple: Frozen<Ripple>,
   pub readonly report: Frozen<Report>,
+  // A few of the earlier rounds, in order, so that stepping back needn't start again from round 0.
+  trail: List<Frozen<Ripple>>,
 }
   // The figures always belong to this table.
   claim is_for(@ripple.judged.value, @region.value)
   claim @report.value == report_of(@ripple.value, @region.imports)
   claim is_report_of(@report.value, @ripple.value, @region.imports)
+  claim is_trail_of(@trail, @ripple.value)
 
 spec fn is_for(judged: Judged, region: Region) -> Bool {
   judged.economy.purchases == region.purchases and judged.economy.outputs == region.outputs
+}
+
+spec fn is_trail_of(trail: [Frozen<Ripple>], ripple: Ripple) -> Bool {
+  every earlier in trail {
+    earlier.judged == ripple.judged and earlier.demand == ripple.demand
+  }
 }
 
 pub fn Scenario.new(take region: Region, demand: [Int], round: Size) -> Scenario {
   require demand.size == region.size()
   claim result.region.value == region and result.ripple.demand == demand and result.round() == round
 
-  ripple = Ripple(Frozen.of(verdict.judge(region.economy())), demand, round)
-  assemble(Frozen.of(region), ripple)
+  start = Ripple(Frozen.of(verdict.judge(region.economy())), demand, 0)
+  assemble(Frozen.of(region), Frozen.of(start), [], round)
 }
 
-fn assemble(region: Frozen<Region>, take ripple: Ripple) -> Scenario {
-  proved require is_for(ripple.judged.value, region.value)
-  claim result.region == region and result.ripple.value == ripple
+// Gets to `round` from `start`, or if that's too late, from the nearest round of its trail.
+fn assemble(
+  region: Frozen<Region>,
+  start: Frozen<Ripple>,
+  earlier: [Frozen<Ripple>],
+  round: Size,
+) -> Scenario {
+  proved require is_for(start.judged.value, region.value) and is_trail_of(earlier, start.value)
+  claim result.region == region and result.ripple.demand == start.demand and result.round() == round
 
-  report = Frozen.of(report_of(ripple, region.imports))
-  Scenario { region, ripple: Frozen.of(ripple), report }
+  var ripple = start, trail = copy earlier
+  while ripple.round > round {
+    ripple = trail.pop() else Frozen.of(Ripple(start.judged, start.demand, 0))
+  }
+
+  while ripple.round < round {
+    trail.push(ripple)
+    ripple = Frozen.of((copy ripple.value).next())
+    trail.retain(kept => is_worth_keeping(kept.round, ripple.round))
+  }
+
+  Scenario { region, ripple, report: Frozen.of(report_of(ripple.value, region.imports)), trail }
+}
+
+// Late rounds are too large to keep them all. So the trail has the last four rounds, the last four
+// even ones, the last four multiples of 4, and so on.
+fn is_worth_keeping(round: Size, now: Size) -> Bool {
+  power_of_two = round & -round
+  now - round <= 4 * power_of_two
 }
 
 pub fn Scenario.size(self) -> Size { @region.size() }
@@ -50,8 +82,23 @@ pub fn Scenario.at_round(self, round: Size) -> Scenario {
   claim result.is_set_up_as(self) and result.round() == round
 
   if round == @round() { return self }
-  if round == @round() + 1 { return assemble(@region, (copy @ripple.value).next()) }
-  assemble(@region, Ripple(@ripple.judged, @ripple.demand, round))
+  assemble(@region, @ripple, @trail, round)
+}
+
+// It takes far less memory, and its first step back is slow.
+pub fn Scenario.without_trail(self) -> Scenario { Scenario { ..self, trail: [] } }
+
+// The rounds are kept if only the names or the imports differ.
+pub fn Scenario.with_table(self, take table: Region, demand: [Int]) -> Scenario {
+  require demand.size == table.size()
+  claim result.region.value == table and result.ripple.demand == demand
+  claim result.round() == @round()
+
+  has_same_rounds = table.purchases == @region.purchases
+    and table.outputs == @region.outputs
+    and demand == @ripple.demand
+  if not has_same_rounds { return Scenario(table, demand, @round()) }
+  assemble(Frozen.of(table), @ripple, @trail, @round())
 }
 
 pub fn Scenario.with_demand(self, industry: Size, dollars: Int) -> Scenario {
@@ -61,7 +108,7 @@ pub fn Scenario.with_demand(self, industry: Size, dollars: Int) -> Scenario {
 
   var demand = copy @ripple.demand
   demand[industry] = dollars
-  assemble(@region, Ripple(@ripple.judged, demand, @round()))
+  assemble(@region, Frozen.of(Ripple(@ripple.judged, demand, 0)), [], @round())
 }
 
 pub fn Scenario.is_endless(self) -> Bool { @ripple.judged.verdict is :endless(_) }
