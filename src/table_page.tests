@@ -90,3 +90,9 @@ test "an edit that's refused says why, and leaves the table as it was" {
   before = user.app.current
   expect user.press(keys).contains(message) and user.app.current == before
 }
+
+test "removing an industry leaves the selection on the one that was picked" {
+  var user = Player()
+  _ = user.press("{down}txr+")
+  expect user.line("Sawmills").starts_with("Sawmills +10 ")
+}
