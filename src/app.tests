@@ -1,5 +1,7 @@
 // Whole sessions of keys, chosen at random.
 import system { FakeDisk }
+import extra/term_ui as ui
+import ./economy
 import ./player { Player, down, escape, home, left, right, up }
 import ./samples { Sample }
 
@@ -117,5 +119,47 @@ test "an edited table is kept until it's edited again or undone" (choices: [u8; 
 
     lost = kept.filter(table => not user.app.edited_tables().has(table))
     expect lost.is_empty() or keys == "u" or (is_table_edit(keys) and lost == [shown])
+  }
+}
+
+const rearrangements: List<Text> = ["x", "aDye\r", "nEggs\r", "s", "d", "u"]
+
+type Steps = Int where 0 <= it <= 4
+
+fn idle_region(names: [Text]) -> Region {
+  zeros = List<economy.Amount>.filled(names.size, 0)
+  outputs = List<economy.Output>.filled(names.size, 1)
+  Region("Idle", names, List.filled(names.size, zeros), zeros, outputs)
+}
+
+fn row_keys(app: App) -> List<Text> {
+  (app.current.region.names + ["Imports", "Total output"]).map(name => name.lower_ascii())
+}
+
+// The selected bar, the cursor's row and the cursor's column.
+fn pointed_at(app: App) -> List<Text> {
+  keys = row_keys(app)
+  [keys[app.selected], keys[app.cursor.row], keys[app.cursor.buyer]]
+}
+
+test "the selection and the cursor stay on their industries, for as long as those are there" (
+  start: [Steps; 3],
+  choices: [u8; 10],
+) {
+  set_time_limit(120s)
+  app = App(idle_region(["Ale", "Bread", "Coal"]), idle_region(["Flax", "COAL", "Glass", "ale"]))
+  var user = Player { app, session: ui.Session.new((80, 24)) }
+  _ = user.press("{down.repeat(start[0])}t{down.repeat(start[1])}{right.repeat(start[2])}")
+  for choice in choices {
+    before = pointed_at(user.app)
+    keys = rearrangements[choice % rearrangements.size]
+    _ = user.press(keys)
+    _ = user.press(escape)
+
+    // Adding an industry takes the cursor to its column.
+    after = pointed_at(user.app)
+    for i in 0..(if keys.starts_with("a") { 1 } else { 3 }) {
+      expect after[i] == before[i] or not row_keys(user.app).has(before[i])
+    }
   }
 }
