@@ -40,8 +40,9 @@
 - Opening a table goes back to round 0, and keeps the change in demand for industries of the same
   name. If that leaves none, the first industry gets +100.
 - Removing an industry turns what it sold to the others into their imports.
-- Switching scenarios keeps the selection on the same industry, if the other has it, and duplicating
-  one always does.
+- The selection and the table's cursor stay on the same industry through an edit, an undo or a switch
+  of scenarios, or at the same place if it isn't there. Adding an industry takes the cursor to it,
+  and opening a table selects its first.
 - Undo takes back changes to demand and tables, in either scenario, but not steps through the rounds.
 - Playing stops when all that's to come rounds to 0.00, and otherwise goes on until it's paused.
 - The program exits with 1 if a table on the command line can't be read, and with 130 after Ctrl-C.

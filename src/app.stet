@@ -77,20 +77,26 @@ pub fn App.scenarios(self) -> [Scenario; 2] {
   if @side == 0 { [@current, @other] } else { [@other, @current] }
 }
 
-// The selection stays with the same industry, if the other scenario has it.
+// Where a row of one table is in another. An industry is found by its name, and if the other table
+// lacks that, the nearest one takes its place.
+fn same_row(from: Region, to: Region, row: Size) -> Size {
+  claim if row < from.size() { result < to.size() } else { result - to.size() == row - from.size() }
+
+  if row >= from.size() { return row - from.size() + to.size() }
+  to.find(from.names[row]) else min(row, to.size() - 1)
+}
+
+fn same_cell(from: Region, to: Region, cell: Cell) -> Cell {
+  Cell { row: same_row(from, to, cell.row), buyer: same_row(from, to, cell.buyer) }
+}
+
 pub fn App.switch_scenario(edit self) {
   claim @current == old @other and @other == old @current and @side == 1 - old @side
 
-  same = if @selected == @current.size() {
-    @other.size()
-  } else {
-    @other.region.find(@current.region.names[@selected]) else 0
-  }
-
+  @selected = same_row(@current.region.value, @other.region.value, @selected)
+  @cursor = same_cell(@current.region.value, @other.region.value, @cursor)
   swap(edit @current, edit @other)
   @side = 1 - @side
-  @selected = same
-  @cursor = within(@current, @cursor.row, @cursor.buyer)
 }
 
 // Makes the other scenario a copy of this one, and goes to it.

@@ -9,13 +9,12 @@ fn within(scenario: Scenario, row: Int, buyer: Int) -> Cell {
   Cell { row: row.clamp(0, scenario.size() + 1), buyer: buyer.clamp(0, scenario.size() - 1) }
 }
 
-// The scenario may have fewer industries than the one that it replaces.
 fn App.show_scenario(edit self, take scenario: Scenario) {
   require scenario.round() == @round()
   claim @current == scenario and @other == old @other
 
-  @selected = min(@selected, scenario.size())
-  @cursor = within(scenario, @cursor.row, @cursor.buyer)
+  @selected = same_row(@current.region.value, scenario.region.value, @selected)
+  @cursor = same_cell(@current.region.value, scenario.region.value, @cursor)
   @current = scenario
 }
 
@@ -46,8 +45,10 @@ pub fn App.undo(edit self) {
     return
   }
 
-  if earlier.side != @side { @switch_scenario() }
-  @show_scenario(earlier.scenario.at_round(@round()))
+  scenario = earlier.scenario.at_round(@round())
+  if earlier.side == @side { return @show_scenario(scenario) }
+  @other = scenario
+  @switch_scenario()
 }
 
 pub fn App.nudge(edit self, is_up: Bool) {
