@@ -65,3 +65,8 @@ test "a rise and a fall among the buyers that don't fit offset each other" {
   expect lines[0].starts_with("Why Services +13.00")
   expect lines[2..] == ["Construction +14.00", "2 others -1.00"]
 }
+
+test "a long name doesn't cut the change that the heading explains" {
+  var user = Player()
+  expect user.press("t{right}nForestry and logging\rr{down}{right}").contains("logging +28.00")
+}

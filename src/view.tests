@@ -153,3 +153,9 @@ test "playing goes on if the rounds never die away" {
   var player = Player(:runaway_gulch)
   expect last_round_played(edit player) == 60 and player.app.is_playing
 }
+
+test "the Compare page's count of industries isn't cut short" {
+  table = busy_region(3000)
+  var user = Player { app: App(table, table), session: ui.Session.new((80, 24)) }
+  expect user.press("c{down.repeat(10)}").contains(" of 20)")
+}
