@@ -159,3 +159,32 @@ test "the Compare page's count of industries isn't cut short" {
   var user = Player { app: App(table, table), session: ui.Session.new((80, 24)) }
   expect user.press("c{down.repeat(10)}").contains(" of 20)")
 }
+
+type NameLength = Int where 1 <= it <= 70
+type Columns = Int where 80 <= it <= 130
+type Selected = Int where 0 <= it <= 20
+
+fn is_cut_number(word: Str) -> Bool {
+  word.ends_with("…") and word.chars.any(char => char is '0'..='9' | '+' | '-')
+}
+
+test "on a standard screen, no name cuts a number in a heading or hides it" (
+  length: NameLength,
+  columns: Columns,
+  selected: Selected,
+) {
+  set_time_limit(120s)
+  var table = busy_region(3000)
+  for i in 0..table.size() { table.rename(i, "{Char(u8(65 + i))}".repeat(length)) }
+  var user = Player { app: App(table, table), session: ui.Session.new((columns, 24)) }
+  ripple = user.press("{">".repeat(9)}{down.repeat(selected)}{right}")
+  change = paint.signed(user.app.current.seller_figures(selected).change)
+  expect ripple.lines().any(line => line.cut_text("Why ").1 is some(rest) and rest.contains(change))
+
+  for screen in [ripple, user.press("t"), user.press("c")] {
+    expect screen.words().filter(word => is_cut_number(word)) == []
+    expect screen.count("(") == screen.count(" of 20)")
+  }
+
+  expect user.press("\r").contains(" {change} in round 1 ")
+}
