@@ -34,7 +34,8 @@
 - Each figure is rounded by itself, a half away from zero. One that needs more than 10 characters
   is written with an exponent. "B − A" is the difference between the two rounded figures.
 - A figure in a column is never shown in part. One that the edge of a narrow screen would cut is left
-  out, with "…" in its place if that fits. On the Compare page, names are shortened first.
+  out, with "…" in its place if that fits. On the Compare page, names are shortened first. From 80
+  columns up, a heading's numbers are whole too, and its name is shortened to make room.
 - Industries are matched by name, whatever its case, both in a file and between scenarios. None may
   be called Imports or Total output.
 - Opening a table goes back to round 0, and keeps the change in demand for industries of the same

@@ -73,8 +73,11 @@ pub fn ranked_causes(scenario: Scenario, seller: Size) -> List<Cause> {
   found
 }
 
-pub fn title(scenario: Scenario, seller: Size) -> Text {
-  "Why {scenario.seller_name(seller)} {signed(scenario.seller_figures(seller).change)}"
+// The name is shortened so that the figure fits in `width`.
+pub fn title(scenario: Scenario, seller: Size, width: Int) -> Text {
+  change = signed(scenario.seller_figures(seller).change)
+  room = max(width - "Why  {change}".size, 1)
+  "Why {paint.shorten(scenario.seller_name(seller), room)} {change}"
 }
 
 // What to say when no buyer's purchases changed.
@@ -112,7 +115,7 @@ fn lines_for(scenario: Scenario, seller: Size, found: [Cause], room: Int) -> Lis
 }
 
 pub fn draw(edit frame: Frame, scenario: Scenario, seller: Size) {
-  paint.heading(edit frame, title(scenario, seller))
+  paint.heading(edit frame, title(scenario, seller, frame.columns - 1))
   found = ranked_causes(scenario, seller)
   if found.is_empty() {
     return frame.put(0, 1, no_buyer(scenario, seller), paint.plain)

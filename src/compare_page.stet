@@ -125,16 +125,12 @@ fn draw(
   widths = cell_widths(block, scenarios, rows)
   spare = frame.columns - difference_width - 2 * (widths.sum() + side_margin)
   wanted = paint.name_width(industries.map(row => row.name), frame.columns) + 1
-  name_width = spare.clamp(least_name_width, wanted)
+  name_width = spare.clamp(least_name_width, max(wanted, shown.widest_note() + 1))
   half = max((frame.columns - name_width - difference_width) / 2, 0)
 
   paint.heading(edit frame, if block == :production { "Round {scenarios[0].round()}" } else { "" })
-  frame.put(
-    2,
-    1,
-    if shown.note().is_empty() { "Industry" } else { shown.note().trim() },
-    paint.muted,
-  )
+  note = shown.note()
+  frame.put(1, 1, if 0 < note.size < name_width { note[..] } else { " Industry" }, paint.muted)
   put_right(edit frame, frame.columns - difference_width, 1, difference_width, "B − A", paint.muted)
   for i, row in rows {
     paint.put_name(edit frame, i + 2, name_width, row.name, row.is_selected, style_of(row))

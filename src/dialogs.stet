@@ -46,13 +46,18 @@ fn ask(edit app: App, title: Str, question: Str) -> Bool {
   is_entered
 }
 
+// A dialog's corners, and a space on each side of its title.
+const title_margin = 4
+
 fn all_causes(edit app: App) {
   (scenario, seller) = (app.current, app.selected)
   found = causes_panel.ranked_causes(scenario, seller)
+  width = 68
+  ending = " in round {scenario.round()}"
   ui.dialog(
     "causes",
-    "{causes_panel.title(scenario, seller)} in round {scenario.round()}",
-    width: :fixed(68),
+    causes_panel.title(scenario, seller, width - title_margin - ending.size) + ending,
+    width: :fixed(width),
     () => {
       if found.is_empty() {
         ui.label(causes_panel.no_buyer(scenario, seller))

@@ -96,6 +96,11 @@ pub fn Window.note(self) -> Text {
   if @end - @first == @count { "" } else { " ({@first + 1}-{@end} of {@count})" }
 }
 
+// The room that the note needs, however far the list is scrolled.
+pub fn Window.widest_note(self) -> Int {
+  Window { ..self, first: @count - (@end - @first), end: @count }.note().size
+}
+
 // A row of keys, each with what it does.
 pub fn hints(keys: [(Str, Str)]) {
   var runs = List<Run>()
