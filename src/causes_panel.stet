@@ -47,6 +47,11 @@ pub fn ranked_causes(scenario: Scenario, seller: Size) -> List<Cause> {
     is_cause(cause, scenario.ripple.value, scenario.seller_row(seller))
   }
 
+  // Nobody who bought is left out, even if a rise and a fall would cancel.
+  claim every cause in report.causes(scenario.ripple.value, scenario.seller_row(seller)) {
+    result.has(cause) == (cause.bought.top.value() != 0)
+  }
+
   // Added up exactly and then rounded, their purchases are the change that the seller's bar shows.
   claim if scenario.round() > 0 {
     is_nearest(
