@@ -7,7 +7,13 @@
 - **Do wages get spent again?** No. Only purchases between industries make a round, so these are
   Type I multipliers. A table can list households as an industry to get Type II.
 - **Should edits be saved?** The spec only speaks of opening tables, so the program writes no file.
-  It prints the edited tables when it ends.
+  It prints the edited tables when it ends, so closing the terminal loses them.
+- **Should the causes on the screen add up to the cent?** Each is rounded by itself, so with 71
+  industries a change of +0.08 can have causes that all read 0.00. The alternatives are more decimal
+  places, or sharing out the odd cents, which would make a line disagree with its own working.
+- **Is a wait acceptable for a very large table, or a very late round?** The arithmetic is exact, so
+  it's taken to be, and README.md gives the times. No key interrupts it. The alternative is to work
+  in the background, or to give up exactness.
 
 ## Rules that must always hold
 1. I'm told that the rounds die away only if they do, and that they don't only if they don't, even
@@ -16,7 +22,8 @@
 3. The rounds so far plus the effect still to come equal the directly solved total, apart from
    display rounding.
 4. Money spent on imports never comes back as local production.
-5. The purchases that I'm shown as the cause of a round's change add up to that change.
+5. The purchases that I'm shown as the cause of a round's change add up to that change, before
+   they're rounded.
 6. What I see belongs to the table, the demand and the round on the screen, however I got there,
    and changing one scenario never changes the other.
 7. My table is read exactly as I wrote it, or I'm told what's wrong with it.
@@ -38,6 +45,8 @@
   columns up, a heading's numbers are whole too, and its name is shortened to make room.
 - Industries are matched by name, whatever its case, both in a file and between scenarios. None may
   be called Imports or Total output.
+- Two long names that differ only in the middle can look the same once they're shortened.
+- `o` refuses a link that leads out of the working folder. The command line can name any table.
 - Opening a table goes back to round 0, and keeps the change in demand for industries of the same
   name. If that leaves none, the first industry gets +100.
 - Removing an industry turns what it sold to the others into their imports.
