@@ -1,19 +1,9 @@
 # Notes
 
 ## Open questions about the spec
-- **Is "the rounds die away" a fact about the table, or about one change in demand?** It's taken to
-  be about the table. If any group of industries keeps the rounds going, every multiplier and
-  eventual total is withheld, even for a change that never reaches that group.
-- **Do wages get spent again?** No. Only purchases between industries make a round, so these are
-  Type I multipliers. A table can list households as an industry to get Type II.
-- **Should edits be saved?** The spec only speaks of opening tables, so the program writes no file.
-  It prints the edited tables when it ends, so closing the terminal loses them.
-- **Should the causes on the screen add up to the cent?** Each is rounded by itself, so with 71
-  industries a change of +0.08 can have causes that all read 0.00. The alternatives are more decimal
-  places, or sharing out the odd cents, which would make a line disagree with its own working.
-- **Is a wait acceptable for a very large table, or a very late round?** The arithmetic is exact, so
-  it's taken to be, and README.md gives the times. No key interrupts it. The alternative is to work
-  in the background, or to give up exactness.
+- **Is `w` an edit?** It adds a Wages row "as if read from a file". That's taken to say what the
+  table then holds: households who buy nothing from an income of 100. It's still an edit, so `u`
+  undoes it and the table is printed at the end.
 
 ## Rules that must always hold
 1. I'm told that the rounds die away only if they do, and that they don't only if they don't, even
@@ -24,27 +14,39 @@
 4. Money spent on imports never comes back as local production.
 5. The purchases that I'm shown as the cause of a round's change add up to that change, before
    they're rounded.
-6. What I see belongs to the table, the demand and the round on the screen, however I got there,
-   and changing one scenario never changes the other.
+6. What I see belongs to the table, the demand, the round and the setting for household spending on
+   the screen, however I got there, and changing one scenario never changes the other.
 7. My table is read exactly as I wrote it, or I'm told what's wrong with it.
 8. A table that I've edited is printed when the program ends, unless I've edited it again or undone
    the edit.
+9. With household spending off, the verdict and every figure for production, imports and multipliers
+   are those of the table without households.
+10. With it on, the verdict and every bar's figures are those of the table with households as an
+    ordinary industry.
+11. Wages take no demand, and are never part of All local or a multiplier.
+12. Direct, Indirect and Induced add up to Total in each column, before they're rounded.
 
 ## Other rules
-- Round 0 is the change in final demand itself. Imports for one round's production count in the next
-  round, as local purchases do.
+- The verdict is about the whole table. If any group keeps the rounds going, every multiplier and
+  eventual total is withheld, even for a change that never reaches that group.
+- Round 0 is the change in final demand itself. Wages and imports for one round's production count
+  in the next round, as local purchases do.
 - The model is linear, so demand can fall by any amount, and can change for several industries at once.
-- An industry may buy more than it makes. Its wages and profit then show in red, and the verdict
-  depends on the whole table as usual.
+- An industry may buy more than it makes. What's left of its column then shows in red, and the
+  verdict depends on the whole table as usual.
 - If several groups of industries keep the rounds going, the explanation names only the one that's
-  complete earliest in the table's order.
+  complete earliest in the table's order. Households come last in that order, so they're named just
+  when it's their spending that makes the rounds endless, however long the loop is.
 - Each figure is rounded by itself, a half away from zero. One that needs more than 10 characters
-  is written with an exponent. "B − A" is the difference between the two rounded figures.
+  is written with an exponent. "B − A" is the difference between the two rounded figures, so it can be
+  a cent away from Induced.
 - A figure in a column is never shown in part. One that the edge of a narrow screen would cut is left
   out, with "…" in its place if that fits. On the Compare page, names are shortened first. From 80
   columns up, a heading's numbers are whole too, and its name is shortened to make room.
 - Industries are matched by name, whatever its case, both in a file and between scenarios. None may
-  be called Imports or Total output.
+  be called Imports or Total output. An ordinary industry called Wages or Households is never matched
+  with the other scenario's households.
+- A table with households is printed with their column last, even if its file had none.
 - Two long names that differ only in the middle can look the same once they're shortened.
 - `o` refuses a link that leads out of the working folder. The command line can name any table.
 - Opening a table goes back to round 0, and keeps the change in demand for industries of the same
@@ -52,7 +54,13 @@
 - Removing an industry turns what it sold to the others into their imports.
 - The selection and the table's cursor stay on the same industry through an edit, an undo or a switch
   of scenarios, or at the same place if it isn't there. Adding an industry takes the cursor to it,
-  and opening a table selects its first.
-- Undo takes back changes to demand and tables, in either scenario, but not steps through the rounds.
+  and opening a table selects its first. Where there are no households, Imports takes the place of
+  Wages, and the last industry that of the Households column.
+- The Effects page is the same in every round, so it has no keys for the rounds, and going to it
+  pauses playing. If Wages or Imports is picked, it marks that column. Induced reads "off" while
+  spending is off, even if the rounds are endless.
+- Undo takes back changes to demand, tables and household spending, in either scenario, but not
+  steps through the rounds.
 - Playing stops when all that's to come rounds to 0.00, and otherwise goes on until it's paused.
+- No key interrupts the wait for a very large table or a very late round.
 - The program exits with 1 if a table on the command line can't be read, and with 130 after Ctrl-C.
