@@ -42,7 +42,7 @@ const falling: [Str; 9] = [" ", "▕", "▕", "▐", "▐", "▐", "█", "█",
 
 // The bar is solid up to `reached` and shaded from there to `goal`. The cells that it has gained
 // since `earlier` stand out.
-pub data Bar { reached: Integer, earlier: Integer, goal: Integer, is_import: Bool }
+pub data Bar { reached: Integer, earlier: Integer, goal: Integer, is_payment: Bool }
 
 pub fn Axis.draw(self, edit frame: Frame, x: Int, y: Int, bar: Bar) {
   reached = @eighths(bar.reached)
@@ -53,7 +53,7 @@ pub fn Axis.draw(self, edit frame: Frame, x: Int, y: Int, bar: Bar) {
   goal = @eighths(bar.goal)
   for cell in 0..@width {
     is_rise = cell >= @zero
-    color: Color = if bar.is_import { :yellow } else if is_rise { :green } else { :red }
+    color: Color = if bar.is_payment { :yellow } else if is_rise { :green } else { :red }
     solid = @covered(reached, cell)
     if solid > 0 {
       is_new = solid > @covered(earlier, cell)

@@ -2,7 +2,7 @@ fn drawn(axis_figures: [Int], reached: Int, goal: Int) -> Text {
   var frame = Frame.new((11, 1))
   (solid, end) = (Integer.from_int(reached), Integer.from_int(goal))
   axis = Axis(axis_figures.map(cents => Integer.from_int(cents)), 10)
-  axis.draw(edit frame, 0, 0, Bar { reached: solid, earlier: solid, goal: end, is_import: false })
+  axis.draw(edit frame, 0, 0, Bar { reached: solid, earlier: solid, goal: end, is_payment: false })
   frame.put(10, 0, "|", Style {})
   copy frame.text().trim_end()
 }

@@ -75,12 +75,12 @@ fn legend(scenario: Scenario) -> Text {
 
 fn seller_line(scenario: Scenario, seller: Size, selected: Size) -> Line {
   figures = scenario.seller_figures(seller)
-  is_import = seller == scenario.size()
-  demand = if is_import { "" } else { dollars(scenario.ripple.demand[seller]) }
+  is_payment = seller == scenario.size()
+  demand = if is_payment { "" } else { dollars(scenario.ripple.demand[seller]) }
   Line {
     name: scenario.seller_name(seller),
     cells: [demand] + figure_cells(figures) + [multiplier_cell(scenario, seller)],
-    bar: bar_of(figures, is_import),
+    bar: bar_of(figures, is_payment),
     is_selected: seller == selected,
   }
 }
@@ -100,12 +100,12 @@ fn figure_cells(figures: Figures) -> List<Text> {
   [signed(figures.change), figure(figures.so_far), to_come, total]
 }
 
-pub fn bar_of(figures: Figures, is_import: Bool) -> Bar {
+pub fn bar_of(figures: Figures, is_payment: Bool) -> Bar {
   Bar {
     reached: figures.so_far,
     earlier: figures.so_far.sub(figures.change),
     goal: figures.eventual?.total else figures.so_far,
-    is_import,
+    is_payment,
   }
 }
 

@@ -61,7 +61,7 @@ pub fn ranked_causes(scenario: Scenario, seller: Size) -> List<Cause> {
     )
   }
 
-  proof report.causes_explain_the_imports(
+  proof report.causes_explain_the_payments(
     scenario.report.imports, scenario.ripple.value, scenario.region.imports,
   )
   var found = report.causes(scenario.ripple.value, scenario.seller_row(seller))
@@ -163,7 +163,7 @@ pub fn draw(edit frame: Frame, scenario: Scenario, seller: Size) {
       reached: line.cents,
       earlier: line.cents,
       goal: line.cents,
-      is_import: seller == scenario.size(),
+      is_payment: seller == scenario.size(),
     })
   }
 }

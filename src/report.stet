@@ -49,42 +49,33 @@ pub spec fn shows_local(figures: Figures, ripple: Ripple) -> Bool {
     }
 }
 
-// What's imported in `round`, which is for the round before's production. It's on the same scale as
-// `round_of`.
-pub spec fn imported_in(economy: Economy, imports: [Amount], demand: [Int], round: Int) -> Int {
+// What's paid in `round` on a row that starts no further round, as for Imports. It's for the round
+// before's production, and on the same scale as `round_of`.
+pub spec fn paid_in(economy: Economy, row: [Amount], demand: [Int], round: Int) -> Int {
   if round <= 0 { return 0 }
-  spent(imports, economy.weights, round_of(economy, demand, round - 1), imports.size)
+  spent(row, economy.weights, round_of(economy, demand, round - 1), row.size)
 }
 
-// The imports of the rounds from 0 to `round`, added up, on the same scale.
-pub spec fn imported_through(
-  economy: Economy,
-  imports: [Amount],
-  demand: [Int],
-  round: Int,
-) -> Int {
+// The payments of the rounds from 0 to `round`, added up, on the same scale.
+pub spec fn paid_through(economy: Economy, row: [Amount], demand: [Int], round: Int) -> Int {
   if round <= 0 { return 0 }
-  economy.scale.value() * imported_through(economy, imports, demand, round - 1)
-    + imported_in(economy, imports, demand, round)
+  economy.scale.value() * paid_through(economy, row, demand, round - 1)
+    + paid_in(economy, row, demand, round)
 }
 
-// The total is what's imported in order to make the industries' totals. What's to come is for this
+// The total is what's paid in order to make the industries' totals. What's to come is for this
 // round's production and all that follows it.
-pub spec fn shows_imports(figures: Figures, ripple: Ripple, imports: [Amount]) -> Bool {
+pub spec fn shows_payments(figures: Figures, ripple: Ripple, row: [Amount]) -> Bool {
   (economy, demand, round) = (ripple.judged.economy, ripple.demand, ripple.round)
   finer = ripple.first_unit.value() * economy.scale.value()
   unit = ripple.unit.value() * economy.scale.value()
-  is_nearest(figures.change.value(), finer * imported_in(economy, imports, demand, round), unit)
-    and is_nearest(
-      figures.so_far.value(),
-      finer * imported_through(economy, imports, demand, round),
-      unit,
-    )
+  is_nearest(figures.change.value(), finer * paid_in(economy, row, demand, round), unit)
+    and is_nearest(figures.so_far.value(), finer * paid_through(economy, row, demand, round), unit)
     and (figures.eventual is none) == (ripple.judged.verdict is :endless(_))
     and if figures.eventual is some(end) and ripple.outlook is some(ahead) {
-      to_come = spent(imports, economy.weights, values(ripple.change), imports.size)
-        + spent(imports, economy.weights, values(ahead.to_come), imports.size)
-      total = spent(imports, economy.weights, values(ahead.total), imports.size)
+      to_come = spent(row, economy.weights, values(ripple.change), row.size)
+        + spent(row, economy.weights, values(ahead.to_come), row.size)
+      total = spent(row, economy.weights, values(ahead.total), row.size)
       is_nearest(end.to_come.value(), to_come, unit) and is_nearest(end.total.value(), total, unit)
     }
 }
@@ -93,7 +84,7 @@ pub spec fn is_report_of(report: Report, ripple: Ripple, imports: [Amount]) -> B
   report.industries.size == ripple.demand.size
     and (every i, figures in report.industries { shows_industry(figures, ripple, i) })
     and shows_local(report.local, ripple)
-    and shows_imports(report.imports, ripple, imports)
+    and shows_payments(report.imports, ripple, imports)
 }
 
 pub fn report_of(ripple: Ripple, imports: [Amount]) -> Report {
@@ -103,7 +94,7 @@ pub fn report_of(ripple: Ripple, imports: [Amount]) -> Report {
   Report {
     industries: List.filled_by(ripple.demand.size, i => industry_figures(ripple, i)),
     local: local_figures(ripple),
-    imports: import_figures(ripple, imports),
+    imports: payment_figures(ripple, imports),
   }
 }
 
@@ -130,29 +121,29 @@ fn local_figures(ripple: Ripple) -> Figures {
   rounded(sum_of(ripple.change), sum_of(ripple.so_far), exact, ripple.unit)
 }
 
-// Imports are bought alongside local goods, so what's made in one round is imported for in the
-// next, and the imports for this round's production are still to come.
-fn import_figures(ripple: Ripple, imports: [Amount]) -> Figures {
-  require imports.size == ripple.demand.size
-  claim shows_imports(result, ripple, imports)
+// The row is paid for alongside local goods, so what's made in one round is paid for in the next,
+// and the payments for this round's production are still to come.
+fn payment_figures(ripple: Ripple, row: [Amount]) -> Figures {
+  require row.size == ripple.demand.size
+  claim shows_payments(result, ripple, row)
 
   economy = ripple.judged.economy
-  earlier = List.filled_by(imports.size, i => ripple.so_far[i].sub(ripple.change[i]))
+  earlier = List.filled_by(row.size, i => ripple.so_far[i].sub(ripple.change[i]))
   var exact: Eventual? = none
   if ripple.outlook is some(ahead) {
-    later = List.filled_by(imports.size, i => ripple.change[i].add(ahead.to_come[i]))
-    proof spending_adds(imports, economy.weights, ripple.change, ahead.to_come, later)
-    proof spending_adds(imports, economy.weights, earlier, later, ahead.total)
+    later = List.filled_by(row.size, i => ripple.change[i].add(ahead.to_come[i]))
+    proof spending_adds(row, economy.weights, ripple.change, ahead.to_come, later)
+    proof spending_adds(row, economy.weights, earlier, later, ahead.total)
     exact = Eventual {
-      to_come: economy.spent_on(imports, later),
-      total: economy.spent_on(imports, ahead.total),
+      to_come: economy.spent_on(row, later),
+      total: economy.spent_on(row, ahead.total),
     }
   }
 
-  proof change_is_this_rounds_imports(ripple, imports)
-  proof so_far_is_all_rounds_imports(ripple, imports, values(earlier))
-  change = economy.spent_on(imports, ripple.previous).mul(economy.scale)
-  rounded(change, economy.spent_on(imports, earlier), exact, ripple.unit.mul(economy.scale))
+  proof change_is_this_rounds_payments(ripple, row)
+  proof so_far_is_all_rounds_payments(ripple, row, values(earlier))
+  change = economy.spent_on(row, ripple.previous).mul(economy.scale)
+  rounded(change, economy.spent_on(row, earlier), exact, ripple.unit.mul(economy.scale))
 }
 
 fn rounded(change: Integer, so_far: Integer, exact: Eventual?, unit: Integer) -> Figures {
@@ -239,14 +230,14 @@ pub proof fn causes_explain_the_whole_change(ripple: Ripple, seller: Size) {
     == ripple.change[seller].value()
 }
 
-// Added up exactly and then rounded, the buyers' imports are the change in the Imports bar.
-pub proof fn causes_explain_the_imports(figures: Figures, ripple: Ripple, imports: [Amount]) {
-  require shows_imports(figures, ripple, imports)
+// Added up exactly and then rounded, the buyers' payments are the change in the row's bar.
+pub proof fn causes_explain_the_payments(figures: Figures, ripple: Ripple, row: [Amount]) {
+  require shows_payments(figures, ripple, row)
   claim is_nearest(
     figures.change.value(),
-    spent(imports, ripple.judged.economy.weights, values(ripple.previous), imports.size),
+    spent(row, ripple.judged.economy.weights, values(ripple.previous), row.size),
     ripple.unit.value(),
   )
 
-  change_is_this_rounds_imports(ripple, imports)
+  change_is_this_rounds_payments(ripple, row)
 }

@@ -3,7 +3,7 @@
 import ./economy { Amount }
 import ./fraction { Fraction }
 import ./region { Region }
-import ./report { Report, is_report_of, report_of, shows_imports, shows_industry }
+import ./report { Report, is_report_of, report_of, shows_payments, shows_industry }
 import ./ripple { Ripple }
 import ./verdict { Judged, is_multiplier }
 
@@ -146,7 +146,7 @@ pub fn Scenario.seller_row(self, seller: Size) -> [Amount] {
 pub fn Scenario.seller_figures(self, seller: Size) -> read report.Figures {
   require seller <= @size()
   claim if seller < @size() { shows_industry(result, @ripple.value, seller) }
-  claim if seller == @size() { shows_imports(result, @ripple.value, @region.imports) }
+  claim if seller == @size() { shows_payments(result, @ripple.value, @region.imports) }
 
   if seller == @size() { @report.imports } else { @report.industries[seller] }
 }

@@ -25,18 +25,17 @@ proof fn spending_adds(
   spent_is_linear(row, weights, row.size, 1, values(sums), 1, values(xs), 1, values(ys))
 }
 
-proof fn change_is_this_rounds_imports(ripple: Ripple, imports: [Amount]) {
-  claim spent(imports, ripple.judged.economy.weights, values(ripple.previous), imports.size)
-    == ripple.first_unit.value()
-      * imported_in(ripple.judged.economy, imports, ripple.demand, ripple.round)
+proof fn change_is_this_rounds_payments(ripple: Ripple, row: [Amount]) {
+  claim spent(row, ripple.judged.economy.weights, values(ripple.previous), row.size)
+    == ripple.first_unit.value() * paid_in(ripple.judged.economy, row, ripple.demand, ripple.round)
 
   economy = ripple.judged.economy
   before = round_of(economy, ripple.demand, ripple.round - 1)
   factor = if ripple.round == 0 { 0 } else { ripple.first_unit.value() }
   spent_is_linear(
-    imports,
+    row,
     economy.weights,
-    imports.size,
+    row.size,
     1,
     values(ripple.previous),
     factor,
@@ -46,25 +45,25 @@ proof fn change_is_this_rounds_imports(ripple: Ripple, imports: [Amount]) {
   )
 }
 
-proof fn so_far_is_all_rounds_imports(ripple: Ripple, imports: [Amount], earlier: [Int]) {
+proof fn so_far_is_all_rounds_payments(ripple: Ripple, row: [Amount], earlier: [Int]) {
   require earlier.size == ripple.demand.size
   require every i in 0..earlier.size {
     earlier[i] == ripple.so_far[i].value() - ripple.change[i].value()
   }
 
-  claim spent(imports, ripple.judged.economy.weights, earlier, imports.size)
+  claim spent(row, ripple.judged.economy.weights, earlier, row.size)
     == ripple.first_unit.value() * ripple.judged.economy.scale.value()
-      * imported_through(ripple.judged.economy, imports, ripple.demand, ripple.round)
+      * paid_through(ripple.judged.economy, row, ripple.demand, ripple.round)
 
   economy = ripple.judged.economy
   finer = ripple.first_unit.value() * economy.scale.value()
-  imports_for_earlier(economy, imports, ripple.demand, ripple.round, finer, earlier)
+  payments_for_earlier(economy, row, ripple.demand, ripple.round, finer, earlier)
 }
 
-// Importing for all the earlier rounds' production at once comes to the same as round by round.
-proof fn imports_for_earlier(
+// Paying for all the earlier rounds' production at once comes to the same as round by round.
+proof fn payments_for_earlier(
   economy: Economy,
-  imports: [Amount],
+  row: [Amount],
   demand: [Int],
   round: Int,
   factor: Int,
@@ -75,20 +74,20 @@ proof fn imports_for_earlier(
     earlier[i] == factor * rounds_through(economy, demand, round - 1, i)
   }
 
-  claim spent(imports, economy.weights, earlier, imports.size)
-    == factor * imported_through(economy, imports, demand, round)
+  claim spent(row, economy.weights, earlier, row.size)
+    == factor * paid_through(economy, row, demand, round)
   decreases round
 
   if round <= 0 {
-    spent_is_linear(imports, economy.weights, imports.size, 1, earlier, 0, earlier, 0, earlier)
+    spent_is_linear(row, economy.weights, row.size, 1, earlier, 0, earlier, 0, earlier)
   } else {
     before = range_list(0, demand.size).map(i => rounds_through(economy, demand, round - 2, i))
     last = round_of(economy, demand, round - 1)
-    imports_for_earlier(economy, imports, demand, round - 1, 1, before)
+    payments_for_earlier(economy, row, demand, round - 1, 1, before)
     spent_is_linear(
-      imports,
+      row,
       economy.weights,
-      imports.size,
+      row.size,
       1,
       earlier,
       factor * economy.scale.value(),
