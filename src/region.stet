@@ -6,21 +6,26 @@ import ./fraction { Fraction }
 
 pub const imports_name = "Imports"
 pub const output_name = "Total output"
+pub const wages_name = "Wages"
+pub const households_name = "Households"
 
 // The least amount that's too large, in millionths.
 const trillion = 1_000_000_000_000_000_000
 
 // `purchases[seller][buyer]` is bought inside the region, and `imports[buyer]` outside it, in order
-// to make `outputs[buyer]`.
+// to make `outputs[buyer]`. Those lists cover the sectors: the industries in `names`, and after
+// them any households, whose row is wages and whose output is their income.
 pub type Region {
   pub readonly title: Text,
   pub readonly names: List<Text>,
   pub readonly purchases: List<List<Amount>>,
   pub readonly imports: List<Amount>,
   pub readonly outputs: List<Output>,
+  pub readonly has_households: Bool,
 }
-  claim @names.size > 0 and @imports.size == @names.size and @outputs.size == @names.size
-  claim @purchases.size == @names.size and every row in @purchases { row.size == @names.size }
+  claim @names.size > 0 and @outputs.size == @names.size + (if @has_households { 1 } else { 0 })
+  claim @imports.size == @outputs.size
+  claim @purchases.size == @outputs.size and every row in @purchases { row.size == @outputs.size }
 
 pub fn Region.new(
   take title: Text,
@@ -28,14 +33,28 @@ pub fn Region.new(
   take purchases: List<List<Amount>>,
   take imports: List<Amount>,
   take outputs: List<Output>,
+  has_households: Bool = false,
 ) -> Region {
-  require names.size > 0, imports.size == names.size, outputs.size == names.size
-  require purchases.size == names.size, purchases.all(row => row.size == names.size)
+  require names.size > 0, outputs.size == names.size + (if has_households { 1 } else { 0 })
+  require imports.size == outputs.size
+  require purchases.size == outputs.size, purchases.all(row => row.size == outputs.size)
 
-  Region { title, names, purchases, imports, outputs }
+  Region { title, names, purchases, imports, outputs, has_households }
 }
 
+// The number of industries.
 pub fn Region.size(self) -> Size { @names.size }
+
+pub fn Region.sectors(self) -> Size { @outputs.size }
+
+pub fn Region.buyer_names(self) -> List<Text> {
+  if @has_households { @names + [households_name] } else { @names }
+}
+
+// Each seller has a row of the table, and a bar.
+pub fn Region.seller_names(self) -> List<Text> {
+  if @has_households { @names + [wages_name, imports_name] } else { @names + [imports_name] }
+}
 
 pub fn Region.find(self, name: Str) -> Size? {
   claim if result is some(industry) { industry < @size() }
@@ -65,9 +84,9 @@ spec fn units_at(row: [Amount], buyer: Int) -> Int {
   if 0 <= buyer < row.size { row[buyer].units } else { 0 }
 }
 
-// What's left of `buyer`'s output for wages and profit. It's negative if the industry makes a loss.
+// What's left of `buyer`'s output after all that its column pays. It's negative for a loss.
 pub fn Region.value_added(self, buyer: Size) -> Fraction {
-  require buyer < @size()
+  require buyer < @sectors()
   claim result.top.value() == @outputs[buyer].units - @spending(buyer)
   claim result.bottom.value() == 1_000_000
 
@@ -76,7 +95,7 @@ pub fn Region.value_added(self, buyer: Size) -> Fraction {
   Fraction(left, Integer.from_int(Money(1).units))
 }
 
-// An entry of the table. The rows are the sellers, then imports, and then total output.
+// An entry of the table. The rows are the sectors, then imports, and then total output.
 pub data Cell { row: Size, buyer: Size }
 
 pub table Refusal | message: Str {
@@ -86,14 +105,15 @@ pub table Refusal | message: Str {
 }
 
 pub fn Region.amount(self, cell: Cell) -> Amount {
-  if cell.row < @size() { return @purchases[cell.row][cell.buyer] }
-  if cell.row == @size() { @imports[cell.buyer] } else { @outputs[cell.buyer] }
+  if cell.row < @sectors() { return @purchases[cell.row][cell.buyer] }
+  if cell.row == @sectors() { @imports[cell.buyer] } else { @outputs[cell.buyer] }
 }
 
 // The table is as it was `before`, apart from its amounts in these two cells.
 spec fn Region.differs_only_at(self, before: Region, first: Cell, second: Cell) -> Bool {
-  size = @names.size
-  @title == before.title and @names == before.names and every buyer in 0..size {
+  size = @outputs.size
+  has_same_sectors = @names == before.names and @has_households == before.has_households
+  @title == before.title and has_same_sectors and every buyer in 0..size {
     (every seller in 0..size {
       first.is_at(seller, buyer)
         or second.is_at(seller, buyer)
@@ -111,16 +131,16 @@ spec fn Region.differs_only_at(self, before: Region, first: Cell, second: Cell) 
 spec fn Cell.is_at(self, row: Int, buyer: Int) -> Bool { @row == row and @buyer == buyer }
 
 pub fn Region.set(edit self, cell: Cell, amount: Amount) {
-  require cell.row <= @size() + 1, cell.buyer < @size()
-  claim @names == old @names
-  claim fails == (cell.row == @size() + 1 and amount == 0)
+  require cell.row <= @sectors() + 1, cell.buyer < @sectors()
+  claim @names == old @names and @has_households == old @has_households
+  claim fails == (cell.row == @sectors() + 1 and amount == 0)
   claim if succeeds { @amount(cell) == amount } else { self == old self }
   claim @differs_only_at(old self, cell, cell)
-  claim if cell.row == @size() { @purchases == old @purchases and @outputs == old @outputs }
+  claim if cell.row == @sectors() { @purchases == old @purchases and @outputs == old @outputs }
 
-  if cell.row < @size() {
+  if cell.row < @sectors() {
     @purchases[cell.row][cell.buyer] = amount
-  } else if cell.row == @size() {
+  } else if cell.row == @sectors() {
     @imports[cell.buyer] = amount
   } else {
     @outputs[cell.buyer] = Output.of(amount) else fail Refusal.no_output
@@ -132,7 +152,7 @@ pub fn Region.step(self, buyer: Size) -> Money { Money.units(max(@outputs[buyer]
 
 // Moves a purchase a step up or down, stopping at 0.
 pub fn Region.nudge(edit self, cell: Cell, is_up: Bool) {
-  require cell.row <= @size(), cell.buyer < @size()
+  require cell.row <= @sectors(), cell.buyer < @sectors()
   spec was = (old self).amount(cell).units
   spec one_step = (old self).step(cell.buyer).units
   spec wanted = if is_up { was + one_step } else { max(was - one_step, 0) }
@@ -144,9 +164,9 @@ pub fn Region.nudge(edit self, cell: Cell, is_up: Bool) {
   @set(cell, checked(if is_up { amount + step } else { amount - min(amount, step) }))
 }
 
-// Has the buyer import a step of what it bought from a local seller, or the other way around.
+// Has the buyer import a step of what it bought from a local industry, or the other way around.
 pub fn Region.change_source(edit self, cell: Cell, to_imports: Bool) {
-  require cell.row < @size(), cell.buyer < @size()
+  require cell.row < @size(), cell.buyer < @sectors()
 
   spec was_local = (old @purchases)[cell.row][cell.buyer].units
   spec was_imported = (old @imports)[cell.buyer].units
@@ -163,7 +183,7 @@ pub fn Region.change_source(edit self, cell: Cell, to_imports: Bool) {
   // The buyer spends as much as before.
   claim @purchases[cell.row][cell.buyer] + @imports[cell.buyer]
     == (old @purchases)[cell.row][cell.buyer] + (old @imports)[cell.buyer]
-  claim @differs_only_at(old self, cell, Cell { row: @size(), buyer: cell.buyer })
+  claim @differs_only_at(old self, cell, Cell { row: @sectors(), buyer: cell.buyer })
 
   (local, imported, step) =
     (@purchases[cell.row][cell.buyer], @imports[cell.buyer], @step(cell.buyer))
@@ -179,19 +199,48 @@ fn checked(money: Money) -> Amount {
   Amount.of(money) else fail Refusal.too_large
 }
 
-// The new industry makes 100, and neither buys nor sells anything yet.
 pub fn Region.add_industry(edit self, take name: Text) {
   claim @size() == (old self).size() + 1
-  claim @title == old @title and @names == old @names + [name]
-  claim @imports == old @imports + [0] and @outputs == old @outputs + [100]
-  claim every seller, row in old @purchases { @purchases[seller] == row + [0] }
-  claim every amount in @purchases[@size() - 1] { amount == 0 }
+  claim @names == old @names + [name] and @has_households == old @has_households
+  claim @adds_idle_sector_to(old self)
 
-  @names.push(name)
-  @purchases = @purchases.map(row => row + [0])
-  @purchases.push(List<Amount>.filled(@names.size, 0))
-  @imports.push(0)
-  @outputs.push(100)
+  self = @with_idle_sector(copy @names + [name], @has_households)
+}
+
+pub fn Region.add_households(edit self) {
+  require not @has_households
+  claim @names == old @names and @has_households
+  claim @adds_idle_sector_to(old self)
+
+  self = @with_idle_sector(copy @names, has_households: true)
+}
+
+// After the industries that were there `before` is a new sector. It makes 100, and neither buys nor
+// sells anything yet.
+spec fn Region.adds_idle_sector_to(self, before: Region) -> Bool {
+  at = before.names.size
+  @title == before.title
+    and @imports == before.imports[..at] + [0] + before.imports[at..]
+    and @outputs == before.outputs[..at] + [100] + before.outputs[at..]
+    and (every amount in @purchases[at] { amount == 0 })
+    and every seller, row in before.purchases {
+      @purchases[if seller < at { seller } else { seller + 1 }] == row[..at] + [0] + row[at..]
+    }
+}
+
+fn Region.with_idle_sector(self, take names: List<Text>, has_households: Bool) -> Region {
+  claim result.names == names and result.has_households == has_households
+  claim result.adds_idle_sector_to(self)
+
+  at = @size()
+  var purchases = @purchases.map(row => inserted(row, at, 0))
+  purchases.insert(at, List<Amount>.filled(@sectors() + 1, 0))
+  (imports, outputs) = (inserted(@imports, at, 0), inserted(@outputs, at, 100))
+  Region(@title, names, purchases, imports, outputs, has_households)
+}
+
+fn inserted<T: Copy>(items: [T], at: Size, take item: T) -> List<T> {
+  items[..at] + [item] + items[at..]
 }
 
 // Where the industry that's now at `at` was before `removed` was taken out.
@@ -205,33 +254,34 @@ pub fn Region.remove_industry(edit self, industry: Size) {
   claim if succeeds { @size() == (old self).size() - 1 } else { self == old self }
   spec before = old self
   claim fails
-    == (before.size() == 1 or any buyer in 0..before.size() {
+    == (before.size() == 1 or any buyer in 0..before.sectors() {
       buyer != industry
         and before.imports[buyer].units + before.purchases[industry][buyer].units >= trillion
     })
 
   claim if succeeds {
     @title == before.title
+      and @has_households == before.has_households
       and @names == before.names.without(industry)
       and @outputs == before.outputs.without(industry)
   }
 
   claim if succeeds {
-    every seller in 0..@size() {
+    every seller in 0..@sectors() {
       @purchases[seller] == before.purchases[former(seller, industry)].without(industry)
     }
   }
 
   claim if succeeds {
-    every buyer in 0..@size() {
+    every buyer in 0..@sectors() {
       was_at = former(buyer, industry)
       @imports[buyer] == before.imports[was_at] + before.purchases[industry][was_at]
     }
   }
 
-  // No money appears or vanishes: each industry that's left spends as much as before.
+  // No money appears or vanishes: each buyer that's left spends as much as before.
   claim if succeeds {
-    every buyer in 0..@size() { @spending(buyer) == before.spending(former(buyer, industry)) }
+    every buyer in 0..@sectors() { @spending(buyer) == before.spending(former(buyer, industry)) }
   }
 
   if @size() == 1 { fail Refusal.last_industry }
@@ -251,6 +301,7 @@ pub fn Region.remove_industry(edit self, industry: Size) {
     without(@purchases, industry).map(row => without(row, industry)),
     imports,
     without(@outputs, industry),
+    @has_households,
   )
 }
 

@@ -53,3 +53,35 @@ test "an edit that can't be made changes nothing" {
   expect table.remove_industry(0) fails :too_large
   expect table == before
 }
+
+fn town() -> Region {
+  purchases: List<List<Amount>> = [[1, 30, 7], [3, 0, 8], [0.5, 90, 2]]
+  Region("Town", ["Farms", "Mills"], purchases, [5, 0.5, 9], [10, 200, 50], has_households: true)
+}
+
+test "wages come out of what's left, in the households' column too" {
+  expect [0, 1, 2].map(buyer => town().value_added(buyer).text(9)) == ["0.50", "79.50", "24.00"]
+}
+
+test "new households are paid nothing, and buy nothing from an income of 100" {
+  var table = vale()
+  table.add_households()
+  expect table.purchases == [[1, 30, 0], [3, 0, 0], [0, 0, 0]]
+  expect table.imports == [5, 0.5, 0] and table.outputs == [10, 200, 100]
+  expect table.buyer_names() == ["Farms", "Mills", "Households"]
+  expect table.seller_names() == ["Farms", "Mills", "Wages", "Imports"]
+}
+
+test "a new industry comes before the households, and pays no wages" {
+  var table = town()
+  table.add_industry("Inns")
+  expect table.purchases == [[1, 30, 0, 7], [3, 0, 0, 8], [0, 0, 0, 0], [0.5, 90, 0, 2]]
+  expect table.imports == [5, 0.5, 0, 9] and table.outputs == [10, 200, 100, 50]
+}
+
+test "households import what a removed industry sold them, and can't be left alone" {
+  var table = town()
+  table.remove_industry(1)
+  expect table == Region("Town", ["Farms"], [[1, 7], [0.5, 2]], [8, 17], [10, 50], true)
+  expect table.remove_industry(0) fails :last_industry
+}
