@@ -28,7 +28,7 @@ pub type App {
   pub readonly current: Scenario,
   pub readonly other: Scenario,
   pub readonly side: Side = 0,
-  // A seller: one of the industries, or imports.
+  // A seller: one of the industries, wages or imports.
   pub readonly selected: Size = 0,
   pub readonly is_playing: Bool = false,
   pub readonly cursor: Cell = Cell { row: 0, buyer: 0 },
@@ -47,8 +47,8 @@ pub type App {
 }
   // The scenarios are always compared in the same round.
   claim @current.round() == @other.round()
-  claim @selected <= @current.size()
-  claim @cursor.row <= @current.size() + 1 and @cursor.buyer < @current.size()
+  claim @selected <= @current.sectors()
+  claim @cursor.row <= @current.sectors() + 1 and @cursor.buyer < @current.sectors()
   // Whatever the user does, the scenario that isn't picked afterwards keeps its table and demand.
   claim every method {
     @other.is_set_up_as(if @side == old @side { old @other } else { old @current })
@@ -78,16 +78,20 @@ pub fn App.scenarios(self) -> [Scenario; 2] {
 }
 
 // Where a row of one table is in another. An industry is found by its name, and if the other table
-// lacks that, the nearest one takes its place.
+// lacks that, the nearest one takes its place. If it lacks wages, imports take theirs.
 fn same_row(from: Region, to: Region, row: Size) -> Size {
-  claim if row < from.size() { result < to.size() } else { result - to.size() == row - from.size() }
+  claim if row < from.size() { result < to.size() }
+  claim if from.size() <= row < from.sectors() { result == to.size() }
+  claim if row >= from.sectors() { result - to.sectors() == row - from.sectors() }
 
-  if row >= from.size() { return row - from.size() + to.size() }
+  if row >= from.sectors() { return row - from.sectors() + to.sectors() }
+  if row == from.size() { return to.size() }
   to.find(from.names[row]) else min(row, to.size() - 1)
 }
 
 fn same_cell(from: Region, to: Region, cell: Cell) -> Cell {
-  Cell { row: same_row(from, to, cell.row), buyer: same_row(from, to, cell.buyer) }
+  buyer = min(same_row(from, to, cell.buyer), to.sectors() - 1)
+  Cell { row: same_row(from, to, cell.row), buyer }
 }
 
 pub fn App.switch_scenario(edit self) {
@@ -112,7 +116,7 @@ pub fn App.duplicate_scenario(edit self) {
 pub fn App.round(self) -> Size { @current.round() }
 
 pub fn App.move_selection(edit self, by: Int) {
-  @selected = (@selected + by).clamp(0, @current.size())
+  @selected = (@selected + by).clamp(0, @current.sectors())
 }
 
 pub fn App.change_demand(edit self, by: Int) {
@@ -127,7 +131,12 @@ pub fn App.clear_demand(edit self) {
 
 fn App.selected_industry(edit self) -> Size? {
   if @selected < @current.size() { return @selected }
-  @notice = "Imports aren't made here, so they have no final demand. Pick an industry."
+  @notice = if @selected < @current.sectors() {
+    "Wages aren't production, so they have no final demand. Pick an industry."
+  } else {
+    "Imports aren't made here, so they have no final demand. Pick an industry."
+  }
+
   none
 }
 

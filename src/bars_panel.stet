@@ -1,4 +1,4 @@
-// A bar and its figures for each industry, and for imports.
+// A bar and its figures for each industry, for wages and for imports.
 import big { Integer }
 import extra/tui { Frame }
 import ./bar { Axis, Bar }
@@ -12,13 +12,15 @@ const titles: List<Text> = ["Demand", "Round", "So far", "To come", "Total", "Mu
 const least_widths = [6, 7, 7, 7, 7, 5]
 const columns_before_bar = 3
 
-// The heading, the titles, the region's sum and imports.
+// The heading, the titles, the region's sum and imports. Wages take one more.
 pub const extra_rows = 4
+
+pub fn wage_rows(scenario: Scenario) -> Size { scenario.sectors() - scenario.size() }
 
 data Line { name: Text, cells: List<Text>, bar: Bar? = none, is_selected: Bool = false }
 
 pub fn draw(edit frame: Frame, scenario: Scenario, selected: Size) {
-  shown = paint.window(scenario.size(), selected, frame.rows - extra_rows)
+  shown = paint.window(scenario.size(), selected, frame.rows - extra_rows - wage_rows(scenario))
   var lines: List<Line> = [Line { name: "Industry", cells: titles }]
   for i in shown.first..shown.end { lines.push(seller_line(scenario, i, selected)) }
   lines.push(Line {
@@ -26,7 +28,7 @@ pub fn draw(edit frame: Frame, scenario: Scenario, selected: Size) {
     cells: [dollars(scenario.ripple.demand.sum())] + figure_cells(scenario.report.local) + [""],
   })
 
-  lines.push(seller_line(scenario, scenario.size(), selected))
+  for i in scenario.size()..=scenario.sectors() { lines.push(seller_line(scenario, i, selected)) }
 
   paint.heading(edit frame, "{round_title(scenario.round())}{shown.note()}", legend(scenario))
   widths = List.filled_by(
@@ -75,7 +77,7 @@ fn legend(scenario: Scenario) -> Text {
 
 fn seller_line(scenario: Scenario, seller: Size, selected: Size) -> Line {
   figures = scenario.seller_figures(seller)
-  is_payment = seller == scenario.size()
+  is_payment = seller >= scenario.size()
   demand = if is_payment { "" } else { dollars(scenario.ripple.demand[seller]) }
   Line {
     name: scenario.seller_name(seller),
@@ -90,7 +92,7 @@ pub fn dollars(demand: Int) -> Text {
 }
 
 pub fn multiplier_cell(scenario: Scenario, seller: Size) -> Text {
-  if seller == scenario.size() { return "" }
+  if seller >= scenario.size() { return "" }
   scenario.multiplier(seller).map(multiplier => figure(multiplier.cents())) else withheld
 }
 
@@ -111,7 +113,7 @@ pub fn bar_of(figures: Figures, is_payment: Bool) -> Bar {
 
 // What a scenario's axis needs room for.
 pub fn axis_figures(scenario: Scenario) -> List<Integer> {
-  sellers = scenario.report.industries + [scenario.report.imports]
+  sellers = scenario.report.bars()
   if scenario.is_endless() {
     scale = endless_scale(scenario)
     return sellers.map(figures => scale.mul_int(figures.so_far.sign()))
@@ -123,7 +125,7 @@ pub fn axis_figures(scenario: Scenario) -> List<Integer> {
 // With no totals to grow toward, bars grow toward a round number, which moves when they pass it.
 fn endless_scale(scenario: Scenario) -> Integer {
   var largest = Integer.from_int(0)
-  for figures in scenario.report.industries + [scenario.report.imports] {
+  for figures in scenario.report.bars() {
     if figures.so_far.abs().compare(largest) > 0 { largest = figures.so_far.abs() }
   }
 

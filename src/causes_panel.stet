@@ -8,7 +8,7 @@ import ./grid
 import ./paint { figure, put_left, put_right, signed }
 import ./report { Cause, bought_by, is_cause }
 import ./scenario { Scenario }
-import ./region
+import ./region { Cell }
 
 // Below this, the panel has no room for how each purchase is worked out.
 const width_for_working = 50
@@ -19,7 +19,7 @@ pub fn draw_shares(edit frame: Frame, scenario: Scenario, selected: Size) {
   grid.draw(
     edit frame,
     "Cents a column buys per $1 that it makes",
-    names + [region.imports_name],
+    scenario.region.seller_names(),
     names,
     selected,
     column,
@@ -36,13 +36,13 @@ pub fn draw_shares(edit frame: Frame, scenario: Scenario, selected: Size) {
 
 // What `buyer` spends with `seller` for each dollar that it makes, in cents.
 pub fn share(scenario: Scenario, seller: Size, buyer: Size) -> Text {
-  amount = scenario.seller_row(seller)[buyer]
+  amount = scenario.region.amount(Cell { row: seller, buyer })
   figure(Fraction.of_ints(amount.units, scenario.region.outputs[buyer].units).times(100).cents())
 }
 
 // The buyers whose purchases changed, the largest change first.
 pub fn ranked_causes(scenario: Scenario, seller: Size) -> List<Cause> {
-  require seller <= scenario.size()
+  require seller <= scenario.sectors()
   claim every cause in result {
     is_cause(cause, scenario.ripple.value, scenario.seller_row(seller))
   }
@@ -61,15 +61,20 @@ pub fn ranked_causes(scenario: Scenario, seller: Size) -> List<Cause> {
     )
   }
 
-  proof report.causes_explain_the_payments(
-    scenario.report.imports, scenario.ripple.value, scenario.region.imports,
-  )
+  if seller >= scenario.ripple.demand.size {
+    proof report.causes_explain_the_payments(
+      scenario.seller_figures(seller),
+      scenario.ripple.value,
+      scenario.seller_row(seller),
+    )
+  }
+
   var found = report.causes(scenario.ripple.value, scenario.seller_row(seller))
   spec whole = bought_by(found)
   prove if scenario.round() > 0 {
     is_nearest(scenario.seller_figures(seller).change.value(), whole, scenario.ripple.unit.value())
   } by {
-    cases seller == scenario.size()
+    cases seller >= scenario.ripple.demand.size
   }
 
   found.retain(cause => cause.bought.sign() != 0)
@@ -88,7 +93,7 @@ pub fn title(scenario: Scenario, seller: Size, width: Int) -> Text {
 // What to say when no buyer's purchases changed.
 pub fn no_buyer(scenario: Scenario, seller: Size) -> Text {
   if scenario.round() > 0 { return "No buyer changed its orders." }
-  if seller == scenario.size() or scenario.ripple.demand[seller] == 0 {
+  if seller >= scenario.size() or scenario.ripple.demand[seller] == 0 {
     return "Nothing is ordered yet."
   }
 
@@ -163,7 +168,7 @@ pub fn draw(edit frame: Frame, scenario: Scenario, seller: Size) {
       reached: line.cents,
       earlier: line.cents,
       goal: line.cents,
-      is_payment: seller == scenario.size(),
+      is_payment: seller >= scenario.size(),
     })
   }
 }

@@ -1,24 +1,26 @@
 // The two scenarios side by side, in the same round. Industries are matched by name.
+import arrays
 import big { Integer }
 import unicode
 import extra/term_ui as ui
 import extra/tui { Frame, Style }
 import ./bar { Axis }
-import ./bars_panel { axis_figures, bar_of, dollars, multiplier_cell }
+import ./bars_panel { axis_figures, bar_of, dollars, multiplier_cell, wage_rows }
 import ./explain
 import ./paint { figure, put_right, signed, withheld }
 import ./report { Figures }
 import ./scenario { Scenario }
 import ./region
 
-// A row is an industry that either scenario may lack, the region's sum, or imports.
+// A row is an industry or wages, which either scenario may lack, the region's sum, or imports.
 type Place = seller(Size) | all_local | absent
 data Row { name: Text, places: [Place; 2], is_selected: Bool }
 
 // The top block has the production and its bars, and the bottom one the demand and multipliers.
 type Block = production | drivers
 
-// A block's heading and titles, and its rows for the region's sum and for imports.
+// A block's heading and titles, and its rows for the region's sum and for imports. Wages take one
+// more.
 const extra_rows = 4
 
 // So that the columns don't shift from round to round while the figures are of the usual size.
@@ -35,12 +37,13 @@ pub fn show(scenarios: [Scenario; 2], side: Size, selected: Size) {
   rows = industry_rows(scenarios, side, selected)
   ui.with_size((_, height) => {
     top = min(rows.size + extra_rows, (height + 2) / 2)
+      + max(wage_rows(scenarios[0]), wage_rows(scenarios[1]))
     ui.column(height: :fill, gap: if height > 2 * top - 2 { 1 } else { 0 }, () => {
       ui.canvas(height: :fixed(top), (edit frame) => {
-        draw(edit frame, :production, scenarios, side, rows, selected == scenarios[side].size())
+        draw(edit frame, :production, scenarios, side, rows, footer_rows(scenarios, side, selected))
       })
 
-      ui.canvas((edit frame) => draw(edit frame, :drivers, scenarios, side, rows, false))
+      ui.canvas((edit frame) => draw(edit frame, :drivers, scenarios, side, rows, []))
     })
   })
 
@@ -59,6 +62,25 @@ fn industry_rows(scenarios: [Scenario; 2], side: Size, selected: Size) -> List<R
   }
 
   rows.values()
+}
+
+fn footer_rows(scenarios: [Scenario; 2], side: Size, selected: Size) -> List<Row> {
+  wages = arrays.map(scenarios, scenario => {
+    if scenario.region.has_households { Place.seller(scenario.size()) } else { Place.absent }
+  })
+
+  imports = arrays.map(scenarios, scenario => Place.seller(scenario.sectors()))
+  rows = [
+    Row { name: "All local", places: [:all_local, :all_local], is_selected: false },
+    Row { name: region.wages_name, places: wages, is_selected: wages[side] == :seller(selected) },
+    Row {
+      name: region.imports_name,
+      places: imports,
+      is_selected: imports[side] == :seller(selected),
+    },
+  ]
+
+  rows.filter(row => row.places.any(place => place is not :absent))
 }
 
 fn figures_at(scenario: Scenario, place: Place) -> Figures? {
@@ -108,15 +130,8 @@ fn draw(
   scenarios: [Scenario; 2],
   side: Size,
   industries: [Row],
-  are_imports_selected: Bool,
+  footer: [Row],
 ) {
-  var footer = List<Row>()
-  if block == :production {
-    footer.push(Row { name: "All local", places: [:all_local, :all_local], is_selected: false })
-    places: [Place; 2] = [:seller(scenarios[0].size()), :seller(scenarios[1].size())]
-    footer.push(Row { name: region.imports_name, places, is_selected: are_imports_selected })
-  }
-
   at = industries.find_where(row => row.is_selected) else industries.size
   shown = paint.window(industries.size, at, frame.rows - 2 - footer.size)
   rows = industries[shown.first..shown.end] + footer

@@ -13,8 +13,12 @@ pub fn verdict(scenario: Scenario, selected: Size) -> Text {
     return why_endless(scenario, loop_of(scenario.ripple.judged.economy, mix))
   }
 
-  if selected == scenario.size() {
+  if selected == scenario.sectors() {
     return "The rounds die away. Imports leave the region, and start no further round."
+  }
+
+  if selected == scenario.size() {
+    return "The rounds die away. Wages go no further while household spending is off."
   }
 
   multiplier = scenario.multiplier(selected) else panic("the rounds die away")

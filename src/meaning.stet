@@ -218,7 +218,7 @@ proof fn spends_less(
 
 // So `buying_less_locally_never_makes_more` covers any two tables that have the same total outputs.
 pub proof fn scale_depends_only_on_outputs(a: Region, b: Region) {
-  require a.outputs == b.outputs
+  require a.outputs == b.outputs, a.has_households == b.has_households
   claim if a.economy() returns first and b.economy() returns second {
     first.scale == second.scale and first.weights == second.weights
   }

@@ -3,6 +3,7 @@ import big { Integer }
 import extra/term_ui as ui
 import extra/tui { Frame }
 import ./app { App }
+import ./region { Region }
 import ./report { Figures }
 import ./samples { Sample }
 import ./view
@@ -22,6 +23,11 @@ pub fn Player.new(
   size: (Int, Int) = (80, 24),
 ) -> Player {
   Player { app: App(sample.region(), other.region()), session: ui.Session.new(size) }
+}
+
+// Both scenarios start with this table.
+pub fn Player.of(table: Region) -> Player {
+  Player { app: App(table, table), session: ui.Session.new((80, 24)) }
 }
 
 pub fn Player.frame(edit self) -> Frame {

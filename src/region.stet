@@ -62,15 +62,31 @@ pub fn Region.find(self, name: Str) -> Size? {
   @names.find_where(each => is_same_name(each, name))
 }
 
-pub fn Region.economy(self) -> Economy {
-  claim result.purchases == @purchases and result.outputs == @outputs
+// What the first `buyers` sectors buy from a seller.
+pub fn Region.row(self, seller: Size, buyers: Size) -> [Amount] {
+  require seller <= @sectors(), buyers <= @sectors()
 
-  Economy(@purchases, @outputs)
+  if seller == @sectors() { @imports[..buyers] } else { @purchases[seller][..buyers] }
+}
+
+// The economy is the table's first sectors, just as they're written.
+pub spec fn Region.starts_with(self, economy: Economy) -> Bool {
+  size = economy.outputs.size
+  size == @names.size
+    and economy.outputs == @outputs[..size]
+    and every seller in 0..size { economy.purchases[seller] == @purchases[seller][..size] }
+}
+
+pub fn Region.economy(self) -> Economy {
+  claim @starts_with(result)
+
+  size = @size()
+  Economy(@purchases[..size].map(row => copy row[..size]), @outputs[..size])
 }
 
 // No amount of imports makes any difference to the economy that the rounds go through.
 pub proof fn imports_never_return(a: Region, b: Region) {
-  require a.purchases == b.purchases, a.outputs == b.outputs
+  require a.purchases == b.purchases, a.outputs == b.outputs, a.has_households == b.has_households
   claim a.economy() == b.economy()
 }
 

@@ -4,6 +4,7 @@ import ./economy {
   Amount, Economy, added, ordered, round_of, spent, spent_is_linear, sum_of, values,
 }
 import ./fraction { Fraction, is_nearest, nearest_cents }
+import ./region { Region }
 import ./ripple { Ripple, rounds_through }
 
 part proofs/report
@@ -21,8 +22,13 @@ pub type Figures {
     -1 <= @so_far.value() + end.to_come.value() - end.total.value() <= 1
   }
 
-// `local` is all the industries together. It doesn't include `imports`.
-pub data Report { industries: List<Figures>, local: Figures, imports: Figures }
+// `local` is all the industries together. It doesn't include `wages` or `imports`.
+pub data Report { industries: List<Figures>, local: Figures, wages: Figures?, imports: Figures }
+
+// Each seller's figures, in the table's order.
+pub fn Report.bars(self) -> List<Figures> {
+  if @wages is some(wages) { @industries + [wages, @imports] } else { @industries + [@imports] }
+}
 
 // Each figure of industry `i`'s bar is its own in the ripple, to the nearest cent.
 pub spec fn shows_industry(figures: Figures, ripple: Ripple, i: Int) -> Bool {
@@ -80,22 +86,34 @@ pub spec fn shows_payments(figures: Figures, ripple: Ripple, row: [Amount]) -> B
     }
 }
 
-pub spec fn is_report_of(report: Report, ripple: Ripple, imports: [Amount]) -> Bool {
-  report.industries.size == ripple.demand.size
+pub spec fn is_report_of(report: Report, ripple: Ripple, table: Region) -> Bool {
+  (size, buyers) = (table.names.size, ripple.demand.size)
+  table.starts_with(ripple.judged.economy)
+    and report.industries.size == size
     and (every i, figures in report.industries { shows_industry(figures, ripple, i) })
     and shows_local(report.local, ripple)
-    and shows_payments(report.imports, ripple, imports)
+    and shows_payments(report.imports, ripple, table.imports[..buyers])
+    and (report.wages is not none) == table.has_households
+    and if report.wages is some(wages) {
+      shows_payments(wages, ripple, table.purchases[size][..buyers])
+    }
 }
 
-pub fn report_of(ripple: Ripple, imports: [Amount]) -> Report {
-  require imports.size == ripple.demand.size
-  claim is_report_of(result, ripple, imports)
+pub fn report_of(ripple: Ripple, table: Region) -> Report {
+  proved require table.starts_with(ripple.judged.economy)
+  claim is_report_of(result, ripple, table)
 
   Report {
-    industries: List.filled_by(ripple.demand.size, i => industry_figures(ripple, i)),
+    industries: List.filled_by(table.size(), i => industry_figures(ripple, i)),
     local: local_figures(ripple),
-    imports: payment_figures(ripple, imports),
+    wages: wage_figures(ripple, table),
+    imports: payment_figures(ripple, table.imports[..ripple.demand.size]),
   }
+}
+
+fn wage_figures(ripple: Ripple, table: Region) -> Figures? {
+  if not table.has_households { return none }
+  payment_figures(ripple, table.row(table.size(), ripple.demand.size))
 }
 
 fn industry_figures(ripple: Ripple, i: Size) -> Figures {

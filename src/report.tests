@@ -15,11 +15,11 @@ fn Figures.text(self) -> Text {
 
 test "imports leave a round after the production that needs them, and aren't counted as local" {
   table = Region("T", ["Mills"], [[50]], [20], [100])
-  first = report_of(ripple_in(table, [100], 0), table.imports)
+  first = report_of(ripple_in(table, [100], 0), table)
   expect first.local.text() == "100.00, 100.00 + 100.00 = 200.00"
   expect first.imports.text() == "0.00, 0.00 + 40.00 = 40.00"
 
-  later = report_of(ripple_in(table, [100], 2), table.imports)
+  later = report_of(ripple_in(table, [100], 2), table)
   expect later.industries[0].text() == "25.00, 175.00 + 25.00 = 200.00"
   expect later.local == later.industries[0]
   expect later.imports.text() == "10.00, 30.00 + 10.00 = 40.00"
@@ -31,7 +31,7 @@ test "if nothing is paid in wages, every dollar leaves as imports in the end" (m
   imports = economy.outputs.map(output => Amount(output))
   outputs = List.filled_by(size, j => economy.purchases.sum(row => row[j]) + imports[j])
   table = Region("T", List.filled(size, "x"), economy.purchases, imports, outputs.map(sum => sum))
-  report = report_of(ripple_in(table, made_up.demand(), 3), table.imports)
+  report = report_of(ripple_in(table, made_up.demand(), 3), table)
   expect report.imports.eventual?.total == Integer.from_int(100 * made_up.demand().sum())
 }
 

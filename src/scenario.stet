@@ -5,7 +5,7 @@ import ./fraction { Fraction }
 import ./region { Region }
 import ./report { Report, is_report_of, report_of, shows_payments, shows_industry }
 import ./ripple { Ripple }
-import ./verdict { Judged, is_multiplier }
+import ./verdict { is_multiplier }
 
 pub type Scenario {
   pub readonly region: Frozen<Region>,
@@ -15,14 +15,10 @@ pub type Scenario {
   trail: List<Frozen<Ripple>>,
 }
   // The figures always belong to this table.
-  claim is_for(@ripple.judged.value, @region.value)
-  claim @report.value == report_of(@ripple.value, @region.imports)
-  claim is_report_of(@report.value, @ripple.value, @region.imports)
+  claim @region.starts_with(@ripple.judged.economy)
+  claim @report.value == report_of(@ripple.value, @region.value)
+  claim is_report_of(@report.value, @ripple.value, @region.value)
   claim is_trail_of(@trail, @ripple.value)
-
-spec fn is_for(judged: Judged, region: Region) -> Bool {
-  judged.economy.purchases == region.purchases and judged.economy.outputs == region.outputs
-}
 
 spec fn is_trail_of(trail: [Frozen<Ripple>], ripple: Ripple) -> Bool {
   every earlier in trail {
@@ -45,7 +41,7 @@ fn assemble(
   earlier: [Frozen<Ripple>],
   round: Size,
 ) -> Scenario {
-  proved require is_for(start.judged.value, region.value) and is_trail_of(earlier, start.value)
+  proved require region.starts_with(start.judged.economy) and is_trail_of(earlier, start.value)
   claim result.region == region and result.ripple.demand == start.demand and result.round() == round
 
   var ripple = start, trail = copy earlier
@@ -59,7 +55,7 @@ fn assemble(
     trail.retain(kept => is_worth_keeping(kept.round, ripple.round))
   }
 
-  Scenario { region, ripple, report: Frozen.of(report_of(ripple.value, region.imports)), trail }
+  Scenario { region, ripple, report: Frozen.of(report_of(ripple.value, region.value)), trail }
 }
 
 // Late rounds are too large to keep them all. So the trail has the last four rounds, the last four
@@ -70,6 +66,8 @@ fn is_worth_keeping(round: Size, now: Size) -> Bool {
 }
 
 pub fn Scenario.size(self) -> Size { @region.size() }
+
+pub fn Scenario.sectors(self) -> Size { @region.sectors() }
 
 pub fn Scenario.round(self) -> Size { @ripple.round }
 
@@ -88,15 +86,13 @@ pub fn Scenario.at_round(self, round: Size) -> Scenario {
 // It takes far less memory, and its first step back is slow.
 pub fn Scenario.without_trail(self) -> Scenario { Scenario { ..self, trail: [] } }
 
-// The rounds are kept if only the names or the imports differ.
+// The rounds are kept if only the names, the imports or the households differ.
 pub fn Scenario.with_table(self, take table: Region, demand: [Int]) -> Scenario {
   require demand.size == table.size()
   claim result.region.value == table and result.ripple.demand == demand
   claim result.round() == @round()
 
-  has_same_rounds = table.purchases == @region.purchases
-    and table.outputs == @region.outputs
-    and demand == @ripple.demand
+  has_same_rounds = table.economy() == @ripple.judged.economy and demand == @ripple.demand
   if not has_same_rounds { return Scenario(table, demand, @round()) }
   assemble(Frozen.of(table), @ripple, @trail, @round())
 }
@@ -126,27 +122,34 @@ pub fn Scenario.multiplier(self, industry: Size) -> Fraction? {
 
 // Whether what's still to come is too small to show.
 pub fn Scenario.has_settled(self) -> Bool {
-  (@report.industries + [@report.local, @report.imports]).all(figures => {
+  (@report.bars() + [@report.local]).all(figures => {
     figures.eventual is some(end) and end.to_come.is_zero()
   })
 }
 
-// The sellers are the industries, and after them imports. Each has a bar and a row of the table.
+// The sellers are the industries, then any wages, and then imports.
 pub fn Scenario.seller_name(self, seller: Size) -> Str {
-  if seller == @size() { region.imports_name } else { @region.names[seller] }
+  if seller < @size() { return @region.names[seller] }
+  if seller < @sectors() { region.wages_name } else { region.imports_name }
 }
 
+// A seller's row of the table, for the buyers that take part in the rounds.
 pub fn Scenario.seller_row(self, seller: Size) -> [Amount] {
-  require seller <= @size()
-  claim result == if seller < @size() { @region.purchases[seller] } else { @region.imports }
+  require seller <= @sectors()
+  spec whole = if seller < @sectors() { @region.purchases[seller] } else { @region.imports }
+  claim result == whole[..@ripple.demand.size]
 
-  if seller == @size() { @region.imports } else { @region.purchases[seller] }
+  @region.row(seller, @ripple.demand.size)
 }
 
 pub fn Scenario.seller_figures(self, seller: Size) -> read report.Figures {
-  require seller <= @size()
-  claim if seller < @size() { shows_industry(result, @ripple.value, seller) }
-  claim if seller == @size() { shows_payments(result, @ripple.value, @region.imports) }
+  require seller <= @sectors()
+  claim if seller < @ripple.demand.size {
+    shows_industry(result, @ripple.value, seller)
+  } else {
+    shows_payments(result, @ripple.value, @seller_row(seller))
+  }
 
-  if seller == @size() { @report.imports } else { @report.industries[seller] }
+  if seller < @size() { return @report.industries[seller] }
+  if seller == @size() and @report.wages is some(wages) { wages } else { @report.imports }
 }

@@ -66,11 +66,12 @@ fn verdict_line(scenario: Scenario, selected: Size) {
 fn ripple_page(app: App) {
   (scenario, selected) = (app.current, app.selected)
   ui.with_size((columns, rows) => {
-    wanted = scenario.size() + bars_panel.extra_rows
+    wage_rows = bars_panel.wage_rows(scenario)
+    wanted = scenario.size() + bars_panel.extra_rows + wage_rows
     gap = if rows >= 2 * wanted { 1 } else { 0 }
     ui.column(height: :fill, gap: gap, () => {
       ui.canvas(
-        height: :fixed(min(wanted, rows * 3 / 5)),
+        height: :fixed(min(wanted, rows * 3 / 5 + wage_rows)),
         (edit frame) => bars_panel.draw(edit frame, scenario, selected),
       )
       ui.row(height: :fill, gap: 2, () => {

@@ -1,0 +1,57 @@
+// Sessions on tables that have households.
+import extra/term_ui as ui
+import ./app { App }
+import ./economy { Amount }
+import ./player { Player, down, right, without_bars }
+import ./region { Region }
+
+fn two_rivers() -> Region {
+  purchases: List<List<Amount>> = [[150, 500, 50], [200, 100, 400], [300, 500, 50]]
+  Region("Two Rivers", ["Farms", "Factories"], purchases, [50, 300, 200], [1000, 2000, 1000], true)
+}
+
+// The lines of the box that Enter opens.
+fn causes(edit user: Player) -> List<Text> {
+  screen = user.press("\r").replace("┃", " ")
+  _ = user.press("\r")
+  screen.lines().filter(line => line.contains("¢ =")).map(line => {
+    words = without_bars(line).words().list().map(word => copy word)
+    at = words.find("×") else panic("it shows the working")
+    "{words[at - 2]} {words[at + 3]}"
+  })
+}
+
+test "wages have a bar and causes, a round after the production that paid them" {
+  var user = Player.of(two_rivers())
+  _ = user.press("{right}{right}{down}{down}")
+  expect user.line("Farms") == "Farms +100 +7.25 122.25 3.16 125.41 1.52"
+  expect user.line("Factories").ends_with(" 1.45")
+  expect user.line("All local") == "All local +100 +11.25 146.25 5.57 151.82"
+  expect user.line("Wages") == "Wages +9.50 39.50 4.72 44.22"
+  expect user.line("Imports") == "Imports +3.75 8.75 1.48 10.23"
+  expect causes(edit user) == ["Factories +5.00", "Farms +4.50"]
+}
+
+test "wages take no demand" {
+  var user = Player.of(two_rivers())
+  before = user.app.current
+  expect user.press("{down}{down}{each("+", "<", "0")}").contains("Wages aren't production")
+  expect user.app.current == before
+}
+
+test "wages are compared only if both scenarios have them" {
+  plain = Region("Plain", ["Farms"], [[0]], [1], [10])
+  var user = Player { app: App(two_rivers(), plain), session: ui.Session.new((80, 24)) }
+  expect user.press("c{right}{down}{down}").contains("▸ Wages")
+  expect user.line("Wages") == "Wages 30.00 44.22 – – –"
+  expect user.line("Imports") == "Imports 5.00 10.23 10.00 10.00 -0.23"
+  expect user.press("s").contains("▸ Imports") and user.press("s").contains("▸ Imports")
+  expect not user.press("sd").contains("Wages")
+}
+
+test "the rounds haven't settled while wages are still to come" {
+  var user = Player.of(Region("T", ["Crafts"], [[0, 0], [5, 0]], [0, 0], [10, 100], true))
+  expect not user.app.current.has_settled()
+  _ = user.press(right)
+  expect user.app.current.has_settled()
+}
