@@ -6,7 +6,7 @@ pub fn App.move_cursor(edit self, rows: Int, columns: Int) {
 }
 
 fn within(scenario: Scenario, row: Int, buyer: Int) -> Cell {
-  Cell { row: row.clamp(0, scenario.size() + 1), buyer: buyer.clamp(0, scenario.size() - 1) }
+  Cell { row: row.clamp(0, scenario.sectors() + 1), buyer: buyer.clamp(0, scenario.sectors() - 1) }
 }
 
 fn App.show_scenario(edit self, take scenario: Scenario) {
@@ -53,7 +53,7 @@ pub fn App.undo(edit self) {
 
 pub fn App.nudge(edit self, is_up: Bool) {
   cell = @cursor
-  if cell.row > @current.size() {
+  if cell.row > @current.sectors() {
     @notice = "Type a number to change total output."
     return
   }
@@ -75,6 +75,11 @@ pub fn App.change_source(edit self, to_imports: Bool) {
 
 pub fn App.remove_industry(edit self) {
   industry = @cursor.buyer
+  if industry == @current.size() {
+    @notice = "Households aren't an industry, so they can't be removed."
+    return
+  }
+
   name = copy @current.region.names[industry]
   var table = copy @current.region.value
   table.remove_industry(industry) catch refusal {
@@ -110,6 +115,11 @@ pub fn App.enter_new_industry(edit self) {
   @close_dialog()
 }
 
+pub fn App.ask_for_new_name(edit self) {
+  if @cursor.buyer < @current.size() { return @open_dialog(:new_name) }
+  @notice = "Households aren't an industry, so they can't be renamed."
+}
+
 pub fn App.enter_new_name(edit self) {
   name = @typed_name(without(@current.region.names, @cursor.buyer)) else return
   var table = copy @current.region.value
@@ -120,7 +130,7 @@ pub fn App.enter_new_name(edit self) {
 
 fn App.typed_name(edit self, others: [Text]) -> Text? {
   name = copy unicode.trim(@typed)
-  problem = name_problem(name, others) else return name
+  problem = name_problem(name, others, @current.region.has_households) else return name
   @problem = "That won't do: {problem}."
   none
 }

@@ -2,7 +2,7 @@
 import extra/term_ui as ui
 import ./app { App }
 import ./economy { Amount }
-import ./player { Player, down, right, without_bars }
+import ./player { Player, down, right, up, without_bars }
 import ./region { Region }
 
 fn two_rivers() -> Region {
@@ -54,4 +54,46 @@ test "the rounds haven't settled while wages are still to come" {
   expect not user.app.current.has_settled()
   _ = user.press(right)
   expect user.app.current.has_settled()
+}
+
+test "the table has Households last, and what's left after wages" {
+  var user = Player.of(two_rivers())
+  expect user.press("t").contains("\nFarms Factories Households\n")
+  expect user.line("Wages") == "Wages 300 500 50"
+  expect user.line("Profit") == "Profit, saving 300.00 600.00 300.00"
+  expect user.line("Multiplier") == "Multiplier 1.52 1.45"
+  for (keys, sentence) in [
+    (down + down, "Farms pays $300 in wages to make $1000: 30.00¢ per $1."),
+    (right + right, "Households pay $50 in wages out of $1000: 5.00¢ per $1."),
+    (up + right, "Households buy $400 from Factories out of $1000: 40.00¢ per $1."),
+    (down + down, "Households buy $200 from outside the region out of $1000: 20.00¢ per $1."),
+    (down + down, "Households have an income of $1000"),
+  ] {
+    expect user.press(keys).contains(sentence)
+  }
+}
+
+test "the households' cells are edited like any others" {
+  var user = Player.of(two_rivers())
+  _ = user.press("t{down}{down}+{right}7\r{right}-{up}iil{down}{down}+{down}2000\r")
+  table = user.app.current.region
+  expect table.purchases == [[150, 500, 50], [200, 100, 390], [310, 7, 40]]
+  expect table.imports == [50, 300, 220] and table.outputs == [1000, 2000, 2000]
+  _ = user.press("r{right}")
+  expect user.line("Wages").starts_with("Wages +31.00 ")
+}
+
+test "edits that would treat households as an industry are refused" {
+  (keys, message) = each(
+    ("{down}{down}i", "Pick a purchase from a local industry first."),
+    ("{down}{down}{right}{right}l", "Pick a purchase from a local industry first."),
+    ("{right}{right}n", "they can't be renamed"),
+    ("{right}{right}x", "they can't be removed"),
+    ("nWAGES\r", `"WAGES" can't be an industry in a table that has`),
+    ("ahouseholds\r", `"households" can't be an industry in a table that`),
+  )
+
+  var user = Player.of(two_rivers())
+  before = user.app.current
+  expect user.press("t{keys}").contains(message) and user.app.current == before
 }

@@ -336,14 +336,22 @@ pub fn Region.rename(edit self, industry: Size, take name: Text) {
 
 pub fn is_same_name(a: Str, b: Str) -> Bool { unicode.name_key(a) == unicode.name_key(b) }
 
+pub fn is_name_for_households(name: Str) -> Bool {
+  is_same_name(name, wages_name) or is_same_name(name, households_name)
+}
+
 // Why an industry can't be called `name` beside `others`, if it can't.
-pub fn name_problem(name: Str, others: [Text]) -> Text? {
+pub fn name_problem(name: Str, others: [Text], has_households: Bool) -> Text? {
   if unicode.name_key(name).is_empty() { return "an industry needs a name" }
   if not is_printable(name) { return "a name can't have control characters" }
 
   // As an industry, imports would buy from the region, and the money would come back.
   if is_same_name(name, imports_name) or is_same_name(name, output_name) {
     return "\"{name}\" is a row of its own, and can't be an industry"
+  }
+
+  if has_households and is_name_for_households(name) {
+    return "\"{name}\" can't be an industry in a table that has households"
   }
 
   if others.any(other => is_same_name(other, name)) {

@@ -73,7 +73,9 @@ fn check_header(header: Row) {
   }
 
   for i, name in header.cells {
-    if name_problem(name, header.cells[..i]) is some(problem) { fail bad_row(header, problem) }
+    if name_problem(name, header.cells[..i], has_households: false) is some(problem) {
+      fail bad_row(header, problem)
+    }
   }
 }
 

@@ -5,7 +5,7 @@ import ./bars_panel { multiplier_cell }
 import ./causes_panel { share }
 import ./grid
 import ./paint
-import ./region { Cell, amount_text, imports_name, output_name }
+import ./region { Cell, amount_text, output_name }
 import ./scenario { Scenario }
 
 pub fn show(scenario: Scenario, cursor: Cell) {
@@ -15,16 +15,17 @@ pub fn show(scenario: Scenario, cursor: Cell) {
 
 // Two rows are worked out and not edited, so the cursor never lands on them.
 fn draw(edit frame: Frame, scenario: Scenario, cursor: Cell) {
-  (table, size) = (scenario.region, scenario.size())
-  (wages_row, output_row, multiplier_row) = (size + 1, size + 2, size + 3)
-  row_names = table.names + [imports_name, "Wages, profit", output_name, "Multiplier"]
+  (table, size) = (scenario.region, scenario.sectors())
+  (left_row, output_row, multiplier_row) = (size + 1, size + 2, size + 3)
+  left_name = if table.has_households { "Profit, saving" } else { "Wages, profit" }
+  row_names = table.seller_names() + [left_name, output_name, "Multiplier"]
   cursor_row = if cursor.row > size { output_row } else { cursor.row }
   title = "What each column buys from each row, in dollars"
   grid.draw(
     edit frame,
     title,
     row_names,
-    table.names,
+    table.buyer_names(),
     cursor_row,
     cursor.buyer,
     marks_column: true,
@@ -33,7 +34,7 @@ fn draw(edit frame: Frame, scenario: Scenario, cursor: Cell) {
         return Run { text: multiplier_cell(scenario, buyer), style: paint.accent }
       }
 
-      if row == wages_row {
+      if row == left_row {
         left = table.value_added(buyer)
         text = left.text(paint.widest_figure)
         return Run { text, style: if left.sign() < 0 { paint.warning } else { paint.muted } }
@@ -42,25 +43,40 @@ fn draw(edit frame: Frame, scenario: Scenario, cursor: Cell) {
       cell = Cell { row: if row == output_row { size + 1 } else { row }, buyer }
       text = amount_text(table.amount(cell))
       if cell == cursor { return Run { text: "▸{text}", style: paint.chosen } }
-      Run { text: " {text}", style: if row == size { paint.leak } else { paint.plain } }
+      Run {
+        text: " {text}",
+        style: if table.size() <= row <= size { paint.leak } else { paint.plain },
+      }
     },
   )
 }
 
 pub fn describe(scenario: Scenario, cursor: Cell) -> Text {
   table = scenario.region
-  buyer = table.names[cursor.buyer]
+  buyer = table.buyer_names()[cursor.buyer]
+  is_industry = cursor.buyer < table.size()
   output = amount_text(table.outputs[cursor.buyer])
-  if cursor.row > table.size() {
+  if cursor.row > table.sectors() {
+    if not is_industry {
+      return "{buyer} have an income of ${output} to pay for their column."
+    }
+
     return "{buyer} makes ${output} with the purchases in its column."
   }
 
-  source = if cursor.row == table.size() {
-    "outside the region"
+  (verb, source): (Str, Text) = if cursor.row < table.size() {
+    ("buy", "from {table.names[cursor.row]}")
+  } else if cursor.row < table.sectors() {
+    ("pay", "in wages")
   } else {
-    table.names[cursor.row][..]
+    ("buy", "from outside the region")
   }
 
-  amount = amount_text(table.amount(cursor))
-  "{buyer} buys ${amount} from {source} to make ${output}: {share(scenario, cursor.row, cursor.buyer)}¢ per $1."
+  spent = "${amount_text(table.amount(cursor))} {source}"
+  ending = "${output}: {share(scenario, cursor.row, cursor.buyer)}¢ per $1."
+  if is_industry {
+    "{buyer} {verb}s {spent} to make {ending}"
+  } else {
+    "{buyer} {verb} {spent} out of {ending}"
+  }
 }

@@ -142,7 +142,7 @@ fn table_keys(edit app: App) {
   if is_typed('i') { app.change_source(to_imports: true) }
   if is_typed('l') { app.change_source(to_imports: false) }
   if is_typed('a') { app.open_dialog(:new_industry) }
-  if is_typed('n') { app.open_dialog(:new_name) }
+  if is_typed('n') { app.ask_for_new_name() }
   if is_typed('x') { app.remove_industry() }
 }
 
