@@ -91,6 +91,28 @@ pub fn App.remove_industry(edit self) {
   @notice = "Removed {name}. What it sold is now imported. Press u to undo."
 }
 
+pub fn App.add_households(edit self) {
+  if @current.region.has_households {
+    @notice = "This table already has a Wages row."
+    return
+  }
+
+  if @households_obstacle() is some(reason) {
+    @notice = reason
+    return
+  }
+
+  var table = copy @current.region.value
+  table.add_households()
+  @replace_table(table, @current.ripple.demand)
+}
+
+// Why the table can't be given households, if it can't.
+fn App.households_obstacle(self) -> Text? {
+  name = try @current.region.names.first_where(each => region.is_name_for_households(each))
+  "\"{name}\" is an ordinary industry here, so this table can't have households."
+}
+
 pub fn App.enter_amount(edit self) {
   cell = @cursor
   amount = read_amount(@typed.trim()) else {

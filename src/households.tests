@@ -1,14 +1,20 @@
 // Sessions on tables that have households.
 import extra/term_ui as ui
 import ./app { App }
-import ./economy { Amount }
 import ./player { Player, down, right, up, without_bars }
 import ./region { Region }
+import ./table_file { parse }
 
-fn two_rivers() -> Region {
-  purchases: List<List<Amount>> = [[150, 500, 50], [200, 100, 400], [300, 500, 50]]
-  Region("Two Rivers", ["Farms", "Factories"], purchases, [50, 300, 200], [1000, 2000, 1000], true)
-}
+const two_rivers_file = """
+  Two Rivers,Farms,Factories,Households
+  Farms,150,500,50
+  Factories,200,100,400
+  Wages,300,500,50
+  Imports,50,300,200
+  Total output,1000,2000,1000
+  """
+
+fn two_rivers() -> Region { parse(two_rivers_file) }
 
 // The lines of the box that Enter opens.
 fn causes(edit user: Player) -> List<Text> {
@@ -96,4 +102,24 @@ test "edits that would treat households as an industry are refused" {
   var user = Player.of(two_rivers())
   before = user.app.current
   expect user.press("t{keys}").contains(message) and user.app.current == before
+}
+
+test "w adds a Wages row of zeros, as if read from a file, and it's an edit" {
+  file = "T,A\nA,1\nImports,2\nTotal output,9"
+  var user = Player.of(parse(file))
+  before = user.press("t{down}")
+  expect user.press("w").contains("▸ Imports ▸2 0")
+  expect user.app.edited_tables() == [parse("{file}\nWages,0")]
+  expect user.press("w").contains("already has a Wages row")
+  expect user.press("{up}{right}").contains("▸ Wages 0 ▸0")
+  expect user.press("u") == before and user.app.edited_tables().is_empty()
+}
+
+test "a table with an industry of either name can't be given households" {
+  name = each("wages", "Households")
+  var user = Player.of(parse("T,A\nA,1\nTotal output,9"))
+  _ = user.press("ta{name}\r")
+  before = user.app.current
+  expect user.press("w").contains("\"{name}\" is an ordinary industry here")
+  expect user.app.current == before
 }

@@ -9,6 +9,9 @@ pub const output_name = "Total output"
 pub const wages_name = "Wages"
 pub const households_name = "Households"
 
+// The output of a new industry, and the income of households that have no column yet.
+pub const starting_output: Output = 100
+
 // The least amount that's too large, in millionths.
 const trillion = 1_000_000_000_000_000_000
 
@@ -251,7 +254,7 @@ fn Region.with_idle_sector(self, take names: List<Text>, has_households: Bool) -
   at = @size()
   var purchases = @purchases.map(row => inserted(row, at, 0))
   purchases.insert(at, List<Amount>.filled(@sectors() + 1, 0))
-  (imports, outputs) = (inserted(@imports, at, 0), inserted(@outputs, at, 100))
+  (imports, outputs) = (inserted(@imports, at, 0), inserted(@outputs, at, starting_output))
   Region(@title, names, purchases, imports, outputs, has_households)
 }
 

@@ -3,8 +3,8 @@ import csv
 import unicode
 import ./economy { Amount, Output }
 import ./region {
-  Region, amount_rule, amount_text, imports_name, is_printable, is_same_name, name_problem,
-  output_name, read_amount,
+  Region, amount_rule, amount_text, households_name, imports_name, is_name_for_households,
+  is_printable, is_same_name, name_problem, output_name, read_amount, starting_output, wages_name,
 }
 
 pub data BadTable { message: Text }
@@ -19,16 +19,18 @@ pub fn parse(text: Str) -> Region {
   rows = read_rows(text) catch e { fail BadTable { message: "{e}" } }
   header = rows.first() else fail BadTable { message: "the file is empty" }
   check_header(header)
-  names = header.cells
+  has_households = check_households(header, rows[1..])
+  names = header.cells.filter(name => not (has_households and is_same_name(name, households_name)))
 
+  sellers = if has_households { names + [wages_name] } else { copy names }
   var found = Map<Text, List<Amount>>()
-  known = (names + [imports_name, output_name]).map(name => unicode.name_key(name))
+  known = (sellers + [imports_name, output_name]).map(name => unicode.name_key(name))
   for row in rows[1..] {
     key = unicode.name_key(row.label)
     if not known.has(key) {
       fail bad_row(
         row,
-        "\"{row.label}\" isn't an industry in the first line, {imports_name} or {output_name}",
+        "\"{row.label}\" isn't an industry in the first line, {wages_name}, {imports_name} or {output_name}",
       )
     }
 
@@ -36,19 +38,36 @@ pub fn parse(text: Str) -> Region {
       fail bad_row(row, "there's already a row for \"{row.label}\"")
     }
 
-    found[key] = read_amounts(row, names)
+    var amounts = read_amounts(row, header.cells)
+    if has_households { put_households_last(edit amounts, header, row) }
+    found[key] = amounts
   }
 
-  purchases = names.map(name => needed_row(found, name))
-  imports = found.get(unicode.name_key(imports_name)) else List<Amount>.filled(names.size, 0)
+  purchases = sellers.map(name => needed_row(found, name))
+  imports = found.get(unicode.name_key(imports_name)) else List<Amount>.filled(sellers.size, 0)
   var outputs = List<Output>()
   for i, amount in needed_row(found, output_name) {
+    buyer = if i < names.size { names[i][..] } else { households_name }
     outputs.push(Output.of(amount)
-      else fail BadTable { message: "the total output of \"{names[i]}\" must be above 0" })
+      else fail BadTable { message: "the total output of \"{buyer}\" must be above 0" })
   }
 
   title = if header.label.is_empty() { "Untitled region" } else { copy header.label }
-  Region(title, names, purchases, imports, outputs)
+  Region(title, names, purchases, imports, outputs, has_households)
+}
+
+// If they have no column, they buy nothing.
+fn put_households_last(edit amounts: List<Amount>, header: Row, row: Row) {
+  theirs: Amount = if header.cells.find_where(name => is_same_name(name, households_name))
+      is some(at) {
+    amounts.remove(at)
+  } else if is_same_name(row.label, output_name) {
+    starting_output
+  } else {
+    0
+  }
+
+  amounts.push(theirs)
 }
 
 // A spreadsheet writes an empty row as a line of commas, so those are skipped too.
@@ -79,6 +98,38 @@ fn check_header(header: Row) {
   }
 }
 
+// Returns whether the table has households. A name with both a row and a column is an industry.
+fn check_households(header: Row, rows: [Row]) -> Bool {
+  (columns, labels) = (header.cells, rows.map(row => row.label))
+  has_row = has_name(labels, wages_name) and not has_name(columns, wages_name)
+  has_column = has_name(columns, households_name) and not has_name(labels, households_name)
+  if not has_row and not has_column { return false }
+
+  for name in columns {
+    if is_name_for_households(name) and has_name(labels, name) {
+      fail bad_row(
+        header,
+        "\"{name}\" has a row and a column, so it's an industry, and the table can't have households",
+      )
+    }
+  }
+
+  if not has_row {
+    fail bad_row(
+      header,
+      "a {households_name} column needs a {wages_name} row, to say who pays them",
+    )
+  }
+
+  if has_column and columns.size == 1 {
+    fail bad_row(header, "expected an industry as well as {households_name}")
+  }
+
+  true
+}
+
+fn has_name(names: [Text], wanted: Str) -> Bool { names.any(name => is_same_name(name, wanted)) }
+
 fn read_amounts(row: Row, names: [Text]) -> List<Amount> {
   if row.cells.size != names.size {
     wanted = names.size.with_noun("amount", "amounts")
@@ -103,9 +154,11 @@ fn needed_row(found: Map<Text, List<Amount>>, label: Str) -> List<Amount> {
 
 pub fn text_of(table: Region) -> Text {
   var writer = csv.Writer.for_programs(',', line_ending: :lf)
-  writer.write_row([table.title] + table.names)
-  for i, name in table.names { write_amounts(edit writer, name, table.purchases[i]) }
-  write_amounts(edit writer, imports_name, table.imports)
+  writer.write_row([table.title] + table.buyer_names())
+  for i, name in table.seller_names() {
+    write_amounts(edit writer, name, table.row(i, table.sectors()))
+  }
+
   write_amounts(edit writer, output_name, table.outputs.map(output => Amount(output)))
   writer.take_text()
 }

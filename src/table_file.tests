@@ -33,7 +33,7 @@ test "a table of the wrong shape is refused, with the reason" {
   expect problem("T,A\x1b[2J") == "line 1: a name can't have control characters"
   expect problem("T\x07,A") == "line 1: a title can't have control characters"
   expect problem("T,A\nB,1")
-    == `line 2: "B" isn't an industry in the first line, Imports or Total output`
+    == `line 2: "B" isn't an industry in the first line, Wages, Imports or Total output`
   expect problem("T,A\nA,1\nA,1") == `line 3: there's already a row for "A"`
   expect problem("T,A\nA,1,2") == `line 2: expected 1 amount after "A", but found 2`
   expect problem("T,A\nTotal output,1") == `there's no row for "A"`
@@ -75,4 +75,52 @@ test "each amount lands in its own cell, in whatever order the rows come" (
   purchases = amounts[..3].map(row => copy row[..])
   expect parse(text)
     == Region("Vale", ["Mills", "Inns", "Farms"], purchases, copy amounts[3][..], copy outputs[..])
+}
+
+test "the Households column may be anywhere, and the table reads back the same" (
+  amounts: [[Amount; 3]; 4],
+  outputs: [Output; 3],
+) {
+  labels: List<Text> = ["Vale", "Mills", "Inns", "WAGES", "Imports", "Total output"]
+  var rows: List<List<Text>> = [["Mills", "Inns", "households"]]
+  rows.append(amounts.map(row => row.map(amount => plain_text(amount.units))))
+  rows.push(outputs.map(output => plain_text(output.units)))
+  purchases = amounts[..3].map(row => copy row[..])
+  table = Region("Vale", ["Mills", "Inns"], purchases, copy amounts[3][..], copy outputs[..], true)
+  for order in [[2, 0, 1], [0, 2, 1], [0, 1, 2]] {
+    lines = [0, 3, 5, 2, 4, 1].map(i => "{labels[i]},{order.map(j => rows[i][j]).join(",")}")
+    expect parse(lines.join("\n")) == table
+  }
+
+  expect parse(text_of(table)) == table
+}
+
+test "with only a Wages row, households buy nothing from an income of 100" {
+  expect text_of(parse("T,A\nWages,3\nA,1\nTotal output,9"))
+    == "T,A,Households\nA,1,0\nWages,3,0\nImports,0,0\nTotal output,9,100\n"
+}
+
+test "either name is an ordinary industry if it has both a row and a column" {
+  name = each("Wages", "Households")
+  table = parse("T,{name},A\nA,3,4\n{name},1,2\nTotal output,8,9")
+  expect table == Region("T", [name, "A"], [[1, 2], [3, 4]], [0, 0], [8, 9])
+  expect parse(text_of(table)) == table
+}
+
+test "households that are incomplete, or that clash with an industry, are refused" {
+  expect problem("T,A,Households\nA,1,1\nTotal output,9,9")
+    == "line 1: a Households column needs a Wages row, to say who pays them"
+  expect problem("T,Households\nWages,1\nTotal output,9")
+    == "line 1: expected an industry as well as Households"
+  expect problem("T,Households,A\nA,1,1\nWages,1,1\nTotal output,0,9")
+    == `the total output of "Households" must be above 0`
+  expect problem("T,Households,A\nA,1,1\nWages,1")
+    == `line 3: expected 2 amounts after "Wages", but found 1`
+  expect problem("T,Households,A\nWages,x,1").contains(`under "Households"`)
+  expect problem("T,A,Wages\nA,1,1\nTotal output,9,9") == `there's no row for "Wages"`
+
+  clash = "has a row and a column, so it's an industry, and the table can't have households"
+  expect problem("T,Households\nHouseholds,1\nWages,1\nTotal output,9")
+    == "line 1: \"Households\" {clash}"
+  expect problem("T,Wages,Households\nWages,1,1\nTotal output,9,9") == "line 1: \"Wages\" {clash}"
 }

@@ -144,6 +144,7 @@ fn table_keys(edit app: App) {
   if is_typed('a') { app.open_dialog(:new_industry) }
   if is_typed('n') { app.ask_for_new_name() }
   if is_typed('x') { app.remove_industry() }
+  if is_typed('w') { app.add_households() }
 }
 
 fn page_hints(app: App) {
