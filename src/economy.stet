@@ -1,5 +1,7 @@
 // What the region's industries buy from each other, which is all that drives the rounds. Imports
 // are left out of it on purpose: code that has only an Economy can't bring them back.
+// Households are in it only if they spend their wages. The rounds then treat them as one more
+// industry, but their income isn't production.
 //
 // The arithmetic is in whole numbers. For each dollar that it makes, a buyer spends
 // `purchases[seller][buyer] / outputs[buyer]` with a seller. `scale` is a common denominator of
@@ -16,7 +18,10 @@ pub type Economy {
   pub readonly outputs: List<Output>,
   pub readonly scale: Integer,
   pub readonly weights: List<Integer>,
+  // How many of the buyers are industries. Any households come after them.
+  pub readonly industries: Size,
 }
+  claim @industries <= @outputs.size
   claim @purchases.size == @outputs.size and @weights.size == @outputs.size
   claim every row in @purchases { row.size == @outputs.size }
   claim @scale.value() > 0
@@ -26,13 +31,19 @@ pub type Economy {
       and @weights[buyer].value() * @outputs[buyer].units == @scale.value()
   }
 
-pub fn Economy.new(take purchases: List<List<Amount>>, take outputs: List<Output>) -> Economy {
+pub fn Economy.new(
+  take purchases: List<List<Amount>>,
+  take outputs: List<Output>,
+  has_households: Bool = false,
+) -> Economy {
   require purchases.size == outputs.size, purchases.all(row => row.size == outputs.size)
   claim result.purchases == purchases and result.outputs == outputs
+  claim result.industries == outputs.size - (if has_households { 1 } else { 0 })
 
   scale = common_multiple(outputs)
   weights = outputs.map(output => divide_exactly(scale, Integer.from_int(output.units)))
-  Economy { purchases, outputs, scale, weights }
+  industries = if has_households { outputs.size - 1 } else { outputs.size }
+  Economy { purchases, outputs, scale, weights, industries }
 }
 
 fn common_multiple(outputs: [Output]) -> Integer {
@@ -68,6 +79,18 @@ pub fn sum_of(numbers: [Integer]) -> Integer {
 }
 
 pub fn Economy.size(self) -> Size { @outputs.size }
+
+// All the local production among these figures, which leaves out the households' income.
+pub spec fn produced(economy: Economy, made: [Integer]) -> Int {
+  added(made[..min(economy.industries, made.size)])
+}
+
+pub fn Economy.production(self, made: [Integer]) -> Integer {
+  require made.size == @size()
+  claim result.value() == produced(self, made)
+
+  sum_of(made[..@industries])
+}
 
 pub spec fn values(numbers: [Integer]) -> [Int] {
   claim result.size == numbers.size

@@ -37,6 +37,12 @@ pub fn MadeUp.region(self, names: [Text]) -> Region {
   )
 }
 
+// The same table, with its last industry as the households. It needs at least two.
+pub fn with_last_as_households(table: Region) -> Region {
+  names = table.names[..table.size() - 1]
+  Region(table.title, names, table.purchases, table.imports, table.outputs, has_households: true)
+}
+
 pub fn MadeUp.demand(self) -> List<Int> { List.filled_by(@size, i => Int(@dollars[i])) }
 
 // The next round, worked out in floats and with none of the program's code.

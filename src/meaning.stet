@@ -217,9 +217,10 @@ proof fn spends_less(
 }
 
 // So `buying_less_locally_never_makes_more` covers any two tables that have the same total outputs.
-pub proof fn scale_depends_only_on_outputs(a: Region, b: Region) {
+pub proof fn scale_depends_only_on_outputs(a: Region, b: Region, is_spending: Bool) {
+  require a.has_households or not is_spending
   require a.outputs == b.outputs, a.has_households == b.has_households
-  claim if a.economy() returns first and b.economy() returns second {
+  claim if a.economy(is_spending) returns first and b.economy(is_spending) returns second {
     first.scale == second.scale and first.weights == second.weights
   }
 }

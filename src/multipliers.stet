@@ -1,6 +1,6 @@
 // What a multiplier says about the totals on the screen. None of this runs.
 import big { Integer }
-import ./economy { Economy, added, orders_are_linear, orders_are_monotone, values }
+import ./economy { Economy, orders_are_linear, orders_are_monotone, produced, values }
 import ./fraction { Fraction }
 import ./meaning { enough_is_never_negative, nothing_makes_itself }
 import ./ripple { Ripple }
@@ -17,7 +17,7 @@ pub proof fn a_multiplier_is_at_least_one(
   multiplier: Fraction,
 ) {
   require leaves_surplus(economy, plan),
-    industry < plan.size,
+    industry < economy.industries,
     is_multiplier(multiplier, economy, industry)
   claim multiplier.top.value() >= multiplier.bottom.value()
 
@@ -43,7 +43,7 @@ pub spec fn multiplied(demand: [Int], solution: Solution, count: Int) -> Int {
 // The multipliers predict the total of all local production, for any change in demand.
 pub proof fn the_total_is_demand_times_multipliers(ripple: Ripple) {
   claim if ripple.judged.verdict is :dies_away(solution) and ripple.outlook is some(ahead) {
-    solution.divisor.value() * added(ahead.total)
+    solution.divisor.value() * produced(ripple.judged.economy, ahead.total)
       == ripple.unit.value() * multiplied(ripple.demand, solution, ripple.demand.size)
   }
 
@@ -81,7 +81,8 @@ proof fn first_demands_multiply(
 ) {
   require leaves_surplus(economy, values(solution.plan)), has_multipliers(solution, economy)
   require 0 <= count <= demand.size, is_total(economy, first_of(demand, count), total, divisor)
-  claim solution.divisor.value() * total.sum() == divisor * multiplied(demand, solution, count)
+  claim solution.divisor.value() * total[..economy.industries].sum()
+    == divisor * multiplied(demand, solution, count)
   decreases count
 
   if count == 0 {
@@ -91,7 +92,7 @@ proof fn first_demands_multiply(
     multiplier = solution.multipliers[last]
     prove every one_dollar: List<Integer> {
       if is_sum_for_one_dollar(multiplier, economy, last, one_dollar) {
-        bottom * total.sum() == divisor * multiplied(demand, solution, count)
+        bottom * total[..economy.industries].sum() == divisor * multiplied(demand, solution, count)
       }
     } by {
       (own, times) = (values(one_dollar), -divisor * demand[last])

@@ -72,25 +72,29 @@ pub fn Region.row(self, seller: Size, buyers: Size) -> [Amount] {
   if seller == @sectors() { @imports[..buyers] } else { @purchases[seller][..buyers] }
 }
 
-// The economy is the table's first sectors, just as they're written.
+// The economy is the table's industries, and perhaps its households, just as they're written.
 pub spec fn Region.starts_with(self, economy: Economy) -> Bool {
   size = economy.outputs.size
-  size == @names.size
+  economy.industries == @names.size
+    and size <= @outputs.size
     and economy.outputs == @outputs[..size]
     and every seller in 0..size { economy.purchases[seller] == @purchases[seller][..size] }
 }
 
-pub fn Region.economy(self) -> Economy {
+pub fn Region.economy(self, is_spending: Bool = false) -> Economy {
+  require @has_households or not is_spending
   claim @starts_with(result)
+  claim result.outputs.size == if is_spending { @outputs.size } else { @names.size }
 
-  size = @size()
-  Economy(@purchases[..size].map(row => copy row[..size]), @outputs[..size])
+  size = if is_spending { @sectors() } else { @size() }
+  Economy(@purchases[..size].map(row => copy row[..size]), @outputs[..size], is_spending)
 }
 
 // No amount of imports makes any difference to the economy that the rounds go through.
-pub proof fn imports_never_return(a: Region, b: Region) {
+pub proof fn imports_never_return(a: Region, b: Region, is_spending: Bool) {
+  require a.has_households or not is_spending
   require a.purchases == b.purchases, a.outputs == b.outputs, a.has_households == b.has_households
-  claim a.economy() == b.economy()
+  claim a.economy(is_spending) == b.economy(is_spending)
 }
 
 // All that `buyer` spends on goods, inside the region and outside it, in millionths.

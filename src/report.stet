@@ -1,7 +1,7 @@
 // The figures that the screen shows for a ripple.
 import big { Integer, power }
 import ./economy {
-  Amount, Economy, added, ordered, round_of, spent, spent_is_linear, sum_of, values,
+  Amount, Economy, added, ordered, produced, round_of, spent, spent_is_linear, values,
 }
 import ./fraction { Fraction, is_nearest, nearest_cents }
 import ./region { Region }
@@ -45,13 +45,13 @@ pub spec fn shows_industry(figures: Figures, ripple: Ripple, i: Int) -> Bool {
 
 // Each figure is the exact sum of the industries', to the nearest cent.
 pub spec fn shows_local(figures: Figures, ripple: Ripple) -> Bool {
-  unit = ripple.unit.value()
-  is_nearest(figures.change.value(), added(ripple.change), unit)
-    and is_nearest(figures.so_far.value(), added(ripple.so_far), unit)
+  (economy, unit) = (ripple.judged.economy, ripple.unit.value())
+  is_nearest(figures.change.value(), produced(economy, ripple.change), unit)
+    and is_nearest(figures.so_far.value(), produced(economy, ripple.so_far), unit)
     and (figures.eventual is none) == (ripple.judged.verdict is :endless(_))
     and if figures.eventual is some(end) and ripple.outlook is some(ahead) {
-      is_nearest(end.to_come.value(), added(ahead.to_come), unit)
-        and is_nearest(end.total.value(), added(ahead.total), unit)
+      is_nearest(end.to_come.value(), produced(economy, ahead.to_come), unit)
+        and is_nearest(end.total.value(), produced(economy, ahead.total), unit)
     }
 }
 
@@ -95,7 +95,11 @@ pub spec fn is_report_of(report: Report, ripple: Ripple, table: Region) -> Bool 
     and shows_payments(report.imports, ripple, table.imports[..buyers])
     and (report.wages is not none) == table.has_households
     and if report.wages is some(wages) {
-      shows_payments(wages, ripple, table.purchases[size][..buyers])
+      if buyers > size {
+        shows_industry(wages, ripple, size)
+      } else {
+        shows_payments(wages, ripple, table.purchases[size][..buyers])
+      }
     }
 }
 
@@ -111,8 +115,10 @@ pub fn report_of(ripple: Ripple, table: Region) -> Report {
   }
 }
 
+// If households are in the rounds, their wages are what they make.
 fn wage_figures(ripple: Ripple, table: Region) -> Figures? {
   if not table.has_households { return none }
+  if ripple.demand.size > table.size() { return industry_figures(ripple, table.size()) }
   payment_figures(ripple, table.row(table.size(), ripple.demand.size))
 }
 
@@ -127,16 +133,18 @@ fn industry_figures(ripple: Ripple, i: Size) -> Figures {
 fn local_figures(ripple: Ripple) -> Figures {
   claim shows_local(result, ripple)
 
+  economy = ripple.judged.economy
   if ripple.outlook is some(ahead) {
-    proof sums_add(ripple.so_far, ahead.to_come, ahead.total)
+    spec size = economy.industries
+    proof sums_add(ripple.so_far[..size], ahead.to_come[..size], ahead.total[..size])
   }
 
   exact = ripple.outlook.map(ahead => Eventual {
-    to_come: sum_of(ahead.to_come),
-    total: sum_of(ahead.total),
+    to_come: economy.production(ahead.to_come),
+    total: economy.production(ahead.total),
   })
 
-  rounded(sum_of(ripple.change), sum_of(ripple.so_far), exact, ripple.unit)
+  rounded(economy.production(ripple.change), economy.production(ripple.so_far), exact, ripple.unit)
 }
 
 // The row is paid for alongside local goods, so what's made in one round is paid for in the next,

@@ -19,6 +19,12 @@ pub type Scenario {
   claim @report.value == report_of(@ripple.value, @region.value)
   claim is_report_of(@report.value, @ripple.value, @region.value)
   claim is_trail_of(@trail, @ripple.value)
+  claim is_for_industries(@ripple.demand, @region.value)
+
+// Households take no final demand.
+spec fn is_for_industries(demand: [Int], table: Region) -> Bool {
+  every i in table.names.size..demand.size { demand[i] == 0 }
+}
 
 spec fn is_trail_of(trail: [Frozen<Ripple>], ripple: Ripple) -> Bool {
   every earlier in trail {
@@ -26,11 +32,18 @@ spec fn is_trail_of(trail: [Frozen<Ripple>], ripple: Ripple) -> Bool {
   }
 }
 
-pub fn Scenario.new(take region: Region, demand: [Int], round: Size) -> Scenario {
-  require demand.size == region.size()
-  claim result.region.value == region and result.ripple.demand == demand and result.round() == round
+pub fn Scenario.new(
+  take region: Region,
+  demand: [Int],
+  round: Size,
+  is_spending: Bool = false,
+) -> Scenario {
+  require demand.size == region.size(), region.has_households or not is_spending
+  claim result.region.value == region and result.demand() == demand and result.round() == round
+  claim result.is_spending() == is_spending
 
-  start = Ripple(Frozen.of(verdict.judge(region.economy())), demand, 0)
+  judged = Frozen.of(verdict.judge(region.economy(is_spending)))
+  start = Ripple(judged, if is_spending { demand + [0] } else { copy demand }, 0)
   assemble(Frozen.of(region), Frozen.of(start), [], round)
 }
 
@@ -42,6 +55,7 @@ fn assemble(
   round: Size,
 ) -> Scenario {
   proved require region.starts_with(start.judged.economy) and is_trail_of(earlier, start.value)
+  proved require is_for_industries(start.demand, region.value)
   claim result.region == region and result.ripple.demand == start.demand and result.round() == round
 
   var ripple = start, trail = copy earlier
@@ -71,9 +85,17 @@ pub fn Scenario.sectors(self) -> Size { @region.sectors() }
 
 pub fn Scenario.round(self) -> Size { @ripple.round }
 
-// It has the same table and the same change in demand, though it may be in another round.
+// The change in each industry's final demand.
+pub fn Scenario.demand(self) -> [Int] { @ripple.demand[..@size()] }
+
+// Whether households spend their wages, and so take part in the rounds.
+pub fn Scenario.is_spending(self) -> Bool { @ripple.demand.size > @size() }
+
+// It has the same table, change in demand and spending, though it may be in another round.
 pub spec fn Scenario.is_set_up_as(self, other: Scenario) -> Bool {
-  @region == other.region and @ripple.demand == other.ripple.demand
+  @region == other.region
+    and @ripple.demand == other.ripple.demand
+    and @is_spending() == other.is_spending()
 }
 
 pub fn Scenario.at_round(self, round: Size) -> Scenario {
@@ -86,14 +108,14 @@ pub fn Scenario.at_round(self, round: Size) -> Scenario {
 // It takes far less memory, and its first step back is slow.
 pub fn Scenario.without_trail(self) -> Scenario { Scenario { ..self, trail: [] } }
 
-// The rounds are kept if only the names, the imports or the households differ.
+// The rounds are kept if only the names, the imports or households who don't spend differ.
 pub fn Scenario.with_table(self, take table: Region, demand: [Int]) -> Scenario {
   require demand.size == table.size()
-  claim result.region.value == table and result.ripple.demand == demand
-  claim result.round() == @round()
+  claim result.region.value == table and result.demand() == demand
+  claim result.round() == @round() and result.is_spending() == @is_spending()
 
-  has_same_rounds = table.economy() == @ripple.judged.economy and demand == @ripple.demand
-  if not has_same_rounds { return Scenario(table, demand, @round()) }
+  has_same_rounds = table.economy(@is_spending()) == @ripple.judged.economy and demand == @demand()
+  if not has_same_rounds { return Scenario(table, demand, @round(), @is_spending()) }
   assemble(Frozen.of(table), @ripple, @trail, @round())
 }
 
@@ -105,6 +127,14 @@ pub fn Scenario.with_demand(self, industry: Size, dollars: Int) -> Scenario {
   var demand = copy @ripple.demand
   demand[industry] = dollars
   assemble(@region, Frozen.of(Ripple(@ripple.judged, demand, 0)), [], @round())
+}
+
+pub fn Scenario.with_spending(self, is_spending: Bool) -> Scenario {
+  require @region.has_households
+  claim result.region == @region and result.demand() == @demand() and result.round() == @round()
+  claim result.is_spending() == is_spending
+
+  Scenario(@region.value, @demand(), @round(), is_spending)
 }
 
 pub fn Scenario.is_endless(self) -> Bool { @ripple.judged.verdict is :endless(_) }

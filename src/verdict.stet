@@ -1,7 +1,7 @@
 // Whether an economy's rounds die away, and the totals that they approach if they do. Either answer
 // comes with evidence, which is checked here against the table itself.
 import big { Integer }
-import ./economy { Economy, added, ordered, sum_of, values }
+import ./economy { Economy, ordered, produced, values }
 import ./elimination
 import ./fraction { Fraction }
 
@@ -39,7 +39,8 @@ pub spec fn one_dollar_for(industry: Int, size: Int) -> [Int] {
   range_list(0, size).map(i => if i == industry { 1 } else { 0 })
 }
 
-// `total` is what $1 of final demand for `industry` leads to, and `multiplier` is its sum.
+// `total` is what $1 of final demand for `industry` leads to, and `multiplier` is its sum over
+// the industries.
 pub spec fn is_sum_for_one_dollar(
   multiplier: Fraction,
   economy: Economy,
@@ -51,7 +52,7 @@ pub spec fn is_sum_for_one_dollar(
     one_dollar_for(industry, economy.outputs.size),
     values(total),
     multiplier.bottom.value(),
-  ) and multiplier.top.value() == added(total)
+  ) and multiplier.top.value() == produced(economy, total)
 }
 
 // The equation has only one solution, as src/meaning.stet proves, so only one number fits.
@@ -135,7 +136,7 @@ fn multiplier_of(
 
   one_dollar = List.filled_by(economy.size(), i => if i == industry { 1 } else { 0 })
   total = solve(economy, inverse, divisor, one_dollar)
-  Fraction(sum_of(total), divisor)
+  Fraction(economy.production(total), divisor)
 }
 
 fn solve(
