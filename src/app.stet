@@ -49,7 +49,7 @@ pub type App {
   claim @current.round() == @other.round()
   claim @selected <= @current.sectors()
   claim @cursor.row <= @current.sectors() + 1 and @cursor.buyer < @current.sectors()
-  // Whatever the user does, the scenario that isn't picked afterwards keeps its table and demand.
+  // Whatever the user does, the scenario that isn't picked afterwards is set up as it was.
   claim every method {
     @other.is_set_up_as(if @side == old @side { old @other } else { old @current })
   }
@@ -67,8 +67,7 @@ fn opening_demand_for(table: Region) -> List<Int> {
 
 // The same change in demand as `earlier` has, for the industries that the two tables share.
 fn demand_carried_to(table: Region, earlier: Scenario) -> List<Int> {
-  demand =
-    table.names.map(name => earlier.region.find(name).map(i => earlier.ripple.demand[i]) else 0)
+  demand = table.names.map(name => earlier.region.find(name).map(i => earlier.demand()[i]) else 0)
   if demand.all(dollars => dollars == 0) { opening_demand_for(table) } else { demand }
 }
 
@@ -121,12 +120,22 @@ pub fn App.move_selection(edit self, by: Int) {
 
 pub fn App.change_demand(edit self, by: Int) {
   industry = @selected_industry() else return
-  @change_scenario(@current.with_demand(industry, @current.ripple.demand[industry] + by))
+  @change_scenario(@current.with_demand(industry, @current.demand()[industry] + by))
 }
 
 pub fn App.clear_demand(edit self) {
   industry = @selected_industry() else return
-  if @current.ripple.demand[industry] != 0 { @change_scenario(@current.with_demand(industry, 0)) }
+  if @current.demand()[industry] != 0 { @change_scenario(@current.with_demand(industry, 0)) }
+}
+
+pub fn App.toggle_spending(edit self) {
+  if not @current.region.has_households {
+    @notice = @households_obstacle()
+      else "Household spending needs a Wages row. Press w on the Table page to add one."
+    return
+  }
+
+  @change_scenario(@current.with_spending(not @current.is_spending()))
 }
 
 fn App.selected_industry(edit self) -> Size? {

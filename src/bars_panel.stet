@@ -25,7 +25,7 @@ pub fn draw(edit frame: Frame, scenario: Scenario, selected: Size) {
   for i in shown.first..shown.end { lines.push(seller_line(scenario, i, selected)) }
   lines.push(Line {
     name: "All local",
-    cells: [dollars(scenario.ripple.demand.sum())] + figure_cells(scenario.report.local) + [""],
+    cells: [dollars(scenario.demand().sum())] + figure_cells(scenario.report.local) + [""],
   })
 
   for i in scenario.size()..=scenario.sectors() { lines.push(seller_line(scenario, i, selected)) }
@@ -78,7 +78,7 @@ fn legend(scenario: Scenario) -> Text {
 fn seller_line(scenario: Scenario, seller: Size, selected: Size) -> Line {
   figures = scenario.seller_figures(seller)
   is_payment = seller >= scenario.size()
-  demand = if is_payment { "" } else { dollars(scenario.ripple.demand[seller]) }
+  demand = if is_payment { "" } else { dollars(scenario.demand()[seller]) }
   Line {
     name: scenario.seller_name(seller),
     cells: [demand] + figure_cells(figures) + [multiplier_cell(scenario, seller)],

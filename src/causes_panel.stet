@@ -14,7 +14,7 @@ import ./region { Cell }
 const width_for_working = 50
 
 pub fn draw_shares(edit frame: Frame, scenario: Scenario, selected: Size) {
-  names = scenario.region.names
+  names = scenario.region.buyer_names()[..scenario.ripple.demand.size]
   column = min(selected, names.size - 1)
   grid.draw(
     edit frame,
@@ -93,11 +93,11 @@ pub fn title(scenario: Scenario, seller: Size, width: Int) -> Text {
 // What to say when no buyer's purchases changed.
 pub fn no_buyer(scenario: Scenario, seller: Size) -> Text {
   if scenario.round() > 0 { return "No buyer changed its orders." }
-  if seller >= scenario.size() or scenario.ripple.demand[seller] == 0 {
+  if seller >= scenario.size() or scenario.demand()[seller] == 0 {
     return "Nothing is ordered yet."
   }
 
-  "Final demand: {dollars(scenario.ripple.demand[seller])}"
+  "Final demand: {dollars(scenario.demand()[seller])}"
 }
 
 pub fn working(scenario: Scenario, seller: Size, cause: Cause) -> Text {
@@ -109,8 +109,9 @@ data Line { name: Text, working: Text, cents: Integer }
 // If they don't all fit, the last line has the rest, so that the lines still add up to the change.
 fn lines_for(scenario: Scenario, seller: Size, found: [Cause], room: Int) -> List<Line> {
   named = if found.size <= room { found.size } else { max(room - 1, 0) }
+  buyers = scenario.region.buyer_names()
   var lines = found[..named].map(cause => Line {
-    name: scenario.region.names[cause.buyer],
+    name: buyers[cause.buyer],
     working: working(scenario, seller, cause),
     cents: cause.bought.cents(),
   })

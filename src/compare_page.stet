@@ -94,11 +94,7 @@ fn figures_at(scenario: Scenario, place: Place) -> Figures? {
 fn cells(block: Block, scenario: Scenario, place: Place) -> List<Text> {
   figures = figures_at(scenario, place) else return titles(block).map(_ => "–")
   if block == :drivers and place is :seller(i) {
-    return [
-      dollars(scenario.ripple.demand[i]),
-      signed(figures.change),
-      multiplier_cell(scenario, i),
-    ]
+    return [dollars(scenario.demand()[i]), signed(figures.change), multiplier_cell(scenario, i)]
   }
 
   [figure(figures.so_far), figures.eventual.map(end => figure(end.total)) else withheld]
@@ -165,7 +161,12 @@ fn draw(
     var column = Frame.new((half, frame.rows))
     column.put(0, 0, "─".repeat(half), paint.muted)
     if block == :production {
-      title = unicode.truncate(" {side_letter(at_side)}: {scenario.region.title} ", half)
+      kind = explain.type_name(scenario).map(name => "{name} ") else ""
+      put_right(edit column, half - kind.size, 0, kind.size, kind, paint.accent)
+      title = unicode.truncate(
+        " {side_letter(at_side)}: {scenario.region.title} ",
+        max(half - kind.size, 0),
+      )
       column.put(0, 0, title, if at_side == side { paint.chosen } else { paint.strong })
     }
 

@@ -52,6 +52,7 @@ const title_margin = 4
 fn all_causes(edit app: App) {
   (scenario, seller) = (app.current, app.selected)
   found = causes_panel.ranked_causes(scenario, seller)
+  buyers = scenario.region.buyer_names()
   width = 68
   ending = " in round {scenario.round()}"
   ui.dialog(
@@ -72,7 +73,7 @@ fn all_causes(edit app: App) {
           height: :fixed(min(found.size, 12)),
           i => ui.row(gap: 1, () => {
             cause = found[i]
-            ui.label(scenario.region.names[cause.buyer], width: :fill)
+            ui.label(buyers[cause.buyer], width: :fill)
             ui.label(causes_panel.working(scenario, seller, cause))
             ui.label(
               paint.signed(cause.bought.cents()),

@@ -29,14 +29,14 @@ fn App.change_scenario(edit self, take scenario: Scenario, is_unrelated: Bool = 
 }
 
 fn App.replace_table(edit self, take table: Region, take demand: List<Int>) {
-  if table == @current.region.value and demand == @current.ripple.demand { return }
+  if table == @current.region.value and demand == @current.demand() { return }
   @change_scenario(@current.with_table(table, demand))
 }
 
 fn App.edit_table(edit self, change: fn(edit Region) fails region.Refusal) {
   var table = copy @current.region.value
   change(edit table)
-  @replace_table(table, @current.ripple.demand)
+  @replace_table(table, @current.demand())
 }
 
 pub fn App.undo(edit self) {
@@ -87,7 +87,7 @@ pub fn App.remove_industry(edit self) {
     return
   }
 
-  @replace_table(table, without(@current.ripple.demand, industry))
+  @replace_table(table, without(@current.demand(), industry))
   @notice = "Removed {name}. What it sold is now imported. Press u to undo."
 }
 
@@ -104,7 +104,7 @@ pub fn App.add_households(edit self) {
 
   var table = copy @current.region.value
   table.add_households()
-  @replace_table(table, @current.ripple.demand)
+  @replace_table(table, @current.demand())
 }
 
 // Why the table can't be given households, if it can't.
@@ -132,7 +132,7 @@ pub fn App.enter_new_industry(edit self) {
   name = @typed_name(copy @current.region.names) else return
   var table = copy @current.region.value
   table.add_industry(name)
-  @replace_table(table, @current.ripple.demand + [0])
+  @replace_table(table, @current.demand() + [0])
   @cursor = within(@current, 0, @current.size() - 1)
   @close_dialog()
 }
@@ -146,7 +146,7 @@ pub fn App.enter_new_name(edit self) {
   name = @typed_name(without(@current.region.names, @cursor.buyer)) else return
   var table = copy @current.region.value
   table.rename(@cursor.buyer, name)
-  @replace_table(table, @current.ripple.demand)
+  @replace_table(table, @current.demand())
   @close_dialog()
 }
 

@@ -8,6 +8,12 @@ import ./verdict as verdicts { feeds_itself }
 
 const most_names = 4
 
+// What economists call the scenario's multipliers, if it has households.
+pub fn type_name(scenario: Scenario) -> Text? {
+  if not scenario.region.has_households { return none }
+  if scenario.is_spending() { "Type II" } else { "Type I" }
+}
+
 pub fn verdict(scenario: Scenario, selected: Size) -> Text {
   if scenario.ripple.judged.verdict is :endless(mix) {
     return why_endless(scenario, loop_of(scenario.ripple.judged.economy, mix))
@@ -18,6 +24,10 @@ pub fn verdict(scenario: Scenario, selected: Size) -> Text {
   }
 
   if selected == scenario.size() {
+    if scenario.is_spending() {
+      return "The rounds die away. Households spend each round's wages in the next."
+    }
+
     return "The rounds die away. Wages go no further while household spending is off."
   }
 
@@ -65,18 +75,28 @@ fn loop_of(economy: Economy, mix: [Integer]) -> Loop {
 }
 
 fn why_endless(scenario: Scenario, found: Loop) -> Text {
-  names = found.members.map(member => scenario.region.names[member])
+  buyers = scenario.region.buyer_names()
+  names = found.members.map(member => buyers[member])
+  has_households = found.members.has(scenario.size())
   needed = figure(found.needed)
-  cause = if names.size == 1 {
+  cause = if names.size == 1 and has_households {
+    "{names[0]} pay each other ${needed} in wages for each $100 that they earn"
+  } else if names.size == 1 {
     "{names[0]} uses up ${needed} of its own output for each $100 that it makes"
   } else {
-    "{listed(names)} form a loop: making $100 of a certain mix of their goods takes ${needed} of those same goods"
+    "{listed(names, has_households)} form a loop: making $100 of a certain mix of their goods takes ${needed} of those same goods"
   }
 
   "The rounds never die away. {cause}, so a change that gets there comes back undiminished, for ever. Multipliers and totals are withheld."
 }
 
-fn listed(names: [Text]) -> Text {
+// Households come last, and are named however long the list is.
+fn listed(names: [Text], has_households: Bool) -> Text {
+  if names.size > most_names and has_households {
+    others = "{names.size - most_names + 1} others"
+    return "{names[..most_names - 2].join(", ")}, {others} and {names[names.size - 1]}"
+  }
+
   if names.size > most_names {
     return "{names[..most_names - 1].join(", ")} and {names.size - most_names + 1} others"
   }

@@ -1,4 +1,4 @@
-import ./made_up { MadeUp }
+import ./made_up { MadeUp, with_last_as_households }
 import ./region { Region }
 
 const names: List<Text> = ["Ale", "Bread", "Coal", "Dye", "Eggs", "Flax"]
@@ -83,7 +83,7 @@ test "they agree however three industries trade with each other" {
 }
 
 // Each industry buys 3 from the next in order to make 2.
-fn ring(size: Size) -> Text {
+fn ring(size: Size, has_households: Bool = false) -> Text {
   purchases = List.filled_by(
     size,
     i => List<economy.Amount>.filled_by(size, j => if i == (j + 1) % size { 3 } else { 0 }),
@@ -95,7 +95,8 @@ fn ring(size: Size) -> Text {
     List<economy.Amount>.filled(size, 0),
     List<economy.Output>.filled(size, 2),
   )
-  verdict(Scenario(table, List.filled(size, 0), 0), 0)
+  shown = if has_households { with_last_as_households(table) } else { table }
+  verdict(Scenario(shown, List.filled(shown.size(), 0), 0, has_households), 0)
 }
 
 test "a loop's members are named, unless there are many" {
@@ -106,4 +107,13 @@ test "a loop's members are named, unless there are many" {
   expect ring(4).contains(". Ale, Bread, Coal and Dye form a loop")
   expect ring(5).contains(". Ale, Bread, Coal and 2 others form a loop")
   expect ring(6).contains(". Ale, Bread, Coal and 3 others form a loop")
+}
+
+test "households are named in a loop of any length" {
+  servants = Region("T", ["Ale"], [[0, 0], [0, 3]], [0, 0], [2, 2], has_households: true)
+  expect verdict(Scenario(servants, [0], 0, is_spending: true), 0)
+    .contains(". Households pay each other $150.00 in wages for each $100")
+  expect ring(4, true).contains(". Ale, Bread, Coal and Households form a loop")
+  expect ring(5, true).contains(". Ale, Bread, 2 others and Households form a loop")
+  expect ring(6, true).contains(". Ale, Bread, 3 others and Households form a loop")
 }

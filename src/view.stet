@@ -49,6 +49,7 @@ fn title_line(app: App) {
   ui.row(gap: 1, () => {
     ui.label(" {compare_page.side_letter(app.side)} ", style: paint.chosen)
     ui.label(app.current.region.title, style: paint.strong, width: :fill)
+    if explain.type_name(app.current) is some(name) { ui.label(name, style: paint.accent) }
     for page in Page.all {
       ui.label(
         " {page.key} {page.title} ",
@@ -98,6 +99,7 @@ fn shared_keys(edit app: App) {
   if ui.is_pressed(:tab) { app.open_page(Page.all[(Int(app.page) + 1) % Page.all.size]) }
   if is_typed('s') { app.switch_scenario() }
   if is_typed('d') { app.duplicate_scenario() }
+  if is_typed('h') { app.toggle_spending() }
   if is_typed('o') { app.offer_sources() }
   if is_typed('?') { app.open_dialog(:help) }
   if is_typed('u') { app.undo() }
@@ -172,7 +174,9 @@ fn page_hints(app: App) {
 fn status_line(app: App) {
   if not app.notice.is_empty() { return ui.text(app.notice, style: paint.leak) }
   other = compare_page.side_letter(1 - app.side)
+  needs_wages = app.page == :table and not app.current.region.has_households
   paint.hints([
+    if needs_wages { ("w", "add wages") } else { ("h", "spending") },
     ("s", "switch to {other}"),
     ("d", "duplicate as {other}"),
     ("o", "open"),
