@@ -31,6 +31,17 @@ pub fn Fraction.plus(self, other: Fraction) -> Fraction {
   Fraction(@top.mul(other.bottom).add(other.top.mul(@bottom)), @bottom.mul(other.bottom))
 }
 
+pub fn Fraction.minus(self, other: Fraction) -> Fraction {
+  claim is_difference(result, self, other)
+
+  Fraction(@top.mul(other.bottom).sub(other.top.mul(@bottom)), @bottom.mul(other.bottom))
+}
+
+pub spec fn is_difference(gap: Fraction, a: Fraction, b: Fraction) -> Bool {
+  gap.top.value() == a.top.value() * b.bottom.value() - b.top.value() * a.bottom.value()
+    and gap.bottom.value() == a.bottom.value() * b.bottom.value()
+}
+
 // Whether `cents` is the nearest whole number of hundredths to `top / bottom`. A half goes away
 // from zero, so that a fall in demand shows the same digits as a rise.
 pub spec fn is_nearest(cents: Int, top: Int, bottom: Int) -> Bool {

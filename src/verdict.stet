@@ -67,11 +67,20 @@ pub spec fn has_multipliers(solution: Solution, economy: Economy) -> Bool {
     }
 }
 
+pub spec fn has_totals_per_dollar(solution: Solution, economy: Economy) -> Bool {
+  size = economy.outputs.size
+  solution.per_dollar.size == size and every i, total in solution.per_dollar {
+    is_total(economy, one_dollar_for(i, size), values(total), solution.divisor.value())
+  }
+}
+
 // Multipliers and totals can only be had from a Solution, so an endless economy has none to show.
 pub type Verdict = dies_away(Solution) | endless(mix: List<Integer>)
 
 pub type Solution {
-  inverse: List<List<Integer>>,
+  // For each buyer, the totals that $1 of its final demand leads to, times `divisor`. These are the
+  // columns of Leontief's inverse.
+  pub readonly per_dollar: List<List<Integer>>,
   pub readonly divisor: Integer,
   // The evidence that the rounds die away.
   pub readonly plan: List<Integer>,
@@ -87,6 +96,7 @@ pub type Judged { pub readonly economy: Economy, pub readonly verdict: Verdict }
     :endless(mix) => feeds_itself(@economy, values(mix))
   }
   claim if @verdict is :dies_away(solution) { has_multipliers(solution, @economy) }
+  claim if @verdict is :dies_away(solution) { has_totals_per_dollar(solution, @economy) }
 
 pub fn judge(take economy: Economy) -> Judged {
   claim result.economy == economy
@@ -107,63 +117,80 @@ pub fn judge(take economy: Economy) -> Judged {
 pub fn Solution.total(self, economy: Economy, demand: [Int]) -> List<Integer> {
   claim is_total(economy, demand, values(result), @divisor.value())
 
-  solve(economy, @inverse, @divisor, demand)
+  solve(economy, @per_dollar, @divisor, demand)
 }
 
-fn solution_of(
-  economy: Economy,
-  take inverse: List<List<Integer>>,
-  take divisor: Integer,
-) -> Solution {
+fn solution_of(economy: Economy, inverse: [List<Integer>], take divisor: Integer) -> Solution {
   claim leaves_surplus(economy, values(result.plan)) and has_multipliers(result, economy)
+  claim has_totals_per_dollar(result, economy)
 
   if divisor.sign() <= 0 { panic("every pivot was positive") }
   size = economy.size()
-  plan = solve(economy, inverse, divisor, List.filled(size, 1))
+  per_dollar = List.filled_by(size, industry => column_of(economy, inverse, divisor, industry))
+  plan = solve(economy, per_dollar, divisor, List.filled(size, 1))
   check_leaves_surplus(economy, plan)
 
-  multipliers = List.filled_by(size, industry => multiplier_of(economy, inverse, divisor, industry))
-  Solution { inverse, divisor, plan, multipliers }
+  multipliers = List.filled_by(size, i => multiplier_of(economy, per_dollar[i], divisor, i))
+  Solution { per_dollar, divisor, plan, multipliers }
 }
 
-fn multiplier_of(
+fn column_of(
   economy: Economy,
   inverse: [List<Integer>],
   divisor: Integer,
   industry: Size,
-) -> Fraction {
-  claim is_multiplier(result, economy, industry) and result.bottom == divisor
+) -> List<Integer> {
+  claim is_total(economy, one_dollar_for(industry, economy.size()), values(result), divisor.value())
 
   one_dollar = List.filled_by(economy.size(), i => if i == industry { 1 } else { 0 })
-  total = solve(economy, inverse, divisor, one_dollar)
+  total = inverse.map(row => row[industry])
+  check_total(economy, one_dollar, total, divisor)
+  total
+}
+
+fn multiplier_of(economy: Economy, total: [Integer], divisor: Integer, industry: Size) -> Fraction {
+  proved require is_total(
+    economy,
+    one_dollar_for(industry, economy.size()),
+    values(total),
+    divisor.value(),
+  )
+  claim is_multiplier(result, economy, industry) and result.bottom == divisor
+
   Fraction(economy.production(total), divisor)
 }
 
 fn solve(
   economy: Economy,
-  inverse: [List<Integer>],
+  per_dollar: [List<Integer>],
   divisor: Integer,
   demand: [Int],
 ) -> List<Integer> {
-  require inverse.size == economy.size(), demand.size == economy.size()
+  require per_dollar.size == economy.size(), demand.size == economy.size()
   claim is_total(economy, demand, values(result), divisor.value())
 
-  total = inverse.map(row => {
+  total = List.filled_by(demand.size, seller => {
     var sum = Integer.from_int(0)
     for i, dollars in demand {
-      if dollars != 0 { sum = sum.add(row[i].mul_int(dollars)) }
+      if dollars != 0 { sum = sum.add(per_dollar[i][seller].mul_int(dollars)) }
     }
 
     sum
   })
+
+  check_total(economy, demand, total, divisor)
+  total
+}
+
+pub fn check_total(economy: Economy, demand: [Int], total: [Integer], divisor: Integer) {
+  require demand.size == economy.size(), total.size == economy.size()
+  claim is_total(economy, demand, values(total), divisor.value())
 
   orders = economy.orders(total)
   for i in 0..total.size {
     needed = economy.scale.mul(divisor).mul_int(demand[i]).add(orders[i])
     if economy.scale.mul(total[i]).compare(needed) != 0 { panic("the total solves the table") }
   }
-
-  total
 }
 
 fn check_leaves_surplus(economy: Economy, plan: [Integer]) {

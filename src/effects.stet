@@ -1,0 +1,133 @@
+// A scenario's eventual totals, split exactly into their direct, indirect and induced effects.
+import big { Integer }
+import ./economy { Economy, produced, spent, values }
+import ./fraction { Fraction, is_difference, is_nearest }
+import ./region { Region }
+import ./scenario { Scenario }
+import ./verdict { Solution, check_total, is_total, one_dollar_for }
+
+pub table Measure | title: Str {
+  production      | "Production"
+  wages           | "Wages"
+  imports         | "Imports"
+}
+
+// There's no induced effect while spending is off.
+pub data KnockOn { indirect: Fraction, induced: Fraction?, total: Fraction }
+
+pub type Effect { pub readonly direct: Fraction, pub readonly knock_on: KnockOn? }
+  claim if @knock_on is some(rest) { adds_up(@direct, rest) }
+
+// Direct, indirect and induced make the total. Both sides are multiplied by all the bottoms.
+spec fn adds_up(direct: Fraction, rest: KnockOn) -> Bool {
+  bottom = direct.bottom.value() * rest.indirect.bottom.value()
+  top = direct.top.value() * rest.indirect.bottom.value()
+    + rest.indirect.top.value() * direct.bottom.value()
+  match rest.induced {
+    none => top * rest.total.bottom.value() == rest.total.top.value() * bottom
+    some(induced) => (top * induced.bottom.value() + induced.top.value() * bottom)
+        * rest.total.bottom.value()
+      == rest.total.top.value() * bottom * induced.bottom.value()
+  }
+}
+
+// Each of the economy's buyers makes its amount, over `unit`.
+data Made { economy: Economy, amounts: List<Integer>, unit: Integer }
+
+// It's all that `demand` leads to in the end.
+spec fn Made.meets(self, demand: [Int]) -> Bool {
+  is_total(@economy, demand, values(@amounts), @unit.value())
+}
+
+// `dollars` is the production in what's made, or the wages or the imports that are paid for it.
+spec fn Made.comes_to(self, table: Region, measure: Measure, dollars: Fraction) -> Bool {
+  (top, bottom, size) = (dollars.top.value(), dollars.bottom.value(), @economy.outputs.size)
+  if not table.starts_with(@economy) or (measure == :wages and not table.has_households) {
+    return false
+  }
+
+  if measure == :production {
+    return top == produced(@economy, @amounts) and bottom == @unit.value()
+  }
+
+  row = if measure == :wages { table.purchases[table.names.size] } else { table.imports }
+  top == spent(row[..size], @economy.weights, values(@amounts), size)
+    and bottom == @unit.value() * @economy.scale.value()
+}
+
+fn Made.dollars(self, table: Region, measure: Measure) -> Fraction {
+  proved require table.starts_with(@economy)
+  require table.has_households or measure != :wages
+  claim @comes_to(table, measure, result)
+
+  if measure == :production { return Fraction(@economy.production(@amounts), @unit) }
+  row = table.row(if measure == :wages { table.size() } else { table.sectors() }, @economy.size())
+  Fraction(@economy.spent_on(row, @amounts), @unit.mul(@economy.scale))
+}
+
+pub fn effect_of(scenario: Scenario, measure: Measure) -> Effect {
+  require scenario.region.has_households or measure != :wages
+  claim (result.knock_on is none) == scenario.is_endless()
+  claim if result.knock_on is some(rest) { (rest.induced is not none) == scenario.is_spending() }
+
+  (table, ripple) = (scenario.region.value, scenario.ripple)
+  direct = made_directly(scenario).dollars(table, measure)
+  ahead = ripple.outlook else return Effect { direct, knock_on: none }
+  in_all = Made { economy: ripple.judged.economy, amounts: ahead.total, unit: ripple.unit }
+  unspent: Fraction? = if scenario.is_spending() {
+    made_without_spending(scenario).dollars(table, measure)
+  } else {
+    none
+  }
+
+  split(direct, unspent, in_all.dollars(table, measure))
+}
+
+// If spending is on, `unspent` is what the total would be with it off.
+fn split(direct: Fraction, unspent: Fraction?, total: Fraction) -> Effect {
+  indirect = (unspent else total).minus(direct)
+  induced = unspent.map(dollars => total.minus(dollars))
+  Effect { direct, knock_on: KnockOn { indirect, induced, total } }
+}
+
+fn made_directly(scenario: Scenario) -> Made {
+  amounts = scenario.ripple.demand.map(dollars => Integer.from_int(dollars))
+  Made { economy: scenario.ripple.judged.economy, amounts, unit: Integer.from_int(1) }
+}
+
+// Solving the industries' table too would double the wait for each edit. So this starts from the
+// total with spending on, and takes away all that follows from the households' income.
+fn made_without_spending(scenario: Scenario) -> Made {
+  require scenario.is_spending()
+  claim scenario.region.starts_with(result.economy) and result.meets(scenario.demand())
+
+  (judged, households) = (scenario.ripple.judged, scenario.size())
+  :dies_away(solution) = judged.verdict else panic("the rounds die away")
+  total = solution.total(judged.economy, scenario.ripple.demand)
+  echo = solution.per_dollar[households]
+  amounts = List.filled_by(
+    households,
+    i => total[i].mul(echo[households]).sub(total[households].mul(echo[i])),
+  )
+  unit = solution.divisor.mul(echo[households])
+
+  economy = scenario.region.economy(is_spending: false)
+  check_total(economy, scenario.demand(), amounts, unit)
+  Made { economy, amounts, unit }
+}
+
+// All the wages that $1 of final demand for `industry` leads to.
+pub fn wages_per_dollar(scenario: Scenario, industry: Size) -> Fraction? {
+  require scenario.region.has_households, industry < scenario.size()
+  claim (result is none) == scenario.is_endless()
+
+  judged = scenario.ripple.judged
+  :dies_away(solution) = judged.verdict else return none
+  made = Made {
+    economy: judged.economy,
+    amounts: solution.per_dollar[industry],
+    unit: solution.divisor,
+  }
+
+  made.dollars(scenario.region.value, :wages)
+}
