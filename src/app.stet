@@ -13,6 +13,7 @@ pub table Page | title: Str | key: Char {
   ripple       | "Ripple"   | 'r'
   table        | "Table"    | 't'
   compare      | "Compare"  | 'c'
+  effects      | "Effects"  | 'e'
 }
 
 pub type Dialog = closed | causes | amount | new_industry | new_name | open | help
@@ -150,7 +151,7 @@ fn App.selected_industry(edit self) -> Size? {
 }
 
 pub fn App.open_page(edit self, page: Page) {
-  @is_playing = @is_playing and page != :table
+  @is_playing = @is_playing and page is :ripple | :compare
   @page = page
 }
 

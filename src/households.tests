@@ -28,6 +28,13 @@ fn totals(edit user: Player) -> Text {
     .join(" ")
 }
 
+// The three figures in each row of the Effects page.
+fn effects(edit user: Player) -> List<Text> {
+  ["Direct", "Indirect", "Induced", "Total"].map(
+    name => user.line(name).words().list()[1..4].join(" ")
+  )
+}
+
 // The lines of the box that Enter opens.
 fn causes(edit user: Player) -> List<Text> {
   screen = user.press("\r").replace("┃", " ")
@@ -162,7 +169,7 @@ test "each scenario has its own setting, which d copies" {
 
 test "every page gives the type, however long the title is" {
   var user = Player.of(parse("{"Long ".repeat(30)}{two_rivers_file}"))
-  (page, count) = each(("r", 1), ("t", 1), ("c", 3))
+  (page, count) = each(("r", 1), ("t", 1), ("e", 1), ("c", 3))
   off = user.press(page)
   expect off.count("Type I") == count and not off.contains("Type II")
   expect user.press("hd").count("Type II") == count
@@ -226,8 +233,39 @@ test "spending can make the rounds endless, and the smallest leak ends them" {
   expect totals(edit user) == "n/a n/a n/a"
   _ = user.press("c")
   expect user.line("Wages") == "Wages 84.00 n/a 84.00 100.00 n/a"
+  _ = user.press("e")
+  expect effects(edit user) == ["100.00 60.00 0.00", "n/a n/a n/a", "n/a n/a n/a", "n/a n/a n/a"]
+  expect user.line("Mine") == "Mine +100 n/a n/a"
   _ = user.press("t")
   expect user.line("Multiplier") == "Multiplier n/a"
   expect user.press("{right}i").contains("The rounds die away.")
   expect totals(edit user) == "16666.67 10000.00 100.00"
+}
+
+test "the Effects page splits each total, and follows spending and demand" {
+  var user = Player.of(two_rivers())
+  _ = user.press(each("e", "\t\t\t", "{right}{right}e"))
+  (direct, indirect) = ("100.00 30.00 5.00", "51.82 14.22 5.23")
+  expect effects(edit user) == [direct, indirect, "off off off", "151.82 44.22 10.23"]
+  expect user.line("Farms") == "Farms +100 1.52 0.44"
+  expect user.line("Factories") == "Factories · 1.45 0.38"
+
+  _ = user.press("h")
+  expect effects(edit user) == [direct, indirect, "37.43 12.76 15.90", "189.24 56.98 26.13"]
+  expect user.line("Farms") == "Farms +100 1.89 0.57"
+  expect user.line("Factories") == "Factories · 1.77 0.49"
+
+  expect user.press("{down}<").contains("▸ Factories -100 ")
+  expect effects(edit user)
+    == ["0.00 5.00 -10.00", "6.60 1.27 1.75", "5.31 1.81 2.25", "11.91 8.08 -6.00"]
+  expect user.press(down).contains("▸ Wages") and user.press(down).contains("▸ Imports")
+}
+
+test "without households, the Effects page has no wages and no Induced" {
+  var user = Player.of(parse("T,Mills\nMills,5\nImports,2\nTotal output,10"))
+  screen = user.press(" e")
+  expect not screen.contains("Wages") and not screen.contains("Induced") and not user.app.is_playing
+  expect user.line("Direct").starts_with("Direct 100.00 20.00 ")
+  expect user.line("Indirect").starts_with("Indirect 100.00 20.00 ")
+  expect user.line("Total") == "Total 200.00 40.00" and user.line("Mills") == "Mills +100 2.00"
 }

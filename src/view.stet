@@ -5,6 +5,7 @@ import ./bars_panel
 import ./causes_panel
 import ./compare_page
 import ./dialogs
+import ./effects_page
 import ./explain
 import ./paint
 import ./scenario { Scenario }
@@ -26,7 +27,8 @@ pub fn show(edit app: App) {
     :ripple => {
       ripple_page(app)
       verdict_line(app.current, app.selected)
-      ripple_keys(edit app)
+      demand_keys(edit app)
+      round_keys(edit app)
     }
     :table => {
       table_page.show(app.current, app.cursor)
@@ -35,7 +37,13 @@ pub fn show(edit app: App) {
     }
     :compare => {
       compare_page.show(app.scenarios(), app.side, app.selected)
-      ripple_keys(edit app)
+      demand_keys(edit app)
+      round_keys(edit app)
+    }
+    :effects => {
+      effects_page.show(app.current, app.selected)
+      verdict_line(app.current, app.selected)
+      demand_keys(edit app)
     }
   }
 
@@ -106,7 +114,7 @@ fn shared_keys(edit app: App) {
   if is_typed('q') { ui.quit() }
 }
 
-fn ripple_keys(edit app: App) {
+fn demand_keys(edit app: App) {
   if ui.is_pressed(:up) { app.move_selection(-1) }
   if ui.is_pressed(:down) { app.move_selection(1) }
   if ui.is_pressed(:page_up) { app.move_selection(-10) }
@@ -117,7 +125,9 @@ fn ripple_keys(edit app: App) {
   if is_typed('>') { app.change_demand(100) }
   if is_typed('<') { app.change_demand(-100) }
   if is_typed('0') { app.clear_demand() }
+}
 
+fn round_keys(edit app: App) {
   if ui.is_pressed(:right) { app.go_to_round(app.round() + 1) }
   if ui.is_pressed(:left) { app.go_to_round(max(app.round() - 1, 0)) }
   if ui.is_pressed(:home) { app.go_to_round(0) }
@@ -168,6 +178,7 @@ fn page_hints(app: App) {
       ("n", "rename"),
       ("x", "remove column"),
     ])
+    :effects => paint.hints([("↑↓", "pick"), ("+ -", "demand")])
   }
 }
 

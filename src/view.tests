@@ -76,7 +76,7 @@ fn numbers_in(screen: Str) -> List<Text> {
 }
 
 test "a narrow screen never shows just part of a figure" {
-  keys = "{">".repeat(11)}{down}{right}{right}{each("r", "c", "t123456.789\r")}"
+  keys = "{">".repeat(11)}{down}{right}{right}{each("r", "c", "e", "t123456.789\r")}"
   var wide = Player(size: (200, 40)), narrow = Player(size: (80, 40))
   whole = numbers_in(wide.press(keys))
   _ = narrow.press(keys)
@@ -115,7 +115,7 @@ fn industry_rows(screen: Str) -> List<Text> {
 }
 
 test "a scrolled page has the selected industry, and each row is as it is on a tall screen" {
-  (page, lists) = each(("r", 2), ("c", 2), ("t", 1))
+  (page, lists) = each(("r", 2), ("c", 2), ("t", 1), ("e", 1))
   keys = "{right}{right}{page}{down.repeat(each(0, 9, 19))}"
   app = App(busy_region(3000), busy_region(4000))
   var tall = Player { app, session: ui.Session.new((300, 80)) }
