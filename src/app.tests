@@ -5,7 +5,14 @@ import ./economy
 import ./player { Player, down, escape, home, left, right, up }
 import ./samples { Sample }
 
-with Fs, Disk, FileInfo, FileControl = FakeDisk.new()
+// The samples all have households, so there's a file that doesn't.
+fn disk_with_table() -> FakeDisk {
+  var disk = FakeDisk.new()
+  disk.files["plain.csv"] = copy "Plain,Energy,Inns\nEnergy,1,2\nInns,3,0\nTotal output,9,9".bytes
+  disk
+}
+
+with Fs, Disk, FileInfo, FileControl = disk_with_table()
 
 // Each is complete, so that a session gets past the dialogs.
 const moves: List<Text> = [
@@ -22,6 +29,10 @@ const moves: List<Text> = [
   "r",
   "t",
   "c",
+  "e",
+  "h",
+  "h",
+  "tw",
   "+",
   "-",
   ">",
@@ -37,6 +48,7 @@ const moves: List<Text> = [
   "i",
   "l",
   "x",
+  "t{right.repeat(7)}",
   "t999\r",
   "t0\r",
   "t0.000001\r",
@@ -44,6 +56,7 @@ const moves: List<Text> = [
   "ta製鉄所 with a name that's far too long to fit\r",
   "tnMills\r",
   "o{down}{down}\r",
+  "o{down.repeat(4)}\r",
   "o\x1b[6~\r",
 ]
 
@@ -85,7 +98,21 @@ test "every page and dialog can be drawn at any size" {
     each(Sample.cedar_valley, Sample.runaway_gulch),
     size: (each(1, 12, 30, 60), each(1, 5, 9, 14)),
   )
-  for keys in ["{down}<{right}{right}", "\r", escape, "c", "t", "1", escape, "o", escape, "?"] {
+  for keys in [
+    "{down}<{right}{right}",
+    "\r",
+    escape,
+    "c",
+    "e",
+    "h",
+    "r",
+    "t",
+    "1",
+    escape,
+    "o",
+    escape,
+    "?",
+  ] {
     _ = user.press(keys)
   }
 
@@ -103,7 +130,7 @@ test "undoing everything gives back the starting scenarios" (choices: [u8; 12]) 
 }
 
 fn is_table_edit(keys: Str) -> Bool {
-  keys is "+" | "-" | "i" | "l" | "x" or (keys.starts_with("t") and keys.ends_with("\r"))
+  keys is "+" | "-" | "i" | "l" | "x" | "tw" or (keys.starts_with("t") and keys.ends_with("\r"))
 }
 
 test "an edited table is kept until it's edited again or undone" (choices: [u8; 24]) {
@@ -122,7 +149,7 @@ test "an edited table is kept until it's edited again or undone" (choices: [u8; 
   }
 }
 
-const rearrangements: List<Text> = ["x", "aDye\r", "nEggs\r", "s", "d", "u"]
+const rearrangements: List<Text> = ["x", "aDye\r", "nEggs\r", "s", "d", "u", "w", "h"]
 
 type Steps = Int where 0 <= it <= 4
 
@@ -133,13 +160,17 @@ fn idle_region(names: [Text]) -> Region {
 }
 
 fn row_keys(app: App) -> List<Text> {
-  (app.current.region.names + ["Imports", "Total output"]).map(name => name.lower_ascii())
+  (app.current.region.seller_names() + ["Total output"]).map(name => name.lower_ascii())
+}
+
+fn column_keys(app: App) -> List<Text> {
+  app.current.region.buyer_names().map(name => name.lower_ascii())
 }
 
 // The selected bar, the cursor's row and the cursor's column.
 fn pointed_at(app: App) -> List<Text> {
   keys = row_keys(app)
-  [keys[app.selected], keys[app.cursor.row], keys[app.cursor.buyer]]
+  [keys[app.selected], keys[app.cursor.row], column_keys(app)[app.cursor.buyer]]
 }
 
 test "the selection and the cursor stay on their industries, for as long as those are there" (
@@ -159,7 +190,8 @@ test "the selection and the cursor stay on their industries, for as long as thos
     // Adding an industry takes the cursor to its column.
     after = pointed_at(user.app)
     for i in 0..(if keys.starts_with("a") { 1 } else { 3 }) {
-      expect after[i] == before[i] or not row_keys(user.app).has(before[i])
+      expect after[i] == before[i]
+        or not (row_keys(user.app) + column_keys(user.app)).has(before[i])
     }
   }
 }

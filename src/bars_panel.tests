@@ -5,7 +5,7 @@ fn drawn(sample: Sample, dollars: Int, round: Size) -> (Scenario, Frame) {
   table = sample.region()
   scenario =
     Scenario(table, List.filled_by(table.size(), i => if i == 0 { dollars } else { 0 }), round)
-  var frame = Frame.new((100, table.size() + extra_rows))
+  var frame = Frame.new((100, table.sectors() + extra_rows))
   draw(edit frame, scenario, 0)
   (scenario, frame)
 }
@@ -17,7 +17,7 @@ test "each bar is solid up to its own rounds so far, and shaded up to its own to
     .lines()[2..]
     .filter(line => not line.contains("All local"))
     .map(line => bar_cells(line))
-  sellers = scenario.report.industries + [scenario.report.imports]
+  sellers = scenario.report.bars()
   totals = sellers.map(figures => cents_in(figures.eventual?.total else panic("it dies away")))
   room = bars.map(cells => cells.1).max() else 0
   expect room > 30

@@ -20,11 +20,14 @@ test "buyers that don't fit are added together, and not dropped" {
   expect lines[2..] == ["Services +2.80", "Sawmills +1.40", "2 others +0.96"]
 }
 
-test "imports have buyers too" { expect drawn(1, 6, (28, 8))[2..] == ["Construction +18.00"] }
+test "wages and imports have buyers too" {
+  expect drawn(1, 6, (28, 8))[2..] == ["Construction +24.00"]
+  expect drawn(1, 7, (28, 8))[2..] == ["Construction +18.00"]
+}
 
 test "round 0 is caused by final demand, and a quiet round by nobody" {
   expect drawn(0, 0, (28, 8))[1] == "Final demand: +100"
-  expect drawn(0, each(1, 6), (28, 8))[1] == "Nothing is ordered yet."
+  expect drawn(0, each(1, 6, 7), (28, 8))[1] == "Nothing is ordered yet."
   expect drawn(1, 2, (28, 8))[1] == "No buyer changed its orders."
 }
 

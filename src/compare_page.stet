@@ -36,8 +36,8 @@ const side_margin = 2
 pub fn show(scenarios: [Scenario; 2], side: Size, selected: Size) {
   rows = industry_rows(scenarios, side, selected)
   ui.with_size((_, height) => {
-    top = min(rows.size + extra_rows, (height + 2) / 2)
-      + max(wage_rows(scenarios[0]), wage_rows(scenarios[1]))
+    wages = max(wage_rows(scenarios[0]), wage_rows(scenarios[1]))
+    top = min(rows.size + extra_rows, (height + 2 + wages) / 2) + wages
     ui.column(height: :fill, gap: if height > 2 * top - 2 { 1 } else { 0 }, () => {
       ui.canvas(height: :fixed(top), (edit frame) => {
         draw(edit frame, :production, scenarios, side, rows, footer_rows(scenarios, side, selected))
@@ -161,12 +161,10 @@ fn draw(
     var column = Frame.new((half, frame.rows))
     column.put(0, 0, "─".repeat(half), paint.muted)
     if block == :production {
-      kind = explain.type_name(scenario).map(name => "{name} ") else ""
+      kind = explain.type_name(scenario).map(name => " {name} ") else ""
       put_right(edit column, half - kind.size, 0, kind.size, kind, paint.accent)
-      title = unicode.truncate(
-        " {side_letter(at_side)}: {scenario.region.title} ",
-        max(half - kind.size, 0),
-      )
+      room = max(half - kind.trim_start().size, 0)
+      title = unicode.truncate(" {side_letter(at_side)}: {scenario.region.title} ", room)
       column.put(0, 0, title, if at_side == side { paint.chosen } else { paint.strong })
     }
 

@@ -177,11 +177,11 @@ test "figures of every width are whole on a standard screen" {
 test "both sides' bars are drawn on one scale, which the longer side fills" {
   var user = Player()
   screen = user.press("c{right}{each(">", "s>")}")
-  rows = screen.lines()[3..11].filter(line => not line.contains("All local"))
+  rows = screen.lines()[3..12].filter(line => not line.contains("All local"))
   var bars = List<(Int, Int)>(), sellers = List<Figures>()
   for side, scenario in user.app.scenarios() {
     bars.append(rows.map(row => bar_cells(row.split_text("│").get(side + 1) else "")))
-    sellers.append(scenario.report.industries + [scenario.report.imports])
+    sellers.append(scenario.report.bars())
   }
 
   totals = sellers.map(figures => cents_in(figures.eventual?.total else panic("it dies away")))
@@ -200,7 +200,7 @@ test "the selection is in the picked scenario, and stays with its industry" {
 
 test "duplicating keeps the selection and the cursor, whatever the other scenario had" {
   var user = Player(other: :gull_island)
-  _ = user.press("t{down.repeat(7)}{right.repeat(5)}r{down.repeat(each(1, 6))}")
+  _ = user.press("t{down.repeat(7)}{right.repeat(5)}r{down.repeat(each(1, 6, 7))}")
   (selected, cursor) = (user.app.selected, user.app.cursor)
   _ = user.press("d")
   expect user.app.side == 1 and user.app.selected == selected and user.app.cursor == cursor

@@ -85,7 +85,7 @@ test "the table has Households last, and what's left after wages" {
   var user = Player.of(two_rivers())
   expect user.press("t").contains("\nFarms Factories Households\n")
   expect user.line("Wages") == "Wages 300 500 50"
-  expect user.line("Profit") == "Profit, saving 300.00 600.00 300.00"
+  expect user.line("Left") == "Left over 300.00 600.00 300.00"
   expect user.line("Multiplier") == "Multiplier 1.52 1.45"
   for (keys, sentence) in [
     (down + down, "Farms pays $300 in wages to make $1000: 30.00¢ per $1."),

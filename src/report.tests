@@ -37,7 +37,7 @@ test "if nothing is paid in wages, every dollar leaves as imports in the end" (m
 
 test "the sawmills' second round comes from the sawmills themselves and from energy" {
   table = Sample.cedar_valley.region()
-  found = causes(ripple_in(table, [100, 0, 0, 0, 0, 0], 2), table.purchases[1])
+  found = causes(ripple_in(table, [100, 0, 0, 0, 0, 0], 2), table.row(1, table.size()))
   expect found.map(cause => cause.made.text(9))
     == ["0.00", "28.00", "0.00", "6.00", "2.00", "14.00"]
   expect found.map(cause => cause.bought.text(9))

@@ -17,7 +17,7 @@ pub fn show(scenario: Scenario, cursor: Cell) {
 fn draw(edit frame: Frame, scenario: Scenario, cursor: Cell) {
   (table, size) = (scenario.region, scenario.sectors())
   (left_row, output_row, multiplier_row) = (size + 1, size + 2, size + 3)
-  left_name = if table.has_households { "Profit, saving" } else { "Wages, profit" }
+  left_name = if table.has_households { "Left over" } else { "Wages, profit" }
   row_names = table.seller_names() + [left_name, output_name, "Multiplier"]
   cursor_row = if cursor.row > size { output_row } else { cursor.row }
   title = "What each column buys from each row, in dollars"

@@ -1,12 +1,19 @@
 import ./player { Player, down, escape, right }
 import ./samples { Sample }
 
-test "the table shows amounts, what's left for wages, and multipliers" {
+test "the table shows amounts, what's left, and multipliers" {
   var user = Player()
   expect user.press("t{down}").contains("Construction buys $112 from Sawmills to make $400: 28.00¢")
-  expect user.line("Sawmills") == "Sawmills ▸112 16 0 0 2 0"
-  expect user.line("Wages") == "Wages, profit 128.00 40.00 60.00 54.00 35.00 360.00"
+  expect user.line("Sawmills") == "Sawmills ▸112 16 0 0 2 0 0"
+  expect user.line("Wages") == "Wages 96 28 42 39 15 240 6"
+  expect user.line("Left") == "Left over 32.00 12.00 18.00 15.00 20.00 120.00 84.00"
   expect user.line("Multiplier") == "Multiplier 1.96 2.23 1.65 1.65 1.67 1.43"
+}
+
+test "without households, what's left is wages and profit" {
+  var user = Player.of(region.Region("T", ["Mills"], [[1]], [2], [10]))
+  expect not user.press("t").contains("Households")
+  expect user.line("Wages") == "Wages, profit 7.00"
 }
 
 test "an edit changes the round that's showing, and undo takes it back" {
@@ -22,7 +29,7 @@ test "a bad amount stays in its box, and the table is left alone" {
   var user = Player()
   expect user.press("t1.2.3q\r").contains("Type a number from 0") and not user.session.has_quit()
   _ = user.press(escape)
-  expect user.press("{down.repeat(7)}0\r").contains("Total output must be above 0.")
+  expect user.press("{down.repeat(8)}0\r").contains("Total output must be above 0.")
   expect user.app.current.region.value == Sample.cedar_valley.region()
 }
 
@@ -30,7 +37,7 @@ test "more imports alone change no local figure" {
   var user = Player()
   _ = user.press(right + right)
   before = user.app.current.report
-  _ = user.press("t{down.repeat(6)}99999\r")
+  _ = user.press("t{down.repeat(7)}99999\r")
   after = user.app.current.report
   expect after.industries == before.industries and after.local == before.local
   expect after.imports != before.imports
@@ -69,15 +76,15 @@ test "the lines under the table are about the cursor's column" {
   screen = user.press("t{right}{down}{down}")
   expect screen.contains("Sawmills buys $84 from Logging to make $200: 42.00¢ per $1.")
   expect screen.contains("$1 of demand for Sawmills makes $2.23 locally")
-  expect user.press(down.repeat(4))
+  expect user.press(down.repeat(5))
     .contains("Sawmills buys $16 from outside the region to make $200: 8.00¢")
   expect user.press(down).contains("Sawmills makes $200 with the purchases in its column.")
 }
 
 test "an edit that's refused says why, and leaves the table as it was" {
   (setup, keys, message) = each(
-    (down.repeat(7), "+", "Type a number to change total output."),
-    (down.repeat(6), "l", "Pick a purchase from a local industry first."),
+    (down.repeat(8), "+", "Type a number to change total output."),
+    (down.repeat(7), "l", "Pick a purchase from a local industry first."),
     ("999999999999\r", "+", "An amount must be under a trillion."),
     ("{down}999999999999\r", "l", "An amount must be under a trillion."),
     ("{down}999999999999\r{right}", "x", "An amount must be under a trillion."),

@@ -188,3 +188,13 @@ test "on a standard screen, no name cuts a number in a heading or hides it" (
 
   expect user.press("\r").contains(" {change} in round 1 ")
 }
+
+test "all of Cedar Valley's bars show on a standard screen, even above a long verdict" {
+  var user = Player()
+  setup = each("", "h", "ht{right.repeat(6)}9999\r")
+  screen = user.press("{setup}r{right.repeat(3)}{each("r", "c")}")
+  for name in user.app.current.region.seller_names() {
+    expect screen.lines()[..12]
+      .any(line => without_bars(line).starts_with(name) and player.bar_cells(line).0 > 0)
+  }
+}
