@@ -1,7 +1,7 @@
 """What the screen should say, worked out slowly in exact fractions and with none of the program's code."""
 import functools
 import math
-from dataclasses import dataclass
+from dataclasses import dataclass, replace
 from fractions import Fraction
 
 
@@ -47,24 +47,40 @@ def solved(rows):
 class Scenario:
     title: str
     names: list
-    rows: list  # A row for each seller, then imports, and then total output.
+    rows: list  # A row for each industry, then any wages, then imports, and then total output.
     demand: list
+    is_spending: bool = False
+
+    def has_households(self):
+        return len(self.rows) == len(self.names) + 3
+
+    def buyers(self):
+        return self.names + ["Households"] * self.has_households()
+
+    def sellers(self):
+        return self.names + ["Wages"] * self.has_households() + ["Imports"]
+
+    def spenders(self):
+        """The buyers whose takings in one round are spent in the next."""
+        return range(len(self.names) + self.is_spending)
+
+    def type_name(self):
+        return "Type II " if self.is_spending else "Type I " * self.has_households()
 
     def csv(self):
-        labels = self.names + ["Imports", "Total output"]
-        lines = [[self.title] + self.names] + [[label, *map(amount_text, row)] for label, row in zip(labels, self.rows)]
+        rows = zip(self.sellers() + ["Total output"], self.rows)
+        lines = [[self.title] + self.buyers()] + [[label, *map(amount_text, row)] for label, row in rows]
         return "".join(",".join(line) + "\n" for line in lines)
 
     def share(self, seller, buyer):
         return Fraction(self.rows[seller][buyer], self.rows[-1][buyer])
 
     def orders(self, made):
-        """What making `made` takes from each industry, and then from imports."""
-        size = len(self.names)
-        return [sum(self.share(i, j) * made[j] for j in range(size)) for i in range(size + 1)]
+        """What making `made` takes from each seller."""
+        return [sum(self.share(i, j) * made[j] for j in self.spenders()) for i in range(len(self.sellers()))]
 
     def rounds(self, last):
-        found = [self.demand + [0]]
+        found = [self.demand + [0, 0]]
         while len(found) <= last:
             found.append(self.orders(found[-1]))
         return found
@@ -74,27 +90,34 @@ class Scenario:
         rows = [[(i == j) - self.share(i, j) for j in group] + [dollars] for i, dollars in zip(group, demand)]
         return solved(tuple(map(tuple, rows)))
 
+    def totals(self, demand):
+        """What each seller takes in the end, or None if the rounds are endless."""
+        made = self.solve(self.spenders(), demand + [0])
+        return made and [asked + ordered for asked, ordered in zip(demand + [0, 0], self.orders(made))]
+
+    def totals_per_dollar(self, industry):
+        return self.totals([int(i == industry) for i in range(len(self.names))])
+
     def multiplier(self, industry):
-        everyone = range(len(self.names))
-        made = self.solve(everyone, [int(i == industry) for i in everyone])
-        return made and sum(made)
+        totals = self.totals_per_dollar(industry)
+        return totals and sum(totals[: len(self.names)])
 
     def bars(self, now):
-        """The round's change, so far, to come and total, for each industry, their sum and imports."""
-        rounds, size = self.rounds(now), len(self.names)
-        made = self.solve(range(size), self.demand)
-        groups = [(name, [i]) for i, name in enumerate(self.names)] + [("All local", range(size)), ("Imports", [size])]
+        """The round's change, so far, to come and total, for each industry, their sum, wages and imports."""
+        rounds, size, totals = self.rounds(now), len(self.names), self.totals(self.demand)
+        groups = [(name, [i]) for i, name in enumerate(self.sellers())]
+        groups.insert(size, ("All local", range(size)))
         bars = {}
         for name, group in groups:
             changes = [sum(figures[i] for i in group) for figures in rounds]
-            total = made and sum((made + self.orders(made)[-1:])[i] for i in group)
-            bars[name] = (changes[-1], sum(changes), made and total - sum(changes), total)
+            total = totals and sum(totals[i] for i in group)
+            bars[name] = (changes[-1], sum(changes), totals and total - sum(changes), total)
         return bars
 
     def causes(self, seller, now):
         """Each buyer's name, change in the round before, share in cents, and purchase."""
-        made = self.rounds(now - 1)[-1] if now else [0] * len(self.names)
-        parts = [(name, made[j], self.share(seller, j)) for j, name in enumerate(self.names)]
+        made = self.rounds(now - 1)[-1] if now else [0] * len(self.buyers())
+        parts = [(self.buyers()[j], made[j], self.share(seller, j)) for j in self.spenders()]
         parts.sort(key=lambda part: -abs(part[1] * part[2]))
         return [
             (name, figure(change, "+"), figure(100 * share), figure(change * share, "+"))
@@ -111,9 +134,11 @@ class Scenario:
 
     def verdict(self, selected):
         """How the sentences about the whole table start."""
-        size = len(self.names)
-        if self.multiplier(0) and selected == size:
+        size = len(self.spenders())
+        if self.multiplier(0) and self.sellers()[selected] == "Imports":
             return "The rounds die away. Imports leave the region"
+        if self.multiplier(0) and self.sellers()[selected] == "Wages":
+            return "The rounds die away. " + ("Households spend" if self.is_spending else "Wages go no further")
         if self.multiplier(0):
             makes = figure(self.multiplier(selected))
             return f"The rounds die away. $1 of demand for {self.names[selected]} makes ${makes} locally"
@@ -122,10 +147,14 @@ class Scenario:
         loop = [i for i in sorted(self.suppliers(last, last)) if last in self.suppliers(i, last)]
         mix = self.solve(loop[:-1], [self.share(i, last) for i in loop]) + [1]
         needed = figure(100 * sum(self.share(i, j) * made for i in loop for j, made in zip(loop, mix)) / sum(mix))
-        names = [self.names[i] for i in loop]
+        names = [self.buyers()[i] for i in loop]
+        if names == ["Households"]:
+            return f"The rounds never die away. Households pay each other ${needed} in wages"
         if len(names) == 1:
             return f"The rounds never die away. {names[0]} uses up ${needed} of its own output"
-        if len(names) > 4:
+        if len(names) > 4 and "Households" in names:
+            names[2:-1] = [f"{len(names) - 3} others"]
+        elif len(names) > 4:
             names[3:] = [f"{len(names) - 3} others"]
         return (
             f"The rounds never die away. {', '.join(names[:-1])} and {names[-1]} form a loop: "
@@ -142,17 +171,43 @@ class Scenario:
 
     def shares_panel(self):
         return [
-            [name] + [figure(100 * self.share(i, j)) if amount else "·" for j, amount in enumerate(self.rows[i])]
-            for i, name in enumerate(self.names + ["Imports"])
+            [name] + [figure(100 * self.share(i, j)) if self.rows[i][j] else "·" for j in self.spenders()]
+            for i, name in enumerate(self.sellers())
         ]
 
     def table_page(self):
         *spending, outputs = self.rows
-        return [[name, *map(amount_text, row)] for name, row in zip(self.names + ["Imports"], spending)] + [
-            ["Wages, profit"] + [figure(output - sum(column)) for output, column in zip(outputs, zip(*spending))],
+        left = "Left over" if self.has_households() else "Wages, profit"
+        return [[name, *map(amount_text, row)] for name, row in zip(self.sellers(), spending)] + [
+            [left] + [figure(output - sum(column)) for output, column in zip(outputs, zip(*spending))],
             ["Total output", *map(amount_text, outputs)],
-            ["Multiplier"] + [figure(self.multiplier(i)) for i in range(len(outputs))],
+            ["Multiplier"] + [figure(self.multiplier(i)) for i in range(len(self.names))],
         ]
+
+    def effects_blocks(self):
+        size = len(self.names)
+        direct = [sum(self.demand)] + self.orders(self.demand + [0])[size:]
+        indirect = induced = total = [None] * len(direct)
+        if self.multiplier(0):
+            off, total = [
+                [sum(totals[:size])] + totals[size:]
+                for totals in (replace(self, is_spending=False).totals(self.demand), self.totals(self.demand))
+            ]
+            indirect, induced = [[a - b for a, b in zip(*pair)] for pair in ((off, direct), (total, off))]
+
+        induced = list(map(figure, induced)) if self.is_spending else ["off"] * 3
+        effects = [
+            ["Direct", *map(figure, direct), "the demand itself"],
+            ["Indirect", *map(figure, indirect), "what suppliers add"],
+            *[["Induced", *induced, "what households add"]] * self.has_households(),
+            ["Total", *map(figure, total)],
+        ]
+        industries = []
+        for i, name in enumerate(self.names):
+            totals = self.totals_per_dollar(i)
+            wages = figure(totals and totals[size]) if self.has_households() else ""
+            industries.append([name, demand_text(self.demand[i]), figure(self.multiplier(i)), wages])
+        return effects, industries
 
 
 def compare_blocks(a, b, now):
@@ -176,5 +231,6 @@ def compare_blocks(a, b, now):
         return [name, *texts[0], *texts[1], more]
 
     names = list(dict.fromkeys(a.names + b.names))
-    top = [row(name, production, 2) for name in names + ["All local", "Imports"]]
+    wages = ["Wages"] * (a.has_households() or b.has_households())
+    top = [row(name, production, 2) for name in names + ["All local", *wages, "Imports"]]
     return top, [row(name, drivers, 3) for name in names]

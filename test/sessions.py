@@ -21,10 +21,13 @@ CAUSE = re.compile(r"(\w+) (\S+) × (\S+)¢ = (\S+)")
 BESIDE_SHARES = re.compile(f" {CAUSE.pattern}")
 
 
-def made_up(rng, title):
+def made_up(rng, title, has_households):
     names = rng.sample(NAMES, rng.randint(1, 6))
-    rows = [[Fraction(rng.choice([0, 0, 1, 2, 3])) for _ in names] for _ in range(len(names) + 1)]
-    outputs = [Fraction(rng.randint(1, 3 * len(names) + 2)) for _ in names]
+    columns = range(len(names) + has_households)
+    rows = [[Fraction(rng.choice([0, 0, 1, 2, 3])) for _ in columns] for _ in range(len(columns) + 1)]
+    outputs = [Fraction(rng.randint(1, 3 * len(columns) + 2)) for _ in columns]
+    if has_households:
+        outputs[-1] /= 4  # So that it's often their spending that makes the rounds endless.
     table = Scenario(title, names, rows + [outputs], [])
     with open(f"{title}.csv", "w") as file:
         file.write(table.csv())
@@ -40,45 +43,61 @@ def opened(table, earlier=None):
     return scenario
 
 
+def add_idle_column(rows, at):
+    rows.insert(at, [0] * len(rows[0]))
+    for amounts in rows:
+        amounts.insert(at, 100 if amounts is rows[-1] else 0)
+
+
+def edit_households(rng, scenario):
+    if rng.random() < 0.8:
+        scenario.is_spending = scenario.has_households() and not scenario.is_spending
+        return rng.choice("rtce") + "h"
+    if not scenario.has_households():
+        add_idle_column(scenario.rows, len(scenario.names))
+    return "tw"
+
+
 def edit(rng, scenario):
     """Changes the scenario's demand or table, and returns the keys that do the same."""
     names, rows, size = scenario.names, scenario.rows, len(scenario.names)
     kind = rng.choice(["demand"] * 3 + ["type"] * 3 + ["nudge", "source", "source", "add", "rename", "remove"])
-    buyer = rng.randrange(size)
+    columns = len(scenario.buyers())
+    buyer = rng.randrange(size if kind == "demand" else columns)
     if kind == "demand":
         key = rng.choice("+-><0")
         change = {"+": 10, "-": -10, ">": 100, "<": -100}.get(key)
         scenario.demand[buyer] = scenario.demand[buyer] + change if change else 0
-        return "r" + PAGE_UP + DOWN * buyer + key
+        return rng.choice("re") + PAGE_UP + DOWN * buyer + key
 
-    row = rng.randrange(size + {"type": 2, "nudge": 1}.get(kind, 0))
+    row = rng.randrange(columns + {"type": 2, "nudge": 1}.get(kind, 0))
     step = Fraction(max(rows[-1][buyer] * 10**4 // 1, 1), 10**6)
     name = rng.choice([name for name in NAMES if name not in names] or [None])
     keys = ""
     if kind == "type":
         amounts = [rows[-1][buyer], Fraction(rng.randint(1, 9)), Fraction(rng.randint(1, 10**7), 10**6)]
-        rows[row][buyer] = rng.choice(amounts + [Fraction(0)] * 3 * (row <= size))
+        rows[row][buyer] = rng.choice(amounts + [Fraction(0)] * 3 * (row <= columns))
         keys = amount_text(rows[row][buyer]) + "\r"
     elif kind == "nudge":
         keys = rng.choice("+-")
         rows[row][buyer] = max(rows[row][buyer] + (step if keys == "+" else -step), 0)
     elif kind == "source":
-        keys, source, destination = rng.choice([("i", row, size), ("l", size, row)])
-        moved = min(rows[source][buyer], step)
+        keys, source, destination = rng.choice([("i", row, columns), ("l", columns, row)])
+        moved = min(rows[source][buyer], step) if row < size else 0
         rows[source][buyer] -= moved
         rows[destination][buyer] += moved
     elif kind == "add" and name:
-        rows.insert(size, [0] * size)
-        for amounts in rows:
-            amounts.append(100 if amounts is rows[-1] else 0)
+        add_idle_column(rows, size)
         names.append(name)
         scenario.demand.append(0)
         keys = f"a{name}\r"
+    elif kind in ("rename", "remove") and buyer == size:
+        keys = "n" if kind == "rename" else "x"
     elif kind == "rename" and name:
         names[buyer] = name
         keys = f"n{name}\r"
     elif kind == "remove" and size > 1:
-        rows[size] = [imported + sold for imported, sold in zip(rows[size], rows[buyer])]
+        rows[columns] = [imported + sold for imported, sold in zip(rows[columns], rows[buyer])]
         del rows[buyer], names[buyer], scenario.demand[buyer]
         for amounts in rows:
             del amounts[buyer]
@@ -89,11 +108,11 @@ def edit(rng, scenario):
 class Session:
     def __init__(self, seed):
         self.rng = random.Random(seed)
-        self.files = [made_up(self.rng, title) for title in ["east", "north", "west"]]
+        self.files = [made_up(self.rng, title, self.rng.random() < 0.6) for title in ["east", "north", "west"]]
         a = opened(self.files[0])
         self.sides, self.side, self.round = [a, opened(self.files[1], a)], 0, 0
         self.history = []
-        self.terminal = Terminal("east.csv", "north.csv", rows=32)
+        self.terminal = Terminal("east.csv", "north.csv", rows=36)
         self.terminal.press("", until="Round 0")
 
     def change(self, scenario, is_unrelated=False):
@@ -103,10 +122,10 @@ class Session:
     def step(self):
         """Takes a random step in the model, and returns its keys."""
         current = self.sides[self.side]
-        kind = self.rng.choice(["edit"] * 14 + [RIGHT] * 5 + [LEFT, HOME, "s", "s", "d", "u", "u", "o"])
-        if kind == "edit":
+        kind = self.rng.choice([edit] * 14 + [edit_households] * 3 + [RIGHT] * 5 + [LEFT, HOME, "s", "s", "d", "u", "u", "o"])
+        if callable(kind):
             edited = copy.deepcopy(current)
-            keys = edit(self.rng, edited)
+            keys = kind(self.rng, edited)
             if edited != current:
                 self.change(edited)
             return keys
@@ -131,8 +150,9 @@ class Session:
 
     def check(self, keys):
         scenario, now = self.sides[self.side], self.round
-        seller = self.rng.randint(0, len(scenario.names))
-        name = (scenario.names + ["Imports"])[seller]
+        seller = self.rng.randrange(len(scenario.sellers()))
+        name = scenario.sellers()[seller]
+        title = f"{'AB'[self.side]} {scenario.title} {scenario.type_name()}r Ripple"
         why = f"Why {name} {figure(scenario.bars(now)[name][0], '+')} "
 
         # Nothing else shows the help, so once it's up, all the keys before it have been taken.
@@ -140,17 +160,23 @@ class Session:
         lines = self.screen("?r", until="Cents a column buys")
         expect_rows(lines, scenario.ripple_page(now))
         expect_rows([BESIDE_SHARES.sub("", line) for line in lines], scenario.shares_panel())
-        expect_words(lines, f"{'AB'[self.side]} {scenario.title} ", f"Round {now}", why, scenario.verdict(seller))
+        expect_words(lines, title, f"Round {now}", why, scenario.verdict(seller))
         assert CAUSE.findall("\n".join(lines)) == scenario.causes(seller, now), (lines, scenario.causes(seller, now))
 
         lines = self.screen("t", until="What each column buys")
         expect_rows(lines, scenario.table_page())
-        expect_words(lines, scenario.verdict(0))
+        expect_words(lines, title, scenario.verdict(0))
+
+        lines = self.screen("e", until="The eventual effects")
+        for block in scenario.effects_blocks():
+            expect_rows(lines, block)
+        expect_words(lines, title, scenario.verdict(seller))
 
         lines = self.screen("c", until="B − A")
         for block in compare_blocks(*self.sides, now):
             expect_rows(lines, block)
         for letter, side in zip("AB", self.sides):
+            assert re.search(f"{letter}: {side.title} ─+ ?{side.type_name()}", lines[1]), lines
             if not side.multiplier(0):
                 expect_words(lines, f"{letter}: {side.verdict(0)}")
 
@@ -180,16 +206,19 @@ def expect_words(lines, *phrases):
 
 
 seen = Counter()
-for seed in range(12):
+for seed in range(18):
     session = Session(seed)
     try:
         for _ in range(40):
             session.check(session.step())
-            verdict = session.sides[session.side].verdict(0)
+            scenario = session.sides[session.side]
+            verdict = scenario.verdict(0)
+            seen[scenario.type_name() + ("endless" if "never" in verdict else "settling")] += 1
+            seen["households named"] += "Households" in verdict
             seen["loop" if "a loop" in verdict else "one industry" if "never" in verdict else "dies away"] += 1
         session.quit()
     finally:
         session.terminal.program.kill()
 
 print(dict(seen))
-assert len(seen) == 3 and min(seen.values()) >= 30, "each kind of verdict should come up often"
+assert len(seen) == 10 and min(seen.values()) >= 30, "each kind of verdict should come up often"
