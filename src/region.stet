@@ -94,7 +94,9 @@ pub fn Region.economy(self, is_spending: Bool = false) -> Economy {
 pub proof fn imports_never_return(a: Region, b: Region, is_spending: Bool) {
   require a.has_households or not is_spending
   require a.purchases == b.purchases, a.outputs == b.outputs, a.has_households == b.has_households
-  claim a.economy(is_spending) == b.economy(is_spending)
+  claim if a.economy(is_spending) returns first and b.economy(is_spending) returns second {
+    first == second
+  }
 }
 
 // All that `buyer` spends on goods, inside the region and outside it, in millionths.
