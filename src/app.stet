@@ -130,6 +130,11 @@ pub fn App.clear_demand(edit self) {
 }
 
 pub fn App.toggle_spending(edit self) {
+  spec before = old @current
+  claim @current.region == before.region and @current.demand() == before.demand()
+  claim @round() == before.round()
+  claim @current.is_spending() == (before.region.has_households and not before.is_spending())
+
   if not @current.region.has_households {
     @notice = @households_obstacle()
       else "Household spending needs a Wages row. Press w on the Table page to add one."

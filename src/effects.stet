@@ -1,8 +1,9 @@
 // A scenario's eventual totals, split exactly into their direct, indirect and induced effects.
 import big { Integer }
 import ./economy { Economy, produced, spent, values }
-import ./fraction { Fraction, is_difference, is_nearest }
+import ./fraction { Fraction, is_difference, is_nearest, scaling_keeps_cents }
 import ./region { Region }
+import ./report { Report }
 import ./scenario { Scenario }
 import ./verdict { Solution, check_total, is_total, one_dollar_for }
 
@@ -65,10 +66,52 @@ fn Made.dollars(self, table: Region, measure: Measure) -> Fraction {
   Fraction(@economy.spent_on(row, @amounts), @unit.mul(@economy.scale))
 }
 
+// `dollars` comes from the solution of Leontief's equation. Households are in that equation just if
+// `demand` has a place for them.
+spec fn is_eventual(dollars: Fraction, table: Region, measure: Measure, demand: [Int]) -> Bool {
+  any made: Made {
+    made.meets(demand) and made.comes_to(table, measure, dollars)
+  }
+}
+
+spec fn is_direct(dollars: Fraction, table: Region, measure: Measure, demand: [Int]) -> Bool {
+  any made: Made {
+    values(made.amounts) == demand
+      and made.unit.value() == 1
+      and made.comes_to(table, measure, dollars)
+  }
+}
+
+// Rounded to cents, `dollars` is the total on the Ripple page.
+spec fn is_reported(dollars: Fraction, report: Report, measure: Measure) -> Bool {
+  eventual = match measure {
+    :production => report.local.eventual
+    :wages => report.wages?.eventual
+    :imports => report.imports.eventual
+  }
+
+  eventual is some(end)
+    and is_nearest(end.total.value(), dollars.top.value(), dollars.bottom.value())
+}
+
 pub fn effect_of(scenario: Scenario, measure: Measure) -> Effect {
   require scenario.region.has_households or measure != :wages
   claim (result.knock_on is none) == scenario.is_endless()
   claim if result.knock_on is some(rest) { (rest.induced is not none) == scenario.is_spending() }
+  claim is_direct(result.direct, scenario.region.value, measure, scenario.ripple.demand)
+  claim if result.knock_on is some(rest) {
+    is_eventual(rest.total, scenario.region.value, measure, scenario.ripple.demand)
+      and is_reported(rest.total, scenario.report.value, measure)
+  }
+
+  // The total with spending off is where Indirect ends and Induced begins.
+  claim if result.knock_on is some(rest) {
+    any off: Fraction {
+      is_eventual(off, scenario.region.value, measure, scenario.demand())
+        and is_difference(rest.indirect, off, result.direct)
+        and if rest.induced is some(induced) { is_difference(induced, rest.total, off) }
+    }
+  }
 
   (table, ripple) = (scenario.region.value, scenario.ripple)
   direct = made_directly(scenario).dollars(table, measure)
@@ -80,7 +123,24 @@ pub fn effect_of(scenario: Scenario, measure: Measure) -> Effect {
     none
   }
 
-  split(direct, unspent, in_all.dollars(table, measure))
+  total = in_all.dollars(table, measure)
+  proof total_is_reported(scenario, in_all, measure, total)
+  split(direct, unspent, total)
+}
+
+proof fn total_is_reported(scenario: Scenario, made: Made, measure: Measure, total: Fraction) {
+  require scenario.ripple.outlook is some(ahead) and made.amounts == ahead.total
+  require made.economy == scenario.ripple.judged.economy, made.unit == scenario.ripple.unit
+  require made.comes_to(scenario.region.value, measure, total)
+  claim is_reported(total, scenario.report.value, measure) by { cases measure }
+
+  if measure == :wages and scenario.is_spending() and scenario.report.wages?.eventual is some(end) {
+    (scale, income) = (made.economy.scale.value(), made.amounts[scenario.size()].value())
+
+    // Households have no final demand, so all that they make is the wages that they're paid.
+    prove total.top.value() == scale * income
+    scaling_keeps_cents(end.total.value(), income, made.unit.value(), scale)
+  }
 }
 
 // If spending is on, `unspent` is what the total would be with it off.
@@ -120,6 +180,10 @@ fn made_without_spending(scenario: Scenario) -> Made {
 pub fn wages_per_dollar(scenario: Scenario, industry: Size) -> Fraction? {
   require scenario.region.has_households, industry < scenario.size()
   claim (result is none) == scenario.is_endless()
+  claim if result is some(wages) {
+    one_dollar = one_dollar_for(industry, scenario.ripple.demand.size)
+    is_eventual(wages, scenario.region.value, :wages, one_dollar)
+  }
 
   judged = scenario.ripple.judged
   :dies_away(solution) = judged.verdict else return none

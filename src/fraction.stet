@@ -49,6 +49,11 @@ pub spec fn is_nearest(cents: Int, top: Int, bottom: Int) -> Bool {
   if top < 0 { -bottom <= error < bottom } else { -bottom < error <= bottom }
 }
 
+pub proof fn scaling_keeps_cents(cents: Int, top: Int, bottom: Int, factor: Int) {
+  require is_nearest(cents, top, bottom), factor > 0
+  claim is_nearest(cents, factor * top, bottom * factor)
+}
+
 pub fn nearest_cents(top: Integer, bottom: Integer) -> Integer {
   require bottom.sign() > 0
   claim is_nearest(result.value(), top.value(), bottom.value())

@@ -5,6 +5,8 @@ import ./economy {
   spent,
 }
 import ./region { Region }
+import ./report { Report, report_of }
+import ./ripple { Ripple }
 import ./verdict { feeds_itself, is_total, leaves_surplus }
 
 // If a mix feeds itself, then after a demand for that mix no round is smaller than the first.
@@ -222,5 +224,42 @@ pub proof fn scale_depends_only_on_outputs(a: Region, b: Region, is_spending: Bo
   require a.outputs == b.outputs, a.has_households == b.has_households
   claim if a.economy(is_spending) returns first and b.economy(is_spending) returns second {
     first.scale == second.scale and first.weights == second.weights
+  }
+}
+
+// `bare` is the table without its Wages row and its Households column.
+spec fn is_without_households(bare: Region, table: Region) -> Bool {
+  size = table.names.size
+  not bare.has_households
+    and bare.names == table.names
+    and bare.imports == table.imports[..size]
+    and bare.outputs == table.outputs[..size]
+    and every seller in 0..size { bare.purchases[seller] == table.purchases[seller][..size] }
+}
+
+// With spending off, the verdict, the multipliers and the rounds come from the very same economy as
+// they do without households. The report on those rounds differs only in having wages.
+pub proof fn unspent_wages_change_nothing(table: Region, bare: Region, ripple: Ripple) {
+  require is_without_households(bare, table), bare.starts_with(ripple.judged.economy)
+  claim if table.economy(is_spending: false) returns first and bare.economy() returns second {
+    first == second
+  }
+
+  claim if report_of(ripple, table) returns first and report_of(ripple, bare) returns second {
+    Report { ..first, wages: none } == second
+  }
+}
+
+// With spending on, the economy is the one in which households are an ordinary industry, apart from
+// which of its buyers count as production.
+pub proof fn spenders_are_like_an_industry(table: Region, plain: Region) {
+  require table.has_households, not plain.has_households
+  require plain.purchases == table.purchases, plain.outputs == table.outputs
+  claim if table.economy(is_spending: true) returns first and plain.economy() returns second {
+    first.purchases == second.purchases
+      and first.outputs == second.outputs
+      and first.scale == second.scale
+      and first.weights == second.weights
+      and first.industries == second.industries - 1
   }
 }
