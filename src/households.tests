@@ -269,3 +269,13 @@ test "without households, the Effects page has no wages and no Induced" {
   expect user.line("Indirect").starts_with("Indirect 100.00 20.00 ")
   expect user.line("Total") == "Total 200.00 40.00" and user.line("Mills") == "Mills +100 2.00"
 }
+
+test "a narrow screen never cuts Type II down to Type I" {
+  var user = Player.of(two_rivers())
+  _ = user.press("hdc")
+  for columns in 1..=80 {
+    user.session.resize((columns, 24))
+    screen = user.press("")
+    expect screen.count("Type I") == screen.count("Type II")
+  }
+}

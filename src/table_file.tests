@@ -124,3 +124,19 @@ test "households that are incomplete, or that clash with an industry, are refuse
     == "line 1: \"Households\" {clash}"
   expect problem("T,Wages,Households\nWages,1,1\nTotal output,9,9") == "line 1: \"Wages\" {clash}"
 }
+
+test "any mix of these rows and columns is either refused, or prints as a table that's the same" {
+  names: List<Text> = ["Households", "A", "Wages"]
+  var opened = 0
+  for choice in 0..64 {
+    columns = [0, 1, 2].filter(i => (choice >> i) % 2 == 1).map(i => names[i])
+    labels = [0, 1, 2].filter(i => (choice >> (i + 3)) % 2 == 1).map(i => names[i])
+    rows = (labels + ["Total output"]).map(label => label + ",7".repeat(columns.size))
+    table = parse("T,{columns.join(",")}\n{rows.join("\n")}") catch _ { continue }
+    expect parse(text_of(table)) == table
+    opened += 1
+  }
+
+  // Seven have the same rows as columns, and two give A households.
+  expect opened == 9
+}

@@ -52,6 +52,7 @@ sessions = {
     "looking around at random": "".join(rng.choices(moves, k=100)),
     "renaming": "t" + "".join(f"nName{i}\r" for i in range(40)),
     "changing imports": "t" + PAGE_DOWN * (SIZE // 10) + "+" * 40,
+    "changing unspent wages": "tw" + PAGE_DOWN * (SIZE // 10) + "+" * 40,
     "duplicating and undoing": "du" * 40,
 }
 
