@@ -121,24 +121,26 @@ fn choose_table(edit app: App) {
   })
 }
 
-const introduction = "To make more, an industry buys more from its suppliers, who buy more from theirs. Each step is a round. Wages, profit and imports start no new round. A multiplier is all the local production that $1 of final demand leads to."
+const introduction = "To make more, an industry buys more from its suppliers, who buy more from theirs. Each step is a round. A multiplier is all the local production that $1 of final demand leads to. Profit and imports start no new round. Nor do wages (Type I), unless households spend them (Type II). The direct effect is the change in demand itself, the indirect effect is what suppliers add, and the induced effect is what spent wages add."
 
 const keys: List<(Text, Text)> = [
-  ("r t c Tab", "go to the Ripple, Table or Compare page"),
+  ("r t c e Tab", "go to the Ripple, Table, Compare or Effects page"),
   ("↑ ↓", "pick a bar; Enter shows whose purchases moved it"),
   ("+ -  > <  0", "change final demand by $10 or $100, or clear it"),
   ("→ ←  Home", "step through the rounds, or go back to round 0"),
   ("Space", "play or pause the rounds"),
+  ("h", "turn household spending on or off in this scenario"),
   ("s  d", "switch scenario, or duplicate this one as the other"),
   ("o  u  q", "open a table, undo, quit"),
   ("In the table", ""),
   ("0-9  + -", "type an amount, or move it by 1% of the buyer's output"),
   ("i  l", "import that much instead, or buy it locally instead"),
   ("a  n  x", "add an industry, or rename or remove this column's"),
+  ("w", "add a Wages row and a Households column"),
 ]
 
 fn help(edit app: App) {
-  ui.dialog("help", "Regional Ripple Explorer", width: :fixed(74), gap: 1, () => {
+  ui.dialog("help", "Regional Ripple Explorer", width: :fixed(78), gap: 1, () => {
     ui.text(introduction)
     ui.column(
       () => for (key, action) in keys {

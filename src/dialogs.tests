@@ -40,4 +40,7 @@ test "the help fits on a standard screen" {
   var user = Player()
   screen = user.press("?")
   expect screen.contains("To make more") and screen.contains("Esc close")
+  for term in ["(Type I)", "(Type II)", "The direct", "the indirect", "the induced"] {
+    expect screen.contains(term)
+  }
 }
