@@ -228,6 +228,7 @@ pub fn causes(ripple: Ripple, row: [Amount]) -> List<Cause> {
   spec economy = ripple.judged.economy
   var found = List<Cause>()
   for buyer in 0..row.size {
+    // The causes add up buyer by buyer, just as `spent` does.
     invariant found.size == buyer
     invariant bought_by(found) == spent(row, economy.weights, values(ripple.previous), buyer)
 
