@@ -1,5 +1,4 @@
 // The two scenarios side by side, in the same round. Industries are matched by name.
-import arrays
 import big { Integer }
 import unicode
 import extra/term_ui as ui
@@ -64,12 +63,13 @@ fn industry_rows(scenarios: [Scenario; 2], side: Size, selected: Size) -> List<R
   rows.values()
 }
 
-fn footer_rows(scenarios: [Scenario; 2], side: Size, selected: Size) -> List<Row> {
-  wages = arrays.map(scenarios, scenario => {
-    if scenario.region.has_households { Place.seller(scenario.size()) } else { Place.absent }
-  })
+fn wages_in(scenario: Scenario) -> Place {
+  if scenario.region.has_households { :seller(scenario.size()) } else { :absent }
+}
 
-  imports = arrays.map(scenarios, scenario => Place.seller(scenario.sectors()))
+fn footer_rows(scenarios: [Scenario; 2], side: Size, selected: Size) -> List<Row> {
+  wages = [wages_in(scenarios[0]), wages_in(scenarios[1])]
+  imports: [Place; 2] = [:seller(scenarios[0].sectors()), :seller(scenarios[1].sectors())]
   rows = [
     Row { name: "All local", places: [:all_local, :all_local], is_selected: false },
     Row { name: region.wages_name, places: wages, is_selected: wages[side] == :seller(selected) },
