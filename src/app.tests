@@ -87,7 +87,7 @@ test "no keys on any screen leave stale figures, or change both scenarios" (
   }
 
   for shown in user.app.scenarios() {
-    fresh = Scenario(shown.region.value, shown.ripple.demand, user.app.round())
+    fresh = Scenario(shown.region.value, shown.demand(), user.app.round(), shown.is_spending())
     expect shown.without_trail() == fresh.without_trail()
   }
 }
