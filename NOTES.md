@@ -1,9 +1,10 @@
 # Notes
 
 ## Open questions about the spec
-- **Is `w` an edit?** It adds a Wages row "as if read from a file". That's taken to say what the
-  table then holds: households who buy nothing from an income of 100. It's still an edit, so `u`
-  undoes it and the table is printed at the end.
+- **Should `1,5` be read as 15?** The ticket says to drop an amount's commas. But whoever writes
+  `1,5`, `0,250` or `1.250,50` means a decimal comma, and would silently get 15, 250 or 1.2505, which
+  breaks rule 7. So commas are dropped where they group a number's whole part, as in `1,250.50` or
+  `12,50,000`, and any other comma is refused, with the reason.
 
 ## Rules that must always hold
 1. I'm told that the rounds die away only if they do, and that they don't only if they don't, even
@@ -25,6 +26,9 @@
     ordinary industry.
 11. Wages take no demand, and are never part of All local or a multiplier.
 12. Direct, Indirect and Induced add up to Total in each column, before they're rounded.
+13. A table with dollar signs, commas, dashes or a textbook's extra rows and columns gives the same
+    figures as the same table written plainly.
+14. A table that opened before those were allowed still gives the same figures.
 
 ## Other rules
 - The verdict is about the whole table. If any group keeps the rounds going, every multiplier and
@@ -47,6 +51,12 @@
   be called Imports or Total output. An ordinary industry called Wages or Households is never matched
   with the other scenario's households.
 - A table with households is printed with their column last, even if its file had none.
+- `w` is an edit, so `u` undoes it and the table is printed at the end.
+- There may be spaces after an amount's `$`, as in a spreadsheet's accounting format.
+- A row that's left out may have any number of cells, and a name that's left out may come twice. Every
+  other row needs a cell under each heading, even one that's left out. Otherwise a missing cell, or
+  `1,700` without its quotes, would move amounts into the wrong columns.
+- On the Table page, `-` lowers a cell, so that dash is typed after Enter or `$`.
 - Two long names that differ only in the middle can look the same once they're shortened.
 - `o` refuses a link that leads out of the working folder. The command line can name any table.
 - Opening a table goes back to round 0, and keeps the change in demand for industries of the same
