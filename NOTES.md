@@ -3,8 +3,10 @@
 ## Open questions about the spec
 - **Should `1,5` be read as 15?** The ticket says to drop an amount's commas. But whoever writes
   `1,5`, `0,250` or `1.250,50` means a decimal comma, and would silently get 15, 250 or 1.2505, which
-  breaks rule 7. So commas are dropped where they group a number's whole part, as in `1,250.50` or
-  `12,50,000`, and any other comma is refused, with the reason.
+  breaks rule 7. So an amount other than 0 is refused, with the reason, if its last comma could be a
+  decimal comma. That comma is dropped if the point comes after it. If there's no point, it needs
+  three digits after it, and before it a number from 1 to 999 or another comma, as in `1,700` and
+  `12,50,000`.
 
 ## Rules that must always hold
 1. I'm told that the rounds die away only if they do, and that they don't only if they don't, even

@@ -1,7 +1,7 @@
 // The state of the interface, and what the user can do to it. It knows nothing about the screen.
 import unicode
 import ./opening { Source }
-import ./region { Cell, Region, amount_rule, name_problem, read_amount, without }
+import ./region { Cell, Region, name_problem, read_amount, without }
 import ./scenario { Scenario }
 
 part editing

@@ -115,8 +115,8 @@ fn App.households_obstacle(self) -> Text? {
 
 pub fn App.enter_amount(edit self) {
   cell = @cursor
-  amount = read_amount(@typed.trim()) else {
-    @problem = "Type {amount_rule}."
+  amount = read_amount(@typed.trim()) catch e {
+    @problem = "Type {e.wanted}."
     return
   }
 

@@ -374,6 +374,40 @@ pub fn is_printable(text: Str) -> Bool { not text.chars.any(char => char.is_unsa
 
 pub const amount_rule = "a number from 0 to under a trillion, with at most 6 decimal places"
 
-pub fn read_amount(text: Str) -> Amount? { Amount.of(try Money.read(text)) }
+pub table BadAmount | wanted: Str {
+  not_amount        | amount_rule
+  decimal_comma     | "a number with commas for thousands and a point for decimals, as in 1,250.50"
+}
+
+pub fn read_amount(text: Str) -> Amount {
+  // A plain number is read as just that number, or refused for being out of range.
+  claim if Money.read(text) is some(plain) {
+    if 0 <= plain.units < trillion { succeeds and result == plain } else { fails }
+  }
+
+  money = Money.read(text) else read_as_printed(text)
+  Amount.of(money) else fail BadAmount.not_amount
+}
+
+// Reads money as a textbook or a spreadsheet prints it, such as "$1,250.50" or a dash.
+fn read_as_printed(text: Str) -> Money {
+  number = unicode.trim(text.trim_prefix("$"))
+  if number is "-" | "–" | "—" { return 0 }
+  money = Money.read(number.replace(",", "")) else fail BadAmount.not_amount
+
+  // Zero is zero whatever its comma means, and a negative amount is refused for being negative.
+  if money > 0 and may_have_decimal_comma(number) { fail BadAmount.decimal_comma }
+  money
+}
+
+const digits = ascii_set("0123456789")
+
+// Dropping the comma from "1,5", "0,250" or "1.250,500" would give a number that nobody wrote.
+fn may_have_decimal_comma(number: Str) -> Bool {
+  (before, some(after)) = number.cut_last(',') else return false
+  if after.has('.') { return false }
+  follows_thousands = before.has(',') or before.to_int() is some(1..=999)
+  before.has('.') or not follows_thousands or after.bytes.skip(0, digits) != 3
+}
 
 pub fn amount_text(amount: Amount) -> Text { amount.text().without_trailing_zeros() }

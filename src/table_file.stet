@@ -3,8 +3,8 @@ import csv
 import unicode
 import ./economy { Amount, Output }
 import ./region {
-  Region, amount_rule, amount_text, households_name, imports_name, is_name_for_households,
-  is_printable, is_same_name, name_problem, output_name, read_amount, starting_output, wages_name,
+  Region, amount_text, households_name, imports_name, is_name_for_households, is_printable,
+  is_same_name, name_problem, output_name, read_amount, starting_output, wages_name,
 }
 
 pub data BadTable { message: Text }
@@ -138,10 +138,11 @@ fn read_amounts(row: Row, names: [Text]) -> List<Amount> {
 
   var amounts = List<Amount>()
   for i, cell in row.cells {
-    amount: Amount? = if cell.is_empty() { 0 } else { read_amount(cell) }
-    amounts.push(
-      amount else fail bad_row(row, "\"{cell}\", under \"{names[i]}\", isn't {amount_rule}")
-    )
+    amount: Amount = (if cell.is_empty() { 0 } else { read_amount(cell) }) catch e {
+      fail bad_row(row, "\"{cell}\", under \"{names[i]}\", isn't {e.wanted}")
+    }
+
+    amounts.push(amount)
   }
 
   amounts

@@ -103,3 +103,30 @@ test "removing an industry leaves the selection on the one that was picked" {
   _ = user.press("{down}txr+")
   expect user.line("Sawmills").starts_with("Sawmills +10 ")
 }
+
+test "an amount can be typed as a textbook prints it" {
+  (keys, amount) = each(
+    ("1,250.50", "1250.5"),
+    ("$1,250.50", "1250.5"),
+    ("$-", "0"),
+    ("\r-", "0"),
+    ("–", "0"),
+    ("—", "0"),
+  )
+
+  var user = Player()
+  _ = user.press("t{down}{keys}\r")
+  expect user.line("Sawmills") == "Sawmills ▸{amount} 16 0 0 2 0 0" and user.app.dialog == :closed
+}
+
+test "a typed amount is refused as it is in a file" {
+  (keys, message) = each(
+    ("$", "Type a number from 0"),
+    ("$-5", "Type a number from 0"),
+    ("1,5", "Type a number with commas for thousands"),
+    ("{down.repeat(8)}—", "Total output must be above 0."),
+  )
+
+  var user = Player()
+  expect user.press("t{keys}\r").contains(message) and user.app.edited_tables().is_empty()
+}
