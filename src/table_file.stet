@@ -9,6 +9,10 @@ import ./region {
 
 pub data BadTable { message: Text }
 
+// A textbook's table has these too, but the rounds don't depend on them.
+const extra_columns: List<Text> = ["Final demand", "Exports"]
+const extra_rows: List<Text> = ["Value added", "Profit", "Taxes"]
+
 data Row { line: Size, label: Text, cells: List<Text> }
 
 fn bad_row(row: Row, problem: Str) -> BadTable {
@@ -17,15 +21,18 @@ fn bad_row(row: Row, problem: Str) -> BadTable {
 
 pub fn parse(text: Str) -> Region {
   rows = read_rows(text) catch e { fail BadTable { message: "{e}" } }
-  header = rows.first() else fail BadTable { message: "the file is empty" }
+  first = rows.first() else fail BadTable { message: "the file is empty" }
+  columns = kept_columns(first, rows[1..])
+  header = Row { ..first, cells: columns.map(i => first.cells[i]) }
+  body = rows[1..].filter(row => not is_left_out(row.label, extra_rows, across: first.cells))
   check_header(header)
-  has_households = check_households(header, rows[1..])
+  has_households = check_households(header, body)
   names = header.cells.filter(name => not (has_households and is_same_name(name, households_name)))
 
   sellers = if has_households { names + [wages_name] } else { copy names }
   var found = Map<Text, List<Amount>>()
   known = (sellers + [imports_name, output_name]).map(name => unicode.name_key(name))
-  for row in rows[1..] {
+  for row in body {
     key = unicode.name_key(row.label)
     if not known.has(key) {
       fail bad_row(
@@ -38,7 +45,7 @@ pub fn parse(text: Str) -> Region {
       fail bad_row(row, "there's already a row for \"{row.label}\"")
     }
 
-    var amounts = read_amounts(row, header.cells)
+    var amounts = read_amounts(row, first.cells, columns)
     if has_households { put_households_last(edit amounts, header, row) }
     found[key] = amounts
   }
@@ -82,11 +89,38 @@ fn read_rows(text: Str) -> List<Row> {
   rows
 }
 
-fn check_header(header: Row) {
+// An extra name that has both a row and a column is an industry, so it stays.
+fn is_left_out(name: Str, extras: [Text], across: [Text]) -> Bool {
+  has_name(extras, name) and not has_name(across, name)
+}
+
+// Returns the positions of the columns that aren't left out. There has to be one.
+fn kept_columns(header: Row, rows: [Row]) -> List<Size> {
   if header.cells.is_empty() {
     fail bad_row(header, "expected a title and then the industries, separated by commas")
   }
 
+  labels = rows.map(row => row.label)
+  var kept = List<Size>()
+  for i, name in header.cells {
+    if is_same_name(name, output_name) or is_left_out(name, extra_columns, across: labels) {
+      continue
+    }
+
+    kept.push(i)
+  }
+
+  if kept.is_empty() {
+    fail bad_row(
+      header,
+      "there's no industry, only columns for final demand, exports or total output",
+    )
+  }
+
+  kept
+}
+
+fn check_header(header: Row) {
   if not is_printable(header.label) {
     fail bad_row(header, "a title can't have control characters")
   }
@@ -130,14 +164,16 @@ fn check_households(header: Row, rows: [Row]) -> Bool {
 
 fn has_name(names: [Text], wanted: Str) -> Bool { names.any(name => is_same_name(name, wanted)) }
 
-fn read_amounts(row: Row, names: [Text]) -> List<Amount> {
+// The row needs a cell under each of `names`, but only those in `columns` are read.
+fn read_amounts(row: Row, names: [Text], columns: [Size]) -> List<Amount> {
   if row.cells.size != names.size {
     wanted = names.size.with_noun("amount", "amounts")
     fail bad_row(row, "expected {wanted} after \"{row.label}\", but found {row.cells.size}")
   }
 
   var amounts = List<Amount>()
-  for i, cell in row.cells {
+  for i in columns {
+    cell = row.cells[i]
     amount: Amount = (if cell.is_empty() { 0 } else { read_amount(cell) }) catch e {
       fail bad_row(row, "\"{cell}\", under \"{names[i]}\", isn't {e.wanted}")
     }
