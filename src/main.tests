@@ -3,6 +3,7 @@ import sockets { FakeSignals }
 import system { FakeDisk, FakeEnv, FakeLog, FakeStdin, FakeStdout }
 import unix { FakeTerminal }
 import extra/tui
+import ./textbook
 
 with Env = FakeEnv.new(),
   Fs, Disk, FileInfo, FileControl = FakeDisk.new(),
@@ -91,4 +92,18 @@ test "an edited table is printed even if another has taken its place" {
   Stdin.after(3s, "q")
   expect main() == 0
   expect Stdout.out.ends_with("\nMill Town,Mills\nMills,2.5\nImports,0\nTotal output,4\n\n")
+}
+
+test "a textbook's table is printed only once it's edited, and then plainly" {
+  run_as_written()
+  io.save("a.csv", textbook.two_rivers)
+  Env.arguments = ["a.csv"]
+  is_edited = each(false, true)
+  if is_edited { Stdin.after(1s, "t\x1b[C1,250.50\rr") }
+  Stdin.after(2s, "q")
+  expect main() == 0 and last_screen().contains(if is_edited { "168.51" } else { "151.82" })
+  expect Stdout.out.contains("You edited") == is_edited
+  expect Stdout.out.ends_with(
+    "\nTwo Rivers,Farms,Factories\nFarms,150,1250.5\nFactories,200,100\nImports,0,0\nTotal output,1000,2000\n\n"
+  ) == is_edited
 }

@@ -1,0 +1,95 @@
+// Sessions on tables that are written as a textbook prints them.
+import io
+import system { FakeDisk }
+import ./player { Player, down, right }
+import ./region { amount_rule }
+import ./table_file { BadTable, parse }
+
+with Fs, Disk, FileInfo, FileControl = FakeDisk.new()
+
+pub const two_rivers = """
+  Two Rivers,Farms,Factories,Final demand,Total output
+  Farms,150,500,350,"1,000"
+  Factories,200,100,"1,700","2,000"
+  Value added,650,"1,400","1,100","3,150"
+  Total output,"1,000","2,000","3,150","6,150"
+  """
+
+const harbor = """
+  Harbor,EXPORTS,Boats,Households,Fish
+  Boats,"$2,499.50",-,$-,"$2,500.50"
+  taxes,n/a,(25),$600,300
+  Fish,-40,–,"$3,000",$500
+  Wages,,"2,000",—,"4,000"
+  Imports,,"1,500","2,400",$999.50
+  Total output,,"$5,000","$6,000","$10,000"
+  """
+
+test "a table opens with its final demand and value added, and that's no edit" {
+  var user = Player.of(parse(two_rivers))
+  expect user.app.current.region.seller_names() == ["Farms", "Factories", "Imports"]
+  expect user.line("Farms") == "Farms +100 +100.00 100.00 25.41 125.41 1.52"
+  expect user.line("Factories") == "Factories · 0.00 0.00 26.40 26.40 1.45"
+  expect user.line("All local").ends_with(" 151.82") and user.line("Imports").ends_with(" 0.00")
+  expect user.app.edited_tables().is_empty()
+}
+
+test "a purchase is typed with a comma" {
+  var user = Player.of(parse(two_rivers))
+  _ = user.press("t{right}1,250.50\rr")
+  expect user.line("Farms").ends_with(" 139.20 1.69")
+  expect user.line("Factories").ends_with(" 29.31 2.16")
+  expect user.line("All local").ends_with(" 168.51")
+}
+
+test "o opens a spreadsheet's table that has households" {
+  run_as_written()
+  io.save("harbor.csv", harbor)
+  var user = Player()
+  _ = user.press("0o{down.repeat(5)}\r")
+  expect user.app.current.region.seller_names() == ["Boats", "Fish", "Wages", "Imports"]
+  expect user.line("All local").ends_with(" 100.00")
+  expect user.line("Wages").ends_with(" 40.00") and user.line("Imports").ends_with(" 30.00")
+
+  _ = user.press("h")
+  expect user.line("All local").ends_with(" 135.72")
+  expect user.line("Wages").ends_with(" 54.29") and user.line("Imports").ends_with(" 56.71")
+  expect user.line("Boats").ends_with(" 1.36") and user.line("Fish").ends_with(" 1.79")
+}
+
+fn with_own_purchase(cell: Str) -> Text { two_rivers.replace("Farms,150,", "Farms,\"{cell}\",") }
+
+test "the largest amount opens" {
+  var user = Player.of(parse(with_own_purchase("$999,999,999,999.999999")))
+  expect user.press("").contains("The rounds never die away.")
+}
+
+test "a bad amount is refused with its line, and as it was written" {
+  cell = each("1,000,000,000,000", "-$5", "$-5", "$", "--")
+  message = "line 2: \"{cell}\", under \"Farms\", isn't {amount_rule}"
+  expect parse(with_own_purchase(cell)) fails BadTable { message: refusal } and refusal == message
+}
+
+test "a dash is no total output" {
+  expect parse(two_rivers.replace(`Total output,"1,000"`, "Total output,-")) fails BadTable {
+    message: `the total output of "Farms" must be above 0`,
+  }
+}
+
+test "any other column needs a row, and a table needs an industry" {
+  expect parse(two_rivers.replace("Final demand", "Investment")) fails BadTable {
+    message: `there's no row for "Investment"`,
+  }
+
+  expect parse("T,Final demand,Total output\nTotal output,1,1") fails BadTable {
+    message: "line 1: there's no industry, only columns for final demand, exports or total output",
+  }
+}
+
+test "Exports is still an industry if it has a row" {
+  var user = Player.of(parse("Port,Farms,Exports\nFarms,10,20\nExports,30,0\nTotal output,100,100"))
+  expect user.app.current.region.names == ["Farms", "Exports"]
+  expect user.line("Farms").starts_with("Farms +100 +100.00 100.00 19.05 119.05 ")
+  expect user.line("Exports").starts_with("Exports · 0.00 0.00 35.71 35.71 ")
+  expect user.line("All local").ends_with(" 154.76")
+}
