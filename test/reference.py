@@ -12,19 +12,21 @@ from decimal import Decimal
 
 sys.dont_write_bytecode = True
 from terminal import Terminal
+from textbook import printed_table
 
 decimal.getcontext().prec = 80
 
 
-def check(size, last_round):
+def check(size, last_round, is_textbook=False):
     rng = random.Random(size)
     names = [f"Trade{i}" for i in range(size)]
     outputs = [rng.randint(10**5, 10**7) for _ in names]
     flows = [[rng.randint(0, output // size) for output in outputs] for _ in names]
     imports = [rng.randint(0, output // 4) for output in outputs]
     rows = zip(["Test"] + names + ["Imports", "Total output"], [names] + flows + [imports, outputs])
-    with open("table.csv", "w") as file:
-        file.writelines(",".join(map(str, [label] + row)) + "\n" for label, row in rows)
+    plain = "".join(",".join(map(str, [label] + row)) + "\n" for label, row in rows)
+    with open("table.csv", "w", encoding="utf-8") as file:
+        file.write(printed_table(rng, plain) if is_textbook else plain)
 
     # No column buys more than it makes, and most buy about half, so 200 rounds are as good as all.
     shares = [[Decimal(flow) / output for flow, output in zip(row, outputs)] for row in flows + [imports]]
@@ -56,3 +58,4 @@ def check(size, last_round):
 
 check(size=5, last_round=12)
 check(size=71, last_round=12)
+check(size=71, last_round=2, is_textbook=True)

@@ -2,6 +2,7 @@
 """Plays random sessions on the built program, and checks every page against test/model.py after each step.
 
 The amounts are small and often 0, so edits keep taking a table over the edge of dying away and back.
+Files and typed amounts are often written as a textbook prints them, which the model never sees.
 """
 import copy
 import random
@@ -13,6 +14,7 @@ from fractions import Fraction
 sys.dont_write_bytecode = True
 from model import Scenario, amount_text, compare_blocks, figure
 from terminal import Terminal
+from textbook import printed_amount, printed_table
 
 DOWN, RIGHT, LEFT, HOME, PAGE_UP = "\x1b[B", "\x1b[C", "\x1b[D", "\x1b[H", "\x1b[5~"
 NAMES = ["Ale", "Bread", "Coal", "Dye", "Eggs", "Flax", "Glass"]
@@ -29,8 +31,8 @@ def made_up(rng, title, has_households):
     if has_households:
         outputs[-1] /= 4  # So that it's often their spending that makes the rounds endless.
     table = Scenario(title, names, rows + [outputs], [])
-    with open(f"{title}.csv", "w") as file:
-        file.write(table.csv())
+    with open(f"{title}.csv", "w", encoding="utf-8") as file:
+        file.write(rng.choice([table.csv(), printed_table(rng, table.csv())]))
     return table
 
 
@@ -77,7 +79,8 @@ def edit(rng, scenario):
     if kind == "type":
         amounts = [rows[-1][buyer], Fraction(rng.randint(1, 9)), Fraction(rng.randint(1, 10**7), 10**6)]
         rows[row][buyer] = rng.choice(amounts + [Fraction(0)] * 3 * (row <= columns))
-        keys = amount_text(rows[row][buyer]) + "\r"
+        typed = printed_amount(rng, amount_text(rows[row][buyer]))
+        keys = "\r" * (typed == "-") + typed + "\r"  # Until the box is open, "-" nudges.
     elif kind == "nudge":
         keys = rng.choice("+-")
         rows[row][buyer] = max(rows[row][buyer] + (step if keys == "+" else -step), 0)
