@@ -49,3 +49,59 @@ Each was seen, follows from a rule in README.md or NOTES.md, and could hurt a us
    of 0.00 in the list that Enter opens.
 9. **Different industries can look the same.** At 80 columns, "Manufacture of wood products" and
    "Manufacture of food products" are both `Manuf…roducts`.
+
+## 2027-01-06, at 9d57a6a
+
+**Two bugs found:** a rare loss of edits, and arrow keys that go the wrong way.
+
+### What was tried
+All on the built program at 80 by 24, where the review above didn't look.
+- Comparing tables whose industries differ or come in another order, with one or both sides endless.
+- A rise and a fall together with spending on, the help, the keypad, and scrolling a long list of causes.
+- Signals, Ctrl-C and pausing while the program is busy. Late rounds with 71 and 120 industries.
+- Undo across pages, and a history of 5,000 changes.
+- Renaming an industry to eleven awkward names, such as `Taxes` and `a,"b"`. Each table that was
+  printed opened again the same.
+- Subtotals, a table of coefficients, and unrelated files of 8,000 columns or two million rows.
+
+### Bugs
+1. **A signal during a long wait loses every edited table.**
+   - **Input:** save what this prints as big.csv, the only .csv file in the working folder.
+     ```python
+     n = range(250)
+     print("Big", *(f"I{j}" for j in n), sep=",")
+     for i in n: print(f"I{i}", *((i * j + i) % 97 for j in n), sep=",")
+     print("Total output", *(30000 + j for j in n), sep=",")
+     ```
+     Start with no arguments. Edit Cedar Valley with `t`, `77` and Enter. Press `s` and `o`, and open
+     big.csv. The screen stands still for about a minute, and Ctrl-C doesn't end the wait, so a user may
+     well take it for hung. `kill` it from another terminal.
+   - **Right answer:** the edited Cedar Valley is printed, by rule 8 in NOTES.md. It is after the same
+     `kill` when the program is idle, and after Ctrl-C once the wait is over.
+   - **What it did:** it ended 5 s later with "stopped: the grace period after a signal ran out", and
+     printed no table, though its terminal was still open. SIGINT and SIGHUP do the same, and so does
+     a `kill` during one `+` on the Table page with 120 industries and cents.
+2. **On the Compare page, ↑ can move the selection down, and ↓ can move it up or skip rows.**
+   - **Input:** start with no arguments, and press `t`, `x`, `c` and `s`. B is picked, with the mark on
+     Sawmills in the top row, and B's Construction is listed last, under Services. Press ↓ five times.
+   - **Right answer:** the mark is on Construction, since it's B's next bar down.
+   - **What it did:** it went from Services to Wages. Construction is reached only by ↑ from the top
+     row. And with two files headed `P,Farms,Mills,Shops` and `Q,Shops,Mills,Farms`, and B picked, ↑
+     moves down from Farms to Mills to Shops, and ↓ moves back up and then jumps to Imports.
+
+### Gaps for the owner to decide
+Each was seen, and follows from a rule in README.md or NOTES.md. The worst is first.
+
+1. **A subtotal, or the outside world, counts as a local industry, with no warning.** Under
+   `T,Farms,Factories,Total`, the rows `Farms,150,500,650`, `Factories,200,100,300`, `Total,350,600,950`
+   and `Total output,1000,2000,3000` give Farms a multiplier of 2.97, against 1.52 without the subtotal.
+   Likewise, if imports and exports are a row and a column called `Rest of world`, imports are part of
+   All local, and come back as local production. Should such names get a warning?
+2. **Undo doesn't say what it undid, and there's no redo.** Edit a cell, change the demand, go back to
+   the Table page and press `u`. Nothing on the screen changes, and a second `u` loses the edit.
+3. **The Compare page's summary doesn't say when the demands differ.** From the start, press `0`, ↓, `>`
+   and `c`. It says that B, with imported lumber, "makes $79.11 less than A", but A's demand is for
+   Sawmills and B's is still for Construction. Only the rows above it show that.
+4. **A large table slows the other scenario too.** Name a table of 120 industries with cents on the
+   command line, so that it's also B, and open Runaway Gulch as A. Stepping to round 120 takes 52 s and
+   500 MB, against 0.03 s with a sample as B.
