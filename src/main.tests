@@ -3,6 +3,7 @@ import sockets { FakeSignals }
 import system { FakeDisk, FakeEnv, FakeLog, FakeStdin, FakeStdout }
 import unix { FakeTerminal }
 import extra/tui
+import ./names
 import ./textbook
 
 with Env = FakeEnv.new(),
@@ -70,6 +71,17 @@ test "a table that can't be read is reported before the screen opens" {
   )
   Env.arguments = [file]
   expect main() == 1 and Log.lines == [message] and Stdout.out.is_empty()
+}
+
+test "a table with the outside world as an industry is refused, with what to do" {
+  run_as_written()
+  io.save("port.csv", names.port_town)
+  Env.arguments = ["port.csv"]
+  Stdin.after(1s, "q")
+  expect main() == 1 and Stdout.out.is_empty()
+  expect Log.lines == [
+    `ripple: port.csv: line 1: "Rest of world" is outside the region, so it can't be an industry. Call the row Imports and the column Exports`,
+  ]
 }
 
 test "an edited table is printed however the run ends, and its file is left alone" {
