@@ -1,7 +1,9 @@
 // Imports and subtotals aren't local production, so they can't be industries.
 import io
 import system { FakeDisk }
+import ./made_up { MadeUp }
 import ./player { Player, down, escape }
+import ./region { Region, amount_text }
 import ./table_file { parse }
 
 with Fs, Disk, FileInfo, FileControl = FakeDisk.new()
@@ -61,4 +63,71 @@ test "such a name is refused when it's typed, and that's no edit" {
   }
 
   expect user.app.edited_tables().is_empty()
+}
+
+const industries: List<Text> = ["Ale", "Total Energy", "Rest homes", "Subtotals", "All local news"]
+
+// What a table calls a row and a column that make nothing in the region.
+const not_industries: List<Text> = [
+  "Imports", "Rest of world", "Rest of the world", "Total output", "Total", "Subtotal", "All local",
+]
+
+fn respelled(name: Str, capitals: u32) -> Text {
+  var spelling = ""
+  for i, byte in name.bytes {
+    spelling.push(if (capitals >> i) % 2 == 1 { byte.upper_ascii() } else { byte.lower_ascii() })
+  }
+
+  " {spelling} "
+}
+
+// The table as a file, with one more row and column, of ones, at `at`.
+fn with_extra(table: Region, name: Str, at: Size) -> Text {
+  var rows: List<List<Text>> = [[table.title] + table.names]
+  for i, row in table.purchases {
+    rows.push([table.names[i]] + row.map(amount => amount_text(amount)))
+  }
+
+  rows.push(["Total output"] + table.outputs.map(output => amount_text(output)))
+  rows.insert(at + 1, [copy name] + List<Text>.filled(table.size(), "1"))
+  for i in 0..rows.size {
+    rows[i].insert(at + 1, if i == 0 { copy name } else { "1" })
+  }
+
+  rows.map(row => row.join(",")).join("\n")
+}
+
+test "in a file, a row and a column are production just if their name is an industry's" (
+  made_up: MadeUp,
+  choice: u8,
+  capitals: u32,
+  place: u8,
+) {
+  table = made_up.region(industries)
+  at = place % (table.size() + 1)
+  expect parse(with_extra(table, "Mills", at)).names.filter(name => name != "Mills") == table.names
+
+  name = respelled(not_industries[choice % not_industries.size], capitals)
+  opened = parse(with_extra(table, name, at)) catch e {
+    expect e.message.lower_ascii().contains("\"{name.trim().lower_ascii()}\"")
+    return
+  }
+
+  expect opened.economy() == table.economy()
+}
+
+test "no typed name makes an industry of something that isn't one" (capitals: u32) {
+  key = each("a", "n")
+  var user = Player()
+  for name in not_industries {
+    typed = respelled(name, capitals)
+    _ = user.press("t{key}{typed}\r")
+    expect user.app.edited_tables().is_empty() and user.app.problem.contains(typed.trim())
+    _ = user.press(escape)
+  }
+
+  for name in industries {
+    _ = user.press("{key}{name}\r")
+    expect user.app.current.region.names.has(name)
+  }
 }
