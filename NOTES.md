@@ -30,7 +30,8 @@
 12. Direct, Indirect and Induced add up to Total in each column, before they're rounded.
 13. A table with dollar signs, commas, dashes or a textbook's extra rows and columns gives the same
     figures as the same table written plainly.
-14. A table that opened before those were allowed still gives the same figures.
+14. A table that opened before those were allowed still gives the same figures, unless it's refused
+    for an industry's name that README.md rules out.
 
 ## Other rules
 - The verdict is about the whole table. If any group keeps the rounds going, every multiplier and
@@ -49,9 +50,8 @@
 - A figure in a column is never shown in part. One that the edge of a narrow screen would cut is left
   out, with "…" in its place if that fits. On the Compare page, names are shortened first. From 80
   columns up, a heading's numbers are whole too, and its name is shortened to make room.
-- Industries are matched by name, whatever its case, both in a file and between scenarios. None may
-  be called Imports or Total output. An ordinary industry called Wages or Households is never matched
-  with the other scenario's households.
+- Industries are matched by name, whatever its case, both in a file and between scenarios. An
+  ordinary industry called Wages or Households is never matched with the other scenario's households.
 - A table with households is printed with their column last, even if its file had none.
 - `w` is an edit, so `u` undoes it and the table is printed at the end.
 - There may be spaces after an amount's `$`, as in a spreadsheet's accounting format.

@@ -4,7 +4,7 @@ import system { FakeDisk }
 import ./made_up { MadeUp }
 import ./player { Player, down, escape }
 import ./region { Region, amount_text }
-import ./table_file { parse }
+import ./table_file { BadTable, parse }
 
 with Fs, Disk, FileInfo, FileControl = FakeDisk.new()
 
@@ -108,12 +108,8 @@ test "in a file, a row and a column are production just if their name is an indu
   expect parse(with_extra(table, "Mills", at)).names.filter(name => name != "Mills") == table.names
 
   name = respelled(not_industries[choice % not_industries.size], capitals)
-  opened = parse(with_extra(table, name, at)) catch e {
-    expect e.message.lower_ascii().contains("\"{name.trim().lower_ascii()}\"")
-    return
-  }
-
-  expect opened.economy() == table.economy()
+  expect parse(with_extra(table, name, at)) fails BadTable { message }
+    and message.lower_ascii().contains("\"{name.trim().lower_ascii()}\"")
 }
 
 test "no typed name makes an industry of something that isn't one" (capitals: u32) {

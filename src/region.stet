@@ -349,6 +349,21 @@ pub fn is_name_for_households(name: Str) -> Bool {
   is_same_name(name, wages_name) or is_same_name(name, households_name)
 }
 
+// What a table may have a row and a column for, though it's no industry. The `advice` is for a
+// file.
+pub table Lookalike | meaning: Str          | advice: Str {
+  outside           | "outside the region"  | "Call the row Imports and the column Exports"
+  subtotal          | "a sum of industries" | "Remove the row and the column, or rename them if they're really an industry"
+}
+
+pub fn Lookalike.called(name: Str) -> Lookalike? {
+  match unicode.name_key(name) {
+    "rest of world" | "rest of the world" => :outside
+    "total" | "subtotal" | "all local" => :subtotal
+    else => none
+  }
+}
+
 // Why an industry can't be called `name` beside `others`, if it can't.
 pub fn name_problem(name: Str, others: [Text], has_households: Bool) -> Text? {
   if unicode.name_key(name).is_empty() { return "an industry needs a name" }
@@ -357,6 +372,10 @@ pub fn name_problem(name: Str, others: [Text], has_households: Bool) -> Text? {
   // As an industry, imports would buy from the region, and the money would come back.
   if is_same_name(name, imports_name) or is_same_name(name, output_name) {
     return "\"{name}\" is a row of its own, and can't be an industry"
+  }
+
+  if Lookalike.called(name) is some(lookalike) {
+    return "\"{name}\" is {lookalike.meaning}, so it can't be an industry"
   }
 
   if has_households and is_name_for_households(name) {

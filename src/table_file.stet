@@ -3,8 +3,8 @@ import csv
 import unicode
 import ./economy { Amount, Output }
 import ./region {
-  Region, amount_text, households_name, imports_name, is_name_for_households, is_printable,
-  is_same_name, name_problem, output_name, read_amount, starting_output, wages_name,
+  Lookalike, Region, amount_text, households_name, imports_name, is_name_for_households,
+  is_printable, is_same_name, name_problem, output_name, read_amount, starting_output, wages_name,
 }
 
 pub data BadTable { message: Text }
@@ -127,7 +127,8 @@ fn check_header(header: Row) {
 
   for i, name in header.cells {
     if name_problem(name, header.cells[..i], has_households: false) is some(problem) {
-      fail bad_row(header, problem)
+      advice = Lookalike.called(name).map(lookalike => ". {lookalike.advice}") else ""
+      fail bad_row(header, problem + advice)
     }
   }
 }
