@@ -34,8 +34,7 @@ test "an amount may have a dollar sign and commas" {
     (" $ 1,250.50 ", "1250.5"),
     ("+1,000e3", "1000000"),
     ("12,50,000", "1250000"),
-    ("1234,567,890", "1234567890"),
-    ("1234,567.5", "1234567.5"),
+    ("0,00", "0"),
     ("$999,999,999,999.999999", "999999999999.999999"),
   )
 
@@ -73,6 +72,12 @@ test "a dollar sign, commas or a dash make no other cell an amount" {
 test "a decimal comma is refused, and never dropped" {
   cell =
     each("1,5", "$12,50", ",250", "0,250", "1,2345", "1000,500", "1.250,500", "1,000,00", "1,5e3")
+  expect problem(with_cell(cell))
+    == "line 2: \"{cell}\", under \"A\", isn't a number with commas for thousands and a point for decimals, as in 1,250.50"
+}
+
+test "a stray comma is refused, and never dropped" {
+  cell = each("1,5.0", "0,0,250", "1,,000", ",250.5", "1234,567.5", "1234,567,890", "1,0e0,003")
   expect problem(with_cell(cell))
     == "line 2: \"{cell}\", under \"A\", isn't a number with commas for thousands and a point for decimals, as in 1,250.50"
 }

@@ -130,3 +130,11 @@ test "a typed amount is refused as it is in a file" {
   var user = Player()
   expect user.press("t{keys}\r").contains(message) and user.app.edited_tables().is_empty()
 }
+
+test "a stray comma stays in the box with the reason, even if it's typed first" {
+  typed = each(",5", "1,5.0", "0,0,250", "1,,000", ",250.5", "1234,567.5")
+  var user = Player()
+  screen = user.press("t{typed}\r")
+  expect screen.contains(" {typed} ") and screen.contains("Type a number with commas for thousands")
+  expect user.app.current.region.value == Sample.cedar_valley.region()
+}
