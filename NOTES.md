@@ -1,12 +1,7 @@
 # Notes
 
 ## Open questions about the spec
-- **Should `1,5` be read as 15?** The ticket says to drop an amount's commas. But whoever writes
-  `1,5`, `0,250` or `1.250,50` means a decimal comma, and would silently get 15, 250 or 1.2505, which
-  breaks rule 7. So an amount other than 0 is refused, with the reason, if its last comma could be a
-  decimal comma. That comma is dropped if the point comes after it. If there's no point, it needs
-  three digits after it, and before it a number from 1 to 999 or another comma, as in `1,700` and
-  `12,50,000`.
+None.
 
 ## Rules that must always hold
 1. I'm told that the rounds die away only if they do, and that they don't only if they don't, even
@@ -19,7 +14,7 @@
    they're rounded.
 6. What I see belongs to the table, the demand, the round and the setting for household spending on
    the screen, however I got there, and changing one scenario never changes the other.
-7. My table is read exactly as I wrote it, or I'm told what's wrong with it.
+7. My table, and each amount that I type, is read exactly as I wrote it, or I'm told what's wrong.
 8. A table that I've edited is printed when the program ends, unless I've edited it again or undone
    the edit.
 9. With household spending off, the verdict and every figure for production, imports and multipliers
@@ -54,11 +49,13 @@
   ordinary industry called Wages or Households is never matched with the other scenario's households.
 - A table with households is printed with their column last, even if its file had none.
 - `w` is an edit, so `u` undoes it and the table is printed at the end.
-- There may be spaces after an amount's `$`, as in a spreadsheet's accounting format.
+- There may be spaces after an amount's `$`, as in a spreadsheet's accounting format. An amount with
+  commas may have a `+` or an exponent, as a plain one may.
 - A row that's left out may have any number of cells, and a name that's left out may come twice. Every
   other row needs a cell under each heading, even one that's left out. Otherwise a missing cell, or
   `1,700` without its quotes, would move amounts into the wrong columns.
-- On the Table page, `-` lowers a cell, so that dash is typed after Enter or `$`.
+- On the Table page, a digit, a point, a comma, `$` or a long dash opens the box and goes into it.
+  `-` lowers a cell, so that dash is typed after Enter or `$`.
 - Two long names that differ only in the middle can look the same once they're shortened.
 - `o` refuses a link that leads out of the working folder. The command line can name any table.
 - Opening a table goes back to round 0, and keeps the change in demand for industries of the same

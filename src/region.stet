@@ -395,7 +395,7 @@ pub const amount_rule = "a number from 0 to under a trillion, with at most 6 dec
 
 pub table BadAmount | wanted: Str {
   not_amount        | amount_rule
-  decimal_comma     | "a number with commas for thousands and a point for decimals, as in 1,250.50"
+  stray_comma       | "a number with commas for thousands and a point for decimals, as in 1,250.50"
 }
 
 pub fn read_amount(text: Str) -> Amount {
@@ -414,19 +414,27 @@ fn read_as_printed(text: Str) -> Money {
   if number is "-" | "–" | "—" { return 0 }
   money = Money.read(number.replace(",", "")) else fail BadAmount.not_amount
 
-  // Zero is zero whatever its comma means, and a negative amount is refused for being negative.
-  if money > 0 and may_have_decimal_comma(number) { fail BadAmount.decimal_comma }
+  // Zero is zero whatever its commas mean, and a negative amount is refused for being negative.
+  if money > 0 and not has_proper_commas(number) { fail BadAmount.stray_comma }
   money
 }
 
-const digits = ascii_set("0123456789")
+const digits_and_commas = ascii_set("0123456789,")
 
-// Dropping the comma from "1,5", "0,250" or "1.250,500" would give a number that nobody wrote.
-fn may_have_decimal_comma(number: Str) -> Bool {
-  (before, some(after)) = number.cut_last(',') else return false
-  if after.has('.') { return false }
-  follows_thousands = before.has(',') or before.to_int() is some(1..=999)
-  before.has('.') or not follows_thousands or after.bytes.skip(0, digits) != 3
+// Whether any commas only separate groups of digits before the point, as in "1,250.50" or
+// "12,50,000". Dropping another, as from "1,5" or "1,,000", would give a number that nobody wrote.
+fn has_proper_commas(number: Str) -> Bool {
+  unsigned = number.trim_prefix("+")
+  end = unsigned.bytes.skip(0, digits_and_commas)
+  if unsigned[end..].has(',') { return false }
+  groups = unsigned[..end].split(',').list()
+  if groups.size == 1 { return true }
+
+  (first, last) = (groups[0], groups.size - 1)
+  1 <= first.size <= 3
+    and not first.starts_with("0")
+    and groups[1..last].all(group => 2 <= group.size <= 3)
+    and groups[last].size == 3
 }
 
 pub fn amount_text(amount: Amount) -> Text { amount.text().without_trailing_zeros() }

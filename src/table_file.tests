@@ -77,7 +77,7 @@ test "a decimal comma is refused, and never dropped" {
 }
 
 test "a stray comma is refused, and never dropped" {
-  cell = each("1,5.0", "0,0,250", "1,,000", ",250.5", "1234,567.5", "1234,567,890", "1,0e0,003")
+  cell = each("1,5.0", "0,0,250", "1,,000", ",250.5", "1234,567.5", "1234,567,890", "1,0e,003")
   expect problem(with_cell(cell))
     == "line 2: \"{cell}\", under \"A\", isn't a number with commas for thousands and a point for decimals, as in 1,250.50"
 }

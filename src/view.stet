@@ -145,7 +145,7 @@ fn table_keys(edit app: App) {
   if ui.is_pressed(:right) { app.move_cursor(0, 1) }
 
   if ui.is_pressed(:enter) { app.open_dialog(:amount) }
-  for char in "0123456789.$–—".chars {
+  for char in "0123456789.,$–—".chars {
     if is_typed(char) { app.open_dialog(:amount, "{char}") }
   }
 
