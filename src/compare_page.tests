@@ -1,8 +1,9 @@
 import ./app { App }
 import ./economy { Amount }
 import ./made_up { MadeUp }
-import ./player { Player, bar_cells, cents_in, down, plain_bar_cells, right, without_bars }
+import ./player { Player, bar_cells, cents_in, down, plain_bar_cells, right, up, without_bars }
 import ./region { Region }
+import ./table_file { parse }
 
 test "the same demand makes less where the lumber is imported" {
   var user = Player()
@@ -204,4 +205,41 @@ test "duplicating keeps the selection and the cursor, whatever the other scenari
   (selected, cursor) = (user.app.selected, user.app.cursor)
   _ = user.press("d")
   expect user.app.side == 1 and user.app.selected == selected and user.app.cursor == cursor
+}
+
+// The name in the first row that has the selection's mark.
+fn marked(screen: Str) -> Text {
+  row = screen.lines().first_where(line => line.starts_with("▸ ")) else panic("no mark in {screen}")
+  copy row.trim_prefix("▸ ").cut_text(" │").0
+}
+
+test "the arrows reach an industry that only B has, in its place below A's" {
+  var user = Player()
+  expect marked(user.press("txcs")) == "Sawmills" and marked(user.press(up)) == "Sawmills"
+  for name in ["Logging", "Transport", "Energy", "Services", "Construction"] {
+    expect marked(user.press(down)) == name
+  }
+
+  expect user.press("+").contains("▸ Construction │ – – – │ +110 ")
+  expect user.line("All local").contains(" 110.00 157.97 ")
+  expect marked(user.press(down)) == "Wages" and marked(user.press(down)) == "Imports"
+
+  expect marked(user.press("s{up}{up}")) == "Services" and marked(user.press(down)) == "Wages"
+}
+
+fn same_table_in_two_orders() -> Player {
+  a = parse(
+    "P,Farms,Mills,Shops\nFarms,10,20,5\nMills,30,0,10\nShops,5,10,20\nTotal output,100,100,100"
+  )
+  b = parse(
+    "Q,Shops,Mills,Farms\nShops,20,10,5\nMills,10,0,30\nFarms,5,20,10\nTotal output,100,100,100"
+  )
+  Player { app: App(a, b), session: ui.Session.new((80, 24)) }
+}
+
+test "the arrows follow the rows when B's industries are in another order" {
+  var user = same_table_in_two_orders()
+  expect marked(user.press("cs")) == "Farms" and marked(user.press(up)) == "Farms"
+  for name in ["Mills", "Shops", "Imports"] { expect marked(user.press(down)) == name }
+  for name in ["Shops", "Mills", "Farms"] { expect marked(user.press(up)) == name }
 }
