@@ -1,5 +1,5 @@
 import ./app { App }
-import ./economy { Amount }
+import ./economy { Amount, Output }
 import ./made_up { MadeUp }
 import ./player { Player, bar_cells, cents_in, down, plain_bar_cells, right, up, without_bars }
 import ./region { Region }
@@ -242,4 +242,49 @@ test "the arrows follow the rows when B's industries are in another order" {
   expect marked(user.press("cs")) == "Farms" and marked(user.press(up)) == "Farms"
   for name in ["Mills", "Shops", "Imports"] { expect marked(user.press(down)) == name }
   for name in ["Shops", "Mills", "Farms"] { expect marked(user.press(up)) == name }
+}
+
+// Some of 16 industries, in the order of their ranks.
+data Listing { ranks: [u8; 16], size: u8, has_households: Bool }
+
+fn Listing.region(self) -> Region {
+  order = List.filled_by(16, i => i).sorted_by(i => @ranks[i])
+  names = order[..16 - @size % 16].map(i => "Trade{i}")
+  zeros = List<Amount>.filled(names.size, 0)
+  outputs = List<Output>.filled(names.size, 1)
+  var table = Region("T", names, List.filled(names.size, zeros), zeros, outputs)
+  if @has_households { table.add_households() }
+  table
+}
+
+// The names in the top block, from the top down, that have a bar on this side.
+fn rows_with_bars(screen: Str, side: Size) -> List<Text> {
+  var names = List<Text>()
+  for line in screen.lines()[3..] {
+    cells = line.trim_prefix("▸ ").split_text("│").map(cell => copy cell.trim())
+    if cells[0] != "All local" and not cells[side + 1].starts_with("–") { names.push(cells[0]) }
+    if cells[0] == "Imports" { break }
+  }
+
+  names
+}
+
+test "each key moves the mark through the picked scenario's rows, as the screen has them" (
+  a: Listing,
+  b: Listing,
+  is_b_picked: Bool,
+  choices: [u8; 8],
+) {
+  set_time_limit(120s)
+  var user = Player { app: App(a.region(), b.region()), session: ui.Session.new((80, 50)) }
+  var screen = user.press(if is_b_picked { "cs" } else { "c" })
+  rows = rows_with_bars(screen, user.app.side)
+  moves: List<(Text, Int)> = [(down, 1), ("\x1b[6~", 10), (up, -1), ("\x1b[5~", -10)]
+  for choice in choices {
+    (key, by) = moves[choice % moves.size]
+    at = rows.find(marked(screen)) else panic("the mark is on a bar")
+    screen = user.press(key)
+    expect marked(screen) == rows[(at + by).clamp(0, rows.size - 1)]
+    expect marked(screen) == user.app.current.seller_name(user.app.selected)
+  }
 }
