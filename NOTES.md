@@ -65,6 +65,9 @@ None.
   of scenarios, or at the same place if it isn't there. Adding an industry takes the cursor to it,
   and opening a table selects its first. Where there are no households, Imports takes the place of
   Wages, and the last industry that of the Households column.
+- The Compare page lists A's industries, and then those that only B has. ↑, ↓, Page Up and Page Down
+  follow that order there, and stop at the ends. They pass over All local and any row that the picked
+  scenario lacks, which don't count toward a page's ten rows.
 - The Effects page is the same in every round, so it has no keys for the rounds, and going to it
   pauses playing. If Wages or Imports is picked, it marks that column. Induced reads "off" while
   spending is off, even if the rounds are endless.

@@ -115,8 +115,10 @@ pub fn App.duplicate_scenario(edit self) {
 
 pub fn App.round(self) -> Size { @current.round() }
 
-pub fn App.move_selection(edit self, by: Int) {
-  @selected = (@selected + by).clamp(0, @current.sectors())
+pub fn App.select(edit self, seller: Size) {
+  require seller <= @current.sectors()
+
+  @selected = seller
 }
 
 pub fn App.change_demand(edit self, by: Int) {

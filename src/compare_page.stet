@@ -83,6 +83,18 @@ fn footer_rows(scenarios: [Scenario; 2], side: Size, selected: Size) -> List<Row
   rows.filter(row => row.places.any(place => place is not :absent))
 }
 
+// The seller that's `by` rows below `selected`, counting only those that `scenarios[side]` has. It
+// stops at the ends.
+pub fn seller_below(scenarios: [Scenario; 2], side: Size, selected: Size, by: Int) -> Size {
+  var sellers = List<Size>()
+  for row in industry_rows(scenarios, side, selected) + footer_rows(scenarios, side, selected) {
+    if row.places[side] is :seller(seller) { sellers.push(seller) }
+  }
+
+  at = sellers.find(selected) else panic("every seller has a row")
+  sellers[(at + by).clamp(0, sellers.size - 1)]
+}
+
 fn figures_at(scenario: Scenario, place: Place) -> Figures? {
   match place {
     :seller(seller) => scenario.seller_figures(seller)

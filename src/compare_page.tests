@@ -195,7 +195,7 @@ test "the selection is in the picked scenario, and stays with its industry" {
   b = Region("B", ["COAL", "ale"], [[0, 0], [0, 0]], [0, 0], [1, 1])
   var user = Player { app: App(a, b), session: ui.Session.new((80, 24)) }
   expect user.press("c{down}{down}s+").contains("▸ Coal │ · 0.00 1.00 │ +10 +10.00 1.00 0.00")
-  expect user.press(down).contains("▸ Ale") and user.press(down).contains("▸ Imports")
+  expect user.press(up).contains("▸ Ale") and user.press(down + down).contains("▸ Imports")
   expect user.press("s").contains("▸ Imports")
 }
 

@@ -115,16 +115,27 @@ fn shared_keys(edit app: App) {
 }
 
 fn demand_keys(edit app: App) {
-  if ui.is_pressed(:up) { app.move_selection(-1) }
-  if ui.is_pressed(:down) { app.move_selection(1) }
-  if ui.is_pressed(:page_up) { app.move_selection(-10) }
-  if ui.is_pressed(:page_down) { app.move_selection(10) }
+  if ui.is_pressed(:up) { move_selection(edit app, -1) }
+  if ui.is_pressed(:down) { move_selection(edit app, 1) }
+  if ui.is_pressed(:page_up) { move_selection(edit app, -10) }
+  if ui.is_pressed(:page_down) { move_selection(edit app, 10) }
 
   if is_typed('+') or is_typed('=') { app.change_demand(10) }
   if is_typed('-') { app.change_demand(-10) }
   if is_typed('>') { app.change_demand(100) }
   if is_typed('<') { app.change_demand(-100) }
   if is_typed('0') { app.clear_demand() }
+}
+
+// The Compare page has its rows in an order of its own.
+fn move_selection(edit app: App, by: Int) {
+  app.select(
+    if app.page == :compare {
+      compare_page.seller_below(app.scenarios(), app.side, app.selected, by)
+    } else {
+      (app.selected + by).clamp(0, app.current.sectors())
+    }
+  )
 }
 
 fn round_keys(edit app: App) {
