@@ -288,3 +288,22 @@ test "each key moves the mark through the picked scenario's rows, as the screen 
     expect marked(screen) == user.app.current.seller_name(user.app.selected)
   }
 }
+
+const demands_differ = "A and B have different changes in demand."
+
+test "the summary says when the changes in demand differ, and every row still shows" {
+  var user = Player()
+  screen = user.press("0{down}>c")
+  expect screen.contains("B makes $79.11 less than A locally.\n{demands_differ}\n")
+  for name in user.app.current.region.names { expect screen.count("{name} │") == 2 }
+  for name in ["All local", "Wages", "Imports"] { expect screen.contains("{name} │") }
+
+  same = user.press("s>{up}0")
+  expect same.contains("B makes $2.44 less than A") and not same.contains(demands_differ)
+}
+
+test "the same demand in another order isn't a different one" {
+  var user = same_table_in_two_orders()
+  screen = user.press("cs")
+  expect screen.contains("B makes as much as A") and not screen.contains(demands_differ)
+}
