@@ -120,6 +120,18 @@ fn plain_lines(a: Scenario, b: Scenario) -> List<Text> {
   production + [local, imports] + drivers
 }
 
+const demands_differ = "A and B have different changes in demand."
+
+// The industries whose demand has changed, and by how much.
+fn changes_in_demand(scenario: Scenario) -> Map<Text, Int> {
+  var changes = Map<Text, Int>()
+  for i, dollars in scenario.demand() {
+    if dollars != 0 { changes[scenario.region.names[i].lower_ascii()] = dollars }
+  }
+
+  changes
+}
+
 fn plain_summary(a: Scenario, b: Scenario) -> Text? {
   more = (try b.report.local.eventual).total.sub((try a.report.local.eventual).total)
   amount = match more.sign() {
@@ -128,7 +140,8 @@ fn plain_summary(a: Scenario, b: Scenario) -> Text? {
     else => "${figure(more.neg())} less than"
   }
 
-  "The rounds die away in both. In the end, B makes {amount} A locally."
+  caveat = if changes_in_demand(a) == changes_in_demand(b) { "" } else { " {demands_differ}" }
+  "The rounds die away in both. In the end, B makes {amount} A locally.{caveat}"
 }
 
 fn expect_plain_page(a: Scenario, b: Scenario, columns: Int, side: Size) {
@@ -160,6 +173,16 @@ test "every figure and difference belongs to its own industry and side" (
   a = Scenario(first.region(a_names), first.demand(), round)
   b = Scenario(second.region(b_names), second.demand(), round)
   expect_plain_page(a, b, columns, if is_b_picked { 1 } else { 0 })
+}
+
+// Drawn demands are hardly ever the same, so this tries every mix of a few.
+test "the summary is silent about demand just if each industry has the same change on both sides" {
+  idle: List<List<Amount>> = [[0, 0, 0], [0, 0, 0], [0, 0, 0]]
+  first = Region("A", ["Ale", "Bread", "Coal"], idle, [0, 0, 0], [1, 1, 1])
+  second = Region("B", ["COAL", "ale", "Flax"], idle, [0, 0, 0], [1, 1, 1])
+  a = Scenario(first, [each(0, 10, -10), each(0, 10), each(0, 10)], 0)
+  b = Scenario(second, [each(0, 10), each(0, 10), each(0, -10)], 0)
+  expect_plain_page(a, b, 80, 0)
 }
 
 test "figures of every width are whole on a standard screen" {
@@ -288,8 +311,6 @@ test "each key moves the mark through the picked scenario's rows, as the screen 
     expect marked(screen) == user.app.current.seller_name(user.app.selected)
   }
 }
-
-const demands_differ = "A and B have different changes in demand."
 
 test "the summary says when the changes in demand differ, and every row still shows" {
   var user = Player()

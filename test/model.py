@@ -234,3 +234,9 @@ def compare_blocks(a, b, now):
     wages = ["Wages"] * (a.has_households() or b.has_households())
     top = [row(name, production, 2) for name in names + ["All local", *wages, "Imports"]]
     return top, [row(name, drivers, 3) for name in names]
+
+
+def warns_of_demand(a, b):
+    """Whether the Compare page's summary says that the changes in demand differ."""
+    first, second = [{name: dollars for name, dollars in zip(side.names, side.demand) if dollars} for side in (a, b)]
+    return bool(a.multiplier(0) and b.multiplier(0)) and first != second

@@ -12,7 +12,7 @@ from collections import Counter
 from fractions import Fraction
 
 sys.dont_write_bytecode = True
-from model import Scenario, amount_text, compare_blocks, figure
+from model import Scenario, amount_text, compare_blocks, figure, warns_of_demand
 from terminal import Terminal
 from textbook import printed_amount, printed_table
 
@@ -178,6 +178,7 @@ class Session:
         lines = self.screen("c", until="B − A")
         for block in compare_blocks(*self.sides, now):
             expect_rows(lines, block)
+        assert ("A and B have different changes in demand." in lines) == warns_of_demand(*self.sides), lines
         for letter, side in zip("AB", self.sides):
             assert re.search(f"{letter}: {side.title} ─+ ?{side.type_name()}", lines[1]), lines
             if not side.multiplier(0):
