@@ -68,6 +68,8 @@ None.
 - The Compare page lists A's industries, and then those that only B has. ↑, ↓, Page Up and Page Down
   follow that order there, and stop at the ends. They pass over All local and any row that the picked
   scenario lacks, which don't count toward a page's ten rows.
+- If both scenarios die away and their changes in demand differ, the Compare page's summary says so.
+  An industry that a scenario lacks counts as 0.
 - The Effects page is the same in every round, so it has no keys for the rounds, and going to it
   pauses playing. If Wages or Imports is picked, it marks that column. Induced reads "off" while
   spending is off, even if the rounds are endless.

@@ -46,7 +46,7 @@ pub fn show(scenarios: [Scenario; 2], side: Size, selected: Size) {
     })
   })
 
-  summary(scenarios)
+  summary(scenarios, rows)
 }
 
 fn industry_rows(scenarios: [Scenario; 2], side: Size, selected: Size) -> List<Row> {
@@ -241,7 +241,11 @@ fn put_cells(edit frame: Frame, y: Int, widths: [Int], spare: Int, texts: [Text]
   }
 }
 
-fn summary(scenarios: [Scenario; 2]) {
+fn demand_at(scenario: Scenario, place: Place) -> Int {
+  if place is :seller(industry) { scenario.demand()[industry] } else { 0 }
+}
+
+fn summary(scenarios: [Scenario; 2], industries: [Row]) {
   if scenarios[0].report.local.eventual is some(a)
       and scenarios[1].report.local.eventual is some(b) {
     more = b.total.sub(a.total)
@@ -252,6 +256,11 @@ fn summary(scenarios: [Scenario; 2]) {
     }
 
     ui.text("The rounds die away in both. In the end, B makes {amount} A locally.")
+    demands_differ = industries.any(row => {
+      demand_at(scenarios[0], row.places[0]) != demand_at(scenarios[1], row.places[1])
+    })
+
+    if demands_differ { ui.text("A and B have different changes in demand.") }
   }
 
   for side, scenario in scenarios {
