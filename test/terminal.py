@@ -18,6 +18,7 @@ class Terminal:
     def __init__(self, *paths, rows):
         self.keyboard, far_end = pty.openpty()
         fcntl.ioctl(far_end, termios.TIOCSWINSZ, struct.pack("4H", rows, COLUMNS, 0, 0))
+        self.modes = termios.tcgetattr(self.keyboard)
         self.program = subprocess.Popen([os.environ["PROGRAM"], *paths], stdin=far_end, stdout=far_end)
         os.close(far_end)
         self.cells = [[" "] * COLUMNS for _ in range(rows)]
@@ -37,7 +38,7 @@ class Terminal:
 
     def press(self, keys, until):
         """Returns the screen's lines, without their bars, once one of them has `until`."""
-        os.write(self.keyboard, keys.encode())
+        self.type(keys)
         while True:
             assert select.select([self.keyboard], [], [], 60)[0], f"it never showed {until}"
             self.unread += os.read(self.keyboard, 65536)
@@ -47,14 +48,21 @@ class Terminal:
             if any(until in line for line in lines):
                 return lines
 
+    def type(self, keys):
+        os.write(self.keyboard, keys.encode())
+
     def quit(self):
-        """Returns what the program prints once it has left the full screen."""
-        os.write(self.keyboard, b"q")
+        self.type("q")
+        return self.printed(exit_code=0)
+
+    def printed(self, exit_code):
+        """Waits for the program to end, and returns what it prints once it has left the full screen."""
         try:
             while output := os.read(self.keyboard, 65536):
                 self.unread += output
         except OSError:
             pass  # On Linux, this is how a read says that the program has closed the terminal.
-        assert self.program.wait() == 0
-        printed = self.unread.rpartition(b"\x1b[?1049l")[2].decode()
-        return re.sub(r"\x1b\[[?<\d;]*[A-Za-z]|\r", "", printed)
+        assert self.program.wait() == exit_code, self.program.returncode
+        _, left, printed = self.unread.rpartition(b"\x1b[?1049l")
+        assert left and termios.tcgetattr(self.keyboard) == self.modes, "the terminal wasn't put back"
+        return re.sub(r"\x1b\[[?<\d;]*[A-Za-z]|\r", "", printed.decode())
