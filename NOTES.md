@@ -16,7 +16,7 @@ None.
    the screen, however I got there, and changing one scenario never changes the other.
 7. My table, and each amount that I type, is read exactly as I wrote it, or I'm told what's wrong.
 8. A table that I've edited is printed when the program ends, unless I've edited it again or undone
-   the edit.
+   the edit. That holds whatever the program is doing when a signal ends it.
 9. With household spending off, the verdict and every figure for production, imports and multipliers
    are those of the table without households.
 10. With it on, the verdict and every bar's figures are those of the table with households as an
@@ -76,5 +76,7 @@ None.
 - Undo takes back changes to demand, tables and household spending, in either scenario, but not
   steps through the rounds.
 - Playing stops when all that's to come rounds to 0.00, and otherwise goes on until it's paused.
-- No key interrupts the wait for a very large table or a very late round.
+- No key interrupts the wait for a very large table or a very late round, not even Ctrl-C. SIGTERM,
+  SIGINT, SIGHUP and SIGQUIT do, and the program ends by that signal within five seconds. The key
+  that's being worked out is then dropped, with any that wait behind it.
 - The program exits with 1 if a table on the command line can't be read, and with 130 after Ctrl-C.

@@ -203,7 +203,7 @@ pub fn App.play_one_round(edit self) {
 pub fn App.offer_sources(edit self) {
   @open_dialog(:open)
   files = opening.file_sources() catch e {
-    @problem = "Can't list this folder: {e.unquoted()}"
+    @problem = "Can't list this folder: {e.message}"
     []
   }
 

@@ -5,6 +5,7 @@ import cli
 import io
 import screen_io { ScreenIo }
 import system
+import tasks
 import terminal
 import extra/term_ui as ui
 import ./app { App }
@@ -24,12 +25,26 @@ Options is cli.Cli { a as "TABLE_A", b as "TABLE_B" }
 // How long the program has to finish after a signal such as SIGTERM.
 const time_to_stop = 5s
 
+// Runs one pass of the view, which can take minutes with a large table. It works on copies, so that
+// a signal can stop it anywhere and leave the app as it was.
+fn show_until_signal(edit app: App, edit provider: ui.ViewProvider) {
+  // Keys may be waiting behind one that was stopped. A `u` would then undo an earlier edit.
+  if tasks.is_canceled() { return }
+
+  (app, provider) = tasks.isolated_yielding(tasks.Limits {}, forever, () => {
+    var draft = copy app, widgets = copy provider
+    with ui.View = edit widgets { view.show(edit draft) }
+    (draft, widgets)
+  }) catch stop {
+    if stop.reason is :canceled { return }
+    panic("the view was stopped, as reported above")  // So that `ui.run` tells the user.
+  }
+}
+
 // Takes over the terminal, runs the view until it ends, and then puts the terminal back.
 fn run_on_screen(edit app: App) -> ui.Ending {
   (ending, received) = terminal.full_screen(time_to_stop, screen => with ScreenIo = screen.io() {
-    ui.run(edit app, (edit draft, edit provider) => with ui.View = edit provider {
-      view.show(edit draft)
-    })
+    ui.run(edit app, (edit draft, edit provider) => show_until_signal(edit draft, edit provider))
   })
 
   // If a signal stopped the program, it exits by that signal once main has returned.
