@@ -4,6 +4,7 @@
 import cli
 import io
 import screen_io { ScreenIo }
+import sockets
 import system
 import tasks
 import terminal
@@ -43,12 +44,10 @@ fn show_until_signal(edit app: App, edit provider: ui.ViewProvider) {
 
 // Takes over the terminal, runs the view until it ends, and then puts the terminal back.
 fn run_on_screen(edit app: App) -> ui.Ending {
-  (ending, received) = terminal.full_screen(time_to_stop, screen => with ScreenIo = screen.io() {
+  (ending, _) = terminal.full_screen(time_to_stop, screen => with ScreenIo = screen.io() {
     ui.run(edit app, (edit draft, edit provider) => show_until_signal(edit draft, edit provider))
   })
 
-  // If a signal stopped the program, it exits by that signal once main has returned.
-  if received is some(signal) { Signals.exit_with_signal(signal) }
   ending
 }
 
@@ -67,12 +66,8 @@ fn print_edited_tables(app: App) {
   }
 }
 
-fn main() -> u8 {
-  options = cli.read<Options>("ripple") catch e { return cli.report(e) }
-  var app = starting_app(options) catch e {
-    return io.report(1, "ripple: {system.unquoted_line(e.message)}")
-  }
-
+// Returns the exit code.
+fn explore(edit app: App) -> u8 {
   ending = run_on_screen(edit app) catch e {
     return io.report(1, "ripple: can't use the terminal: {e}")
   }
@@ -82,4 +77,19 @@ fn main() -> u8 {
     :quit => 0
     :interrupted => 130  // as a shell reports Ctrl-C
   }
+}
+
+fn main() -> u8 {
+  options = cli.read<Options>("ripple") catch e { return cli.report(e) }
+  var app = starting_app(options) catch e {
+    return io.report(1, "ripple: {system.unquoted_line(e.message)}")
+  }
+
+  // This covers the printing too, which a signal would otherwise cut short.
+  (exit_code, received) =
+    sockets.until_signal([:term, :int, :hup, :quit], time_to_stop, () => explore(edit app))
+
+  // If a signal stopped the program, it exits by that signal once main has returned.
+  if received is some(signal) { Signals.exit_with_signal(signal) }
+  exit_code
 }
