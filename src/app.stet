@@ -34,7 +34,8 @@ pub type App {
   pub readonly is_playing: Bool = false,
   pub readonly cursor: Cell = Cell { row: 0, buyer: 0 },
   pub readonly page: Page = :ripple,
-  history: List<Undo> = [],
+  // It's shared, since the app is copied several times for each key.
+  history: Frozen<List<Undo>>,
   // Every table as it was when it was opened, so as to tell which have been edited.
   opened: List<Frozen<Region>>,
   // What the Open dialog offers, and which of those is picked.
@@ -59,7 +60,7 @@ pub fn App.new(take a: Region, take b: Region) -> App {
   demand = opening_demand_for(a)
   current = Scenario(a, demand, 0)
   other = if a == b { current } else { Scenario(b, demand_carried_to(b, current), 0) }
-  App { current, other, opened: [current.region, other.region] }
+  App { current, other, history: Frozen.of(List<Undo>()), opened: [current.region, other.region] }
 }
 
 fn opening_demand_for(table: Region) -> List<Int> {
@@ -107,7 +108,7 @@ pub fn App.switch_scenario(edit self) {
 pub fn App.duplicate_scenario(edit self) {
   claim @current == old @current and @other == old @current
 
-  @history.push(Undo { side: 1 - @side, scenario: @other.without_trail(), was_replaced: true })
+  @remember(Undo { side: 1 - @side, scenario: @other.without_trail(), was_replaced: true })
   @other = @current
   @switch_scenario()
   @notice = "This scenario is now a copy of the other. Change it, then press c to compare."
@@ -226,7 +227,7 @@ pub fn App.open_picked_source(edit self) {
 
 // The tables that exist only in this run: any that were replaced, and then A's and B's.
 pub fn App.edited_tables(self) -> List<Region> {
-  replaced = @history.filter(undo => undo.was_replaced).map(undo => undo.scenario)
+  replaced = @history.value.filter(undo => undo.was_replaced).map(undo => undo.scenario)
   var edited = List<Region>()
   for scenario in replaced + @scenarios() {
     if not @opened.has(scenario.region) { _ = edited.push_unique(scenario.region.value) }

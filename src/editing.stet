@@ -18,12 +18,10 @@ fn App.show_scenario(edit self, take scenario: Scenario) {
   @current = scenario
 }
 
+fn App.remember(edit self, undo: Undo) { @history.edit_value(history => history.push(undo)) }
+
 fn App.change_scenario(edit self, take scenario: Scenario, is_unrelated: Bool = false) {
-  @history.push(Undo {
-    side: @side,
-    scenario: @current.without_trail(),
-    was_replaced: is_unrelated,
-  })
+  @remember(Undo { side: @side, scenario: @current.without_trail(), was_replaced: is_unrelated })
 
   @show_scenario(scenario)
 }
@@ -40,7 +38,7 @@ fn App.edit_table(edit self, change: fn(edit Region) fails region.Refusal) {
 }
 
 pub fn App.undo(edit self) {
-  earlier = @history.pop() else {
+  earlier = @history.edit_value(history => history.pop()) else {
     @notice = "There's nothing to undo."
     return
   }
