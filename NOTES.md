@@ -27,6 +27,8 @@ None.
     figures as the same table written plainly.
 14. A table that opened before those were allowed still gives the same figures, unless it's refused
     for an industry's name that README.md rules out.
+15. Wherever I see a bar for wages or imports, it never has the green or red of local production.
+16. A color of a bar means the same on every page, and in both scenarios.
 
 ## Other rules
 - The verdict is about the whole table. If any group keeps the rounds going, every multiplier and
@@ -47,6 +49,9 @@ None.
   columns up, a heading's numbers are whole too, and its name is shortened to make room.
 - Industries are matched by name, whatever its case, both in a file and between scenarios. An
   ordinary industry called Wages or Households is never matched with the other scenario's households.
+- An ordinary industry's bar is green or red even if it's called Wages, since it's part of All local.
+- A cause's bar has the color of the seller's kind of money, whoever the buyer is, and is never cyan.
+  So what households buy from an industry is green, and what an industry imports is yellow.
 - A table with households is printed with their column last, even if its file had none.
 - `w` is an edit, so `u` undoes it and the table is printed at the end.
 - There may be spaces after an amount's `$`, as in a spreadsheet's accounting format. An amount with

@@ -2,8 +2,11 @@
 import system { FakeDisk }
 import extra/term_ui as ui
 import extra/tui { Color, Run }
-import ./app { App }
+import ./app { App, Page }
+import ./made_up { MadeUp, with_last_as_households }
 import ./player { Player, down, right, without_bars }
+import ./region { Region }
+import ./scenario { Scenario }
 import ./table_file { parse }
 
 with Fs, Disk, FileInfo, FileControl = FakeDisk.new()
@@ -102,4 +105,110 @@ test "imports are yellow when the rounds never die away" {
   _ = user.press("o{down.repeat(4)}\r{right.repeat(10)}c")
   expect user.line("Imports") == "Imports 38.46 n/a 48.30 48.30 n/a"
   expect user.colors("Imports") == [yellow, yellow]
+}
+
+data Setup { table: MadeUp, has_households: Bool, is_spending: Bool }
+type Round = Int where 0 <= it <= 12
+
+fn Setup.region(self) -> Region {
+  table = @table.region(["Ale", "Bread", "Coal", "Dye", "Eggs"])
+  if @has_households and table.size() > 1 { with_last_as_households(table) } else { table }
+}
+
+// The screen has room for every row, and for a bar beside the widest figures.
+fn set_up(a: Setup, b: Setup, round: Round) -> Player {
+  var app = App(a.region(), b.region())
+  for setup in [a, b] {
+    for i in 0..app.current.size() {
+      app.select(i)
+      app.change_demand(setup.table.dollars[i] - app.current.demand()[i])
+    }
+
+    if setup.is_spending { app.toggle_spending() }
+    app.switch_scenario()
+  }
+
+  app.go_to_round(round)
+  Player { app, session: ui.Session.new((100, 28)) }
+}
+
+// This goes by the name that a student reads, and not by the row's place in the table.
+fn color_of(name: Str, is_fall: Bool) -> Color {
+  if name is "Wages" | "Imports" { :yellow } else if is_fall { :red } else { :green }
+}
+
+fn expect_row(bar: Painted, name: Str, scenario: Scenario) {
+  seller = scenario.region.seller_names().find(name) else {
+    expect bar == Painted {}
+    return
+  }
+
+  figures = scenario.report.bars()[seller]
+  color = color_of(name, figures.so_far.negative)
+  if figures.so_far.is_zero() {
+    expect bar.solid == []
+  } else if figures.change.is_zero() {
+    expect bar.solid == [color]
+  } else if figures.change == figures.so_far {
+    expect bar.solid == [:cyan]
+  } else {
+    // What was there before may be too short to have a cell of its own.
+    if bar.solid != [:cyan] { expect bar.solid.filter(each => each != :cyan) == [color] }
+  }
+
+  total = figures.eventual?.total else figures.so_far
+  expect bar.shaded == [] or bar.shaded == [color_of(name, total.negative)]
+}
+
+// A cause is a purchase from the seller that the heading names, and its figure ends its line.
+fn expect_cause(line: Line, seller: Str) {
+  is_fall = line.text.cut_last(' ').1 is some(figure) and figure.starts_with("-")
+  expect line.bars == [Painted { solid: [color_of(seller, is_fall)] }]
+}
+
+// Looks at every line below the page's title, its heading with the legend, and its columns' titles.
+fn expect_screen(edit user: Player) {
+  lines = user.lines()
+  var rest = lines[3..]
+  if user.app.page is :ripple | :compare {
+    last = rest.find_where(line => line.text.starts_with("Imports ")) else panic("it has a row")
+    for line in rest[..last + 1] {
+      name = line.text.cut(' ').0
+      if user.app.page == :ripple {
+        expect_row(line.bars[0], name, user.app.current)
+      } else {
+        for side, each in user.app.scenarios() { expect_row(line.bars[side + 1], name, each) }
+      }
+    }
+
+    rest = rest[last + 1..]
+  }
+
+  var explained: Text? = none
+  for line in rest {
+    if line.text.cut_text("Why ").1 is some(title) { explained = copy title.cut(' ').0 }
+    if line.bars.any(bar => bar != Painted {}) {
+      expect_cause(line, explained else panic("no rule gives this bar's color: {line.text}"))
+    }
+  }
+}
+
+test "every bar on every page has the color of its kind of money" (
+  a: Setup,
+  b: Setup,
+  round: Round,
+  is_b_picked: Bool,
+) {
+  set_time_limit(120s)
+  var user = set_up(a, b, round)
+  if is_b_picked { user.app.switch_scenario() }
+  for seller in 0..=user.app.current.sectors() {
+    user.app.select(seller)
+    expect_screen(edit user)
+  }
+
+  for page in Page.all {
+    user.app.open_page(page)
+    expect_screen(edit user)
+  }
 }
