@@ -77,12 +77,11 @@ fn legend(scenario: Scenario) -> Text {
 
 fn seller_line(scenario: Scenario, seller: Size, selected: Size) -> Line {
   figures = scenario.seller_figures(seller)
-  is_payment = seller >= scenario.size()
-  demand = if is_payment { "" } else { dollars(scenario.demand()[seller]) }
+  demand = if scenario.is_payment(seller) { "" } else { dollars(scenario.demand()[seller]) }
   Line {
     name: scenario.seller_name(seller),
     cells: [demand] + figure_cells(figures) + [multiplier_cell(scenario, seller)],
-    bar: bar_of(figures, is_payment),
+    bar: bar_of(scenario, seller),
     is_selected: seller == selected,
   }
 }
@@ -102,12 +101,13 @@ fn figure_cells(figures: Figures) -> List<Text> {
   [signed(figures.change), figure(figures.so_far), to_come, total]
 }
 
-pub fn bar_of(figures: Figures, is_payment: Bool) -> Bar {
+pub fn bar_of(scenario: Scenario, seller: Size) -> Bar {
+  figures = scenario.seller_figures(seller)
   Bar {
     reached: figures.so_far,
     earlier: figures.so_far.sub(figures.change),
     goal: figures.eventual?.total else figures.so_far,
-    is_payment,
+    is_payment: scenario.is_payment(seller),
   }
 }
 

@@ -36,6 +36,5 @@ test "endless bars have no goal, and are drawn on the scale that the legend give
 test "the part of a bar that stands out as new starts where the round before left it" {
   (before, _) = drawn(:cedar_valley, 100, 1)
   (now, _) = drawn(:cedar_valley, 100, 2)
-  expect bar_of(now.report.industries[1], is_payment: false).earlier
-    == before.report.industries[1].so_far
+  expect bar_of(now, 1).earlier == before.report.industries[1].so_far
 }

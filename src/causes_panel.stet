@@ -169,7 +169,7 @@ pub fn draw(edit frame: Frame, scenario: Scenario, seller: Size) {
       reached: line.cents,
       earlier: line.cents,
       goal: line.cents,
-      is_payment: seller >= scenario.size(),
+      is_payment: scenario.is_payment(seller),
     })
   }
 }

@@ -220,12 +220,7 @@ fn draw_side(
   for i, row in rows {
     place = row.places[side]
     if block == :production and place is :seller(seller) {
-      axis.draw(
-        edit frame,
-        widths[0] + 2,
-        i + 2,
-        bar_of(scenario.seller_figures(seller), seller == scenario.size()),
-      )
+      axis.draw(edit frame, widths[0] + 2, i + 2, bar_of(scenario, seller))
     }
 
     put_cells(edit frame, i + 2, widths, spare, cells(block, scenario, place), style_of(row))

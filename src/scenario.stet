@@ -163,6 +163,9 @@ pub fn Scenario.seller_name(self, seller: Size) -> Str {
   if seller < @sectors() { region.wages_name } else { region.imports_name }
 }
 
+// Wages and imports are payments, and not local production.
+pub fn Scenario.is_payment(self, seller: Size) -> Bool { seller >= @size() }
+
 // A seller's row of the table, for the buyers that take part in the rounds.
 pub fn Scenario.seller_row(self, seller: Size) -> [Amount] {
   require seller <= @sectors()
