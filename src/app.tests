@@ -1,8 +1,7 @@
 // Whole sessions of keys, chosen at random.
 import system { FakeDisk }
-import extra/term_ui as ui
-import ./economy
-import ./player { Player, down, escape, home, left, right, up }
+import ./made_up { idle_region }
+import ./player { Player, down, escape, home, left, open_sample, page_down, page_up, right, up }
 import ./samples { Sample }
 
 // The samples all have households, so there's a file that doesn't.
@@ -23,8 +22,8 @@ const moves: List<Text> = [
   right,
   right,
   home,
-  "\x1b[5~",
-  "\x1b[6~",
+  page_up,
+  page_down,
   "\t",
   "r",
   "t",
@@ -55,9 +54,9 @@ const moves: List<Text> = [
   "t999999999999\r",
   "ta製鉄所 with a name that's far too long to fit\r",
   "tnMills\r",
-  "o{down}{down}\r",
-  "o{down.repeat(4)}\r",
-  "o\x1b[6~\r",
+  open_sample(:gull_island),
+  open_sample(:runaway_gulch),
+  "o{page_down}\r",
 ]
 
 type Columns = Int where 1 <= it <= 130
@@ -153,12 +152,6 @@ const rearrangements: List<Text> = ["x", "aDye\r", "nEggs\r", "s", "d", "u", "w"
 
 type Steps = Int where 0 <= it <= 4
 
-fn idle_region(names: [Text]) -> Region {
-  zeros = List<economy.Amount>.filled(names.size, 0)
-  outputs = List<economy.Output>.filled(names.size, 1)
-  Region("Idle", names, List.filled(names.size, zeros), zeros, outputs)
-}
-
 fn row_keys(app: App) -> List<Text> {
   (app.current.region.seller_names() + ["Total output"]).map(name => name.lower_ascii())
 }
@@ -178,8 +171,10 @@ test "the selection and the cursor stay on their industries, for as long as thos
   choices: [u8; 10],
 ) {
   set_time_limit(120s)
-  app = App(idle_region(["Ale", "Bread", "Coal"]), idle_region(["Flax", "COAL", "Glass", "ale"]))
-  var user = Player { app, session: ui.Session.new((80, 24)) }
+  var user = Player.of_both(
+    idle_region(["Ale", "Bread", "Coal"]),
+    idle_region(["Flax", "COAL", "Glass", "ale"]),
+  )
   _ = user.press("{down.repeat(start[0])}t{down.repeat(start[1])}{right.repeat(start[2])}")
   for choice in choices {
     before = pointed_at(user.app)

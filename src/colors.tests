@@ -1,10 +1,9 @@
 // A bar's color says what kind of money it is, wherever it's drawn.
 import system { FakeDisk }
-import extra/term_ui as ui
 import extra/tui { Color, Run }
-import ./app { App, Page }
+import ./app { Page }
 import ./made_up { MadeUp, with_last_as_households }
-import ./player { Player, down, right, without_bars }
+import ./player { Player, open_sample, right, without_bars }
 import ./region { Region }
 import ./scenario { Scenario }
 import ./table_file { parse }
@@ -84,7 +83,7 @@ const plain = "Plain,Mills\nMills,50\nImports,20\nTotal output,100"
 const paid = "Paid,Mills\nMills,50\nWages,10\nImports,20\nTotal output,100"
 
 test "the same imports have the same color, with or without a Wages row" {
-  var user = Player { app: App(parse(plain), parse(paid)), session: ui.Session.new((80, 24)) }
+  var user = Player.of_both(parse(plain), parse(paid))
   _ = user.press("c")
   expect user.line("Imports") == "Imports 0.00 40.00 0.00 40.00 0.00"
   mills = Painted { solid: [:cyan], shaded: [:green] }
@@ -102,7 +101,7 @@ test "imports stay yellow when a Wages row is added, and when that's undone" {
 
 test "imports are yellow when the rounds never die away" {
   var user = Player()
-  _ = user.press("o{down.repeat(4)}\r{right.repeat(10)}c")
+  _ = user.press("{open_sample(:runaway_gulch)}{right.repeat(10)}c")
   expect user.line("Imports") == "Imports 38.46 n/a 48.30 48.30 n/a"
   expect user.colors("Imports") == [yellow, yellow]
 }
@@ -117,19 +116,19 @@ fn Setup.region(self) -> Region {
 
 // The screen has room for every row, and for a bar beside the widest figures.
 fn set_up(a: Setup, b: Setup, round: Round) -> Player {
-  var app = App(a.region(), b.region())
+  var user = Player.of_both(a.region(), b.region(), size: (100, 28))
   for setup in [a, b] {
-    for i in 0..app.current.size() {
-      app.select(i)
-      app.change_demand(setup.table.dollars[i] - app.current.demand()[i])
+    for i in 0..user.app.current.size() {
+      user.app.select(i)
+      user.app.change_demand(setup.table.dollars[i] - user.app.current.demand()[i])
     }
 
-    if setup.is_spending { app.toggle_spending() }
-    app.switch_scenario()
+    if setup.is_spending { user.app.toggle_spending() }
+    user.app.switch_scenario()
   }
 
-  app.go_to_round(round)
-  Player { app, session: ui.Session.new((100, 28)) }
+  user.app.go_to_round(round)
+  user
 }
 
 // This goes by the name that a student reads, and not by the row's place in the table.

@@ -1,7 +1,8 @@
-import ./app { App }
-import ./economy { Amount, Output }
-import ./made_up { MadeUp }
-import ./player { Player, bar_cells, cents_in, down, plain_bar_cells, right, up, without_bars }
+import ./economy { Amount }
+import ./made_up { MadeUp, idle_region }
+import ./player {
+  Player, bar_cells, cents_in, down, page_down, page_up, plain_bar_cells, right, up, without_bars,
+}
 import ./region { Region }
 import ./table_file { parse }
 
@@ -177,9 +178,7 @@ test "every figure and difference belongs to its own industry and side" (
 
 // Drawn demands are hardly ever the same, so this tries every mix of a few.
 test "the summary is silent about demand just if each industry has the same change on both sides" {
-  idle: List<List<Amount>> = [[0, 0, 0], [0, 0, 0], [0, 0, 0]]
-  first = Region("A", ["Ale", "Bread", "Coal"], idle, [0, 0, 0], [1, 1, 1])
-  second = Region("B", ["COAL", "ale", "Flax"], idle, [0, 0, 0], [1, 1, 1])
+  (first, second) = (idle_region(["Ale", "Bread", "Coal"]), idle_region(["COAL", "ale", "Flax"]))
   a = Scenario(first, [each(0, 10, -10), each(0, 10), each(0, 10)], 0)
   b = Scenario(second, [each(0, 10), each(0, 10), each(0, -10)], 0)
   expect_plain_page(a, b, 80, 0)
@@ -214,9 +213,7 @@ test "both sides' bars are drawn on one scale, which the longer side fills" {
 }
 
 test "the selection is in the picked scenario, and stays with its industry" {
-  a = Region("A", ["Ale", "Bread", "Coal"], [[0, 0, 0], [0, 0, 0], [0, 0, 0]], [0, 0, 0], [1, 1, 1])
-  b = Region("B", ["COAL", "ale"], [[0, 0], [0, 0]], [0, 0], [1, 1])
-  var user = Player { app: App(a, b), session: ui.Session.new((80, 24)) }
+  var user = Player.of_both(idle_region(["Ale", "Bread", "Coal"]), idle_region(["COAL", "ale"]))
   expect user.press("c{down}{down}s+").contains("▸ Coal │ · 0.00 1.00 │ +10 +10.00 1.00 0.00")
   expect user.press(up).contains("▸ Ale") and user.press(down + down).contains("▸ Imports")
   expect user.press("s").contains("▸ Imports")
@@ -257,7 +254,7 @@ fn same_table_in_two_orders() -> Player {
   b = parse(
     "Q,Shops,Mills,Farms\nShops,20,10,5\nMills,10,0,30\nFarms,5,20,10\nTotal output,100,100,100"
   )
-  Player { app: App(a, b), session: ui.Session.new((80, 24)) }
+  Player.of_both(a, b)
 }
 
 test "the arrows follow the rows when B's industries are in another order" {
@@ -272,10 +269,7 @@ data Listing { ranks: [u8; 16], size: u8, has_households: Bool }
 
 fn Listing.region(self) -> Region {
   order = List.filled_by(16, i => i).sorted_by(i => @ranks[i])
-  names = order[..16 - @size % 16].map(i => "Trade{i}")
-  zeros = List<Amount>.filled(names.size, 0)
-  outputs = List<Output>.filled(names.size, 1)
-  var table = Region("T", names, List.filled(names.size, zeros), zeros, outputs)
+  var table = idle_region(order[..16 - @size % 16].map(i => "Trade{i}"))
   if @has_households { table.add_households() }
   table
 }
@@ -299,10 +293,10 @@ test "each key moves the mark through the picked scenario's rows, as the screen 
   choices: [u8; 8],
 ) {
   set_time_limit(120s)
-  var user = Player { app: App(a.region(), b.region()), session: ui.Session.new((80, 50)) }
+  var user = Player.of_both(a.region(), b.region(), size: (80, 50))
   var screen = user.press(if is_b_picked { "cs" } else { "c" })
   rows = rows_with_bars(screen, user.app.side)
-  moves: List<(Text, Int)> = [(down, 1), ("\x1b[6~", 10), (up, -1), ("\x1b[5~", -10)]
+  moves: List<(Text, Int)> = [(down, 1), (page_down, 10), (up, -1), (page_up, -10)]
   for choice in choices {
     (key, by) = moves[choice % moves.size]
     at = rows.find(marked(screen)) else panic("the mark is on a bar")

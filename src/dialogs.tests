@@ -1,6 +1,7 @@
 import io
 import system { FakeDisk }
-import ./player { Player, down, escape, right }
+import ./player { Player, down, escape, open_first_file, right }
+import ./samples { Sample }
 
 with Fs, Disk, FileInfo, FileControl = FakeDisk.new()
 
@@ -22,7 +23,7 @@ test "a file in the folder is offered, and keeps the demand for industries of th
   var user = Player()
   screen = user.press("{down}>o")
   expect screen.contains("mine.CSV") and not screen.contains("notes.txt")
-  _ = user.press("{down.repeat(5)}\r")
+  _ = user.press("{down.repeat(Sample.all.size)}\r")
   expect user.line("SAWMILLS") == "SAWMILLS +100 +100.00 100.00 100.00 200.00 2.00"
   expect user.line("Inns").starts_with("Inns · 0.00")
 }
@@ -32,7 +33,7 @@ test "a bad file is explained, and changes nothing" {
   io.save("bad.csv", "T,A\nA,1")
   var user = Player()
   before = user.press(right)
-  expect user.press("o{down.repeat(5)}\r").contains(`./bad.csv: there's no row for "Total output"`)
+  expect user.press(open_first_file).contains(`./bad.csv: there's no row for "Total output"`)
   expect user.press(escape) == before
 }
 

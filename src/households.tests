@@ -1,9 +1,7 @@
 // Sessions on tables that have households.
 import io
 import system { FakeDisk }
-import extra/term_ui as ui
-import ./app { App }
-import ./player { Player, down, right, up, without_bars }
+import ./player { Player, down, open_first_file, right, up, without_bars }
 import ./region { Region }
 import ./table_file { parse, text_of }
 
@@ -66,7 +64,7 @@ test "wages take no demand" {
 
 test "wages are compared only if both scenarios have them" {
   plain = Region("Plain", ["Farms"], [[0]], [1], [10])
-  var user = Player { app: App(two_rivers(), plain), session: ui.Session.new((80, 24)) }
+  var user = Player.of_both(two_rivers(), plain)
   expect user.press("c{right}{down}{down}").contains("▸ Wages")
   expect user.line("Wages") == "Wages 30.00 44.22 – – –"
   expect user.line("Imports") == "Imports 5.00 10.23 10.00 10.00 -0.23"
@@ -195,7 +193,7 @@ test "a table that's edited while households spend is printed, and opens with sp
     == "Two Rivers,Farms,Households\nFarms,150,50\nWages,300,50\nImports,250,600\nTotal output,1000,1000\n"
 
   io.save("printed.csv", printed)
-  expect user.press("o{down.repeat(5)}\r").contains("Type I ")
+  expect user.press(open_first_file).contains("Type I ")
   _ = user.press(each("h", "u"))
   expect totals(edit user) == "119.87 37.85 52.68"
 }

@@ -56,3 +56,9 @@ pub fn MadeUp.plain_round(self, made: [F64]) -> List<F64> {
     sum
   })
 }
+
+// Each industry makes 1, and neither buys nor sells anything.
+pub fn idle_region(names: [Text]) -> Region {
+  zeros = List<Amount>.filled(names.size, 0)
+  Region("Idle", names, List.filled(names.size, zeros), zeros, List<Output>.filled(names.size, 1))
+}

@@ -4,6 +4,7 @@ import system { FakeDisk, FakeEnv, FakeLog, FakeStdin, FakeStdout }
 import unix { FakeTerminal }
 import extra/tui
 import ./names
+import ./player { ctrl_c, right }
 import ./textbook
 
 with Env = FakeEnv.new(),
@@ -25,7 +26,7 @@ test "q quits, and the terminal is put back" {
 
 test "Ctrl-C isn't a success" {
   run_as_written()
-  Stdin.after(1s, "\x03")
+  Stdin.after(1s, ctrl_c)
   expect main() == 130
 }
 
@@ -89,7 +90,7 @@ test "an edited table is printed however the run ends, and its file is left alon
   io.save("a.csv", mill_town)
   Env.arguments = ["a.csv"]
   Stdin.after(1s, "t2.5\r")
-  Stdin.after(2s, each("q", "\x03"))
+  Stdin.after(2s, each("q", ctrl_c))
   _ = main()
   expect Stdout.out.ends_with("\nMill Town,Mills\nMills,2.5\nImports,0\nTotal output,4\n\n")
   expect io.read_text("a.csv") == mill_town
@@ -111,7 +112,7 @@ test "a textbook's table is printed only once it's edited, and then plainly" {
   io.save("a.csv", textbook.two_rivers)
   Env.arguments = ["a.csv"]
   is_edited = each(false, true)
-  if is_edited { Stdin.after(1s, "t\x1b[C1,250.50\rr") }
+  if is_edited { Stdin.after(1s, "t{right}1,250.50\rr") }
   Stdin.after(2s, "q")
   expect main() == 0 and last_screen().contains(if is_edited { "168.51" } else { "151.82" })
   expect Stdout.out.contains("You edited") == is_edited

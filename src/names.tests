@@ -2,7 +2,7 @@
 import io
 import system { FakeDisk }
 import ./made_up { MadeUp }
-import ./player { Player, down, escape }
+import ./player { Player, escape, open_first_file }
 import ./region { Region, amount_text }
 import ./table_file { BadTable, parse }
 
@@ -34,7 +34,7 @@ test "o refuses the outside world or a subtotal as an industry, and says what to
   io.save("table.csv", table)
   var user = Player()
   before = user.app.scenarios()
-  screen = user.press("o{down.repeat(5)}\r")
+  screen = user.press(open_first_file)
   expect user.app.scenarios() == before
   expect screen.contains("\"{name}\"") and user.app.problem.contains(advice)
 }

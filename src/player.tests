@@ -13,21 +13,35 @@ pub const down = "\x1b[B"
 pub const right = "\x1b[C"
 pub const left = "\x1b[D"
 pub const home = "\x1b[H"
+pub const page_up = "\x1b[5~"
+pub const page_down = "\x1b[6~"
 pub const escape = "\x1b"
+pub const ctrl_c = "\x03"
+
+// The Open box lists the samples, and then the working folder's files.
+pub fn open_sample(sample: Sample) -> Text { "o{down.repeat(Int(sample))}\r" }
+
+pub const open_first_file = "o{down.repeat(Sample.all.size)}\r"
+
+const standard_size = (80, 24)
 
 pub type Player { pub app: App, pub session: ui.Session }
 
 pub fn Player.new(
   sample: Sample = :cedar_valley,
   other: Sample = :imported_lumber,
-  size: (Int, Int) = (80, 24),
+  size: (Int, Int) = standard_size,
 ) -> Player {
-  Player { app: App(sample.region(), other.region()), session: ui.Session.new(size) }
+  Player.of_both(sample.region(), other.region(), size)
 }
 
 // Both scenarios start with this table.
-pub fn Player.of(table: Region) -> Player {
-  Player { app: App(table, table), session: ui.Session.new((80, 24)) }
+pub fn Player.of(table: Region, size: (Int, Int) = standard_size) -> Player {
+  Player.of_both(table, table, size)
+}
+
+pub fn Player.of_both(a: Region, b: Region, size: (Int, Int) = standard_size) -> Player {
+  Player { app: App(a, b), session: ui.Session.new(size) }
 }
 
 pub fn Player.frame(edit self) -> Frame {

@@ -1,7 +1,7 @@
 // Sessions on tables that are written as a textbook prints them.
 import io
 import system { FakeDisk }
-import ./player { Player, down, right }
+import ./player { Player, open_first_file, right }
 import ./region { amount_rule }
 import ./table_file { BadTable, parse }
 
@@ -46,7 +46,7 @@ test "o opens a spreadsheet's table that has households" {
   run_as_written()
   io.save("harbor.csv", harbor)
   var user = Player()
-  _ = user.press("0o{down.repeat(5)}\r")
+  _ = user.press("0{open_first_file}")
   expect user.app.current.region.seller_names() == ["Boats", "Fish", "Wages", "Imports"]
   expect user.line("All local").ends_with(" 100.00")
   expect user.line("Wages").ends_with(" 40.00") and user.line("Imports").ends_with(" 30.00")

@@ -1,73 +1,72 @@
 import ./economy { Amount, Output }
-import ./player { Player, down, home, left, right, up, without_bars }
-import ./region
+import ./player { Player, bar_cells, down, home, left, right, up, without_bars }
+import ./region { Region }
 
 test "new houses reach the sawmills in round 1, and the forest in round 2" {
-  var player = Player()
-  expect player.line("Construction").starts_with("Construction +100 +100.00 100.00 ")
-  expect player.line("Sawmills").starts_with("Sawmills · 0.00 0.00 ")
-  _ = player.press(right)
-  expect player.line("Sawmills").starts_with("Sawmills · +28.00 28.00 ")
-  expect player.line("Logging").starts_with("Logging · 0.00 0.00 ")
-  expect player.line("Imports").starts_with("Imports +18.00 18.00 ")
-  _ = player.press(right)
-  expect player.line("Logging").starts_with("Logging · +11.84 11.84 ")
+  var user = Player()
+  expect user.line("Construction").starts_with("Construction +100 +100.00 100.00 ")
+  expect user.line("Sawmills").starts_with("Sawmills · 0.00 0.00 ")
+  _ = user.press(right)
+  expect user.line("Sawmills").starts_with("Sawmills · +28.00 28.00 ")
+  expect user.line("Logging").starts_with("Logging · 0.00 0.00 ")
+  expect user.line("Imports").starts_with("Imports +18.00 18.00 ")
+  _ = user.press(right)
+  expect user.line("Logging").starts_with("Logging · +11.84 11.84 ")
 }
 
 test "stepping back shows what was there before, and stops at round 0" {
-  var player = Player()
-  start = player.press("")
-  second = player.press(right + right)
-  expect player.press(right + left) == second
-  expect player.press(left + left + left) == start
-  expect player.press(right + right + home) == start
+  var user = Player()
+  start = user.press("")
+  second = user.press(right + right)
+  expect user.press(right + left) == second
+  expect user.press(left + left + left) == start
+  expect user.press(right + right + home) == start
 }
 
 test "demand is raised, lowered and cleared for the selected industry" {
-  var player = Player()
-  _ = player.press("0{down}>+=-{down}<")
-  expect player.app.current.ripple.demand == [0, 110, -100, 0, 0, 0]
-  expect player.line("Logging").starts_with("Logging -100 -100.00 -100.00 ")
-  expect player.line("All local").starts_with("All local +10 +10.00 10.00 ")
+  var user = Player()
+  _ = user.press("0{down}>+=-{down}<")
+  expect user.app.current.ripple.demand == [0, 110, -100, 0, 0, 0]
+  expect user.line("Logging").starts_with("Logging -100 -100.00 -100.00 ")
+  expect user.line("All local").starts_with("All local +10 +10.00 10.00 ")
 }
 
 test "imports have no final demand" {
-  var player = Player()
-  expect player.press(down.repeat(9) + "+").contains("Imports aren't made here")
-  expect player.app.current.ripple.demand == [100, 0, 0, 0, 0, 0]
-  expect player.press(up.repeat(9)).contains("▸ Construction")
+  var user = Player()
+  expect user.press(down.repeat(9) + "+").contains("Imports aren't made here")
+  expect user.app.current.ripple.demand == [100, 0, 0, 0, 0, 0]
+  expect user.press(up.repeat(9)).contains("▸ Construction")
 }
 
 test "Space plays until the ripple settles, and then plays it again" {
-  var player = Player()
-  _ = player.press(" ")
+  var user = Player()
+  _ = user.press(" ")
   for _ in 0..40 {
-    player.session.advance(round_time)
-    _ = player.frame()
+    user.session.advance(round_time)
+    _ = user.frame()
   }
 
-  expect not player.app.is_playing and 5 < player.app.round() < 40
-  expect player.line("All local").contains(" 0.00 ")
-  expect player.press(" ").contains("Round 0") and player.app.is_playing
+  expect not user.app.is_playing and 5 < user.app.round() < 40
+  expect user.line("All local").contains(" 0.00 ")
+  expect user.press(" ").contains("Round 0") and user.app.is_playing
 }
 
 test "rounds that never die away are explained, and have no multipliers or totals" {
-  var player = Player(:runaway_gulch)
-  screen = player.press(right + right).replace("\n", " ")
+  var user = Player(:runaway_gulch)
+  screen = user.press(right + right).replace("\n", " ")
   expect screen.contains("never die away. Mines and Power form a loop")
 
   // $112.50 of mining and $100 of power take $112.50 of mining and $121.875 of power.
   expect screen.contains("takes $110.29 of those same goods")
-  expect player.line("Mines") == "Mines · +13.50 13.50 n/a n/a n/a"
-  expect player.line("All local").ends_with("n/a n/a")
-    and player.line("Imports").ends_with("n/a n/a")
+  expect user.line("Mines") == "Mines · +13.50 13.50 n/a n/a n/a"
+  expect user.line("All local").ends_with("n/a n/a") and user.line("Imports").ends_with("n/a n/a")
 }
 
 test "a rise and a fall can cancel exactly, leaving no bar at all" {
-  table = region.Region("Seesaw", ["Left", "Right"], [[0, 1], [1, 0]], [0, 0], [1, 1])
-  var player = Player { app: App(table, table), session: ui.Session.new((80, 24)) }
-  _ = player.press("{down}<{right}")
-  expect player.line("Left") == "Left +100 -100.00 0.00 n/a n/a n/a"
+  table = Region("Seesaw", ["Left", "Right"], [[0, 1], [1, 0]], [0, 0], [1, 1])
+  var user = Player.of(table)
+  _ = user.press("{down}<{right}")
+  expect user.line("Left") == "Left +100 -100.00 0.00 n/a n/a n/a"
 }
 
 fn numbers_in(screen: Str) -> List<Text> {
@@ -87,14 +86,14 @@ test "a narrow screen never shows just part of a figure" {
 }
 
 // Each industry buys a different amount from each, so no two have the same figures.
-fn busy_region(output: Int) -> region.Region {
+fn busy_region(output: Int) -> Region {
   size = 20
   purchases = List.filled_by(
     size,
     i => List.filled_by(size, j => Amount.units((7 * i + 3 * j + 1) * 1_000_000)),
   )
   outputs = List.filled(size, Output.units(output * 1_000_000))
-  region.Region(
+  Region(
     "Busy",
     List.filled_by(size, i => "Trade{i}"),
     purchases,
@@ -117,9 +116,8 @@ fn industry_rows(screen: Str) -> List<Text> {
 test "a scrolled page has the selected industry, and each row is as it is on a tall screen" {
   (page, lists) = each(("r", 2), ("c", 2), ("t", 1), ("e", 1))
   keys = "{right}{right}{page}{down.repeat(each(0, 9, 19))}"
-  app = App(busy_region(3000), busy_region(4000))
-  var tall = Player { app, session: ui.Session.new((300, 80)) }
-  var short = Player { app, session: ui.Session.new((300, 20)) }
+  (a, b) = (busy_region(3000), busy_region(4000))
+  var tall = Player.of_both(a, b, size: (300, 80)), short = Player.of_both(a, b, size: (300, 20))
   whole = industry_rows(tall.press(keys))
   screen = short.press(keys)
   rows = industry_rows(screen)
@@ -129,34 +127,34 @@ test "a scrolled page has the selected industry, and each row is as it is on a t
 }
 
 // Presses Space, and returns the round that playing stops in, or the 60th.
-fn last_round_played(edit player: Player) -> Size {
-  _ = player.press(" ")
+fn last_round_played(edit user: Player) -> Size {
+  _ = user.press(" ")
   for _ in 0..60 {
-    player.session.advance(round_time)
-    _ = player.frame()
+    user.session.advance(round_time)
+    _ = user.frame()
   }
 
-  player.app.round()
+  user.app.round()
 }
 
 test "playing stops in the first round that has nothing to come on the page" {
   // After round n, halves of $100 have 100 / 2^n to come, and tenths have 100 / (9 * 10^n).
-  tenths = region.Region("Tenths", ["Mills"], [[1]], [0], [10])
-  halves = region.Region("Halves", ["Mills"], [[1]], [0], [2])
+  tenths = Region("Tenths", ["Mills"], [[1]], [0], [10])
+  halves = Region("Halves", ["Mills"], [[1]], [0], [2])
   (keys, round) = each(("", 4), ("<<", 4), ("s", 15), ("c", 15))
-  var player = Player { app: App(tenths, halves), session: ui.Session.new((80, 24)) }
-  _ = player.press(keys)
-  expect last_round_played(edit player) == round
+  var user = Player.of_both(tenths, halves)
+  _ = user.press(keys)
+  expect last_round_played(edit user) == round
 }
 
 test "playing goes on if the rounds never die away" {
-  var player = Player(:runaway_gulch)
-  expect last_round_played(edit player) == 60 and player.app.is_playing
+  var user = Player(:runaway_gulch)
+  expect last_round_played(edit user) == 60 and user.app.is_playing
 }
 
 test "the Compare page's count of industries isn't cut short" {
   table = busy_region(3000)
-  var user = Player { app: App(table, table), session: ui.Session.new((80, 24)) }
+  var user = Player.of(table)
   expect user.press("c{down.repeat(10)}").contains(" of 20)")
 }
 
@@ -176,7 +174,7 @@ test "on a standard screen, no name cuts a number in a heading or hides it" (
   set_time_limit(120s)
   var table = busy_region(3000)
   for i in 0..table.size() { table.rename(i, "{Char(u8(65 + i))}".repeat(length)) }
-  var user = Player { app: App(table, table), session: ui.Session.new((columns, 24)) }
+  var user = Player.of(table, size: (columns, 24))
   ripple = user.press("{">".repeat(9)}{down.repeat(selected)}{right}")
   change = paint.signed(user.app.current.seller_figures(selected).change)
   expect ripple.lines().any(line => line.cut_text("Why ").1 is some(rest) and rest.contains(change))
@@ -195,6 +193,6 @@ test "all of Cedar Valley's bars show on a standard screen, even above a long ve
   screen = user.press("{setup}r{right.repeat(3)}{each("r", "c")}")
   for name in user.app.current.region.seller_names() {
     expect screen.lines()[..12]
-      .any(line => without_bars(line).starts_with(name) and player.bar_cells(line).0 > 0)
+      .any(line => without_bars(line).starts_with(name) and bar_cells(line).0 > 0)
   }
 }
