@@ -11,8 +11,9 @@ import time
 from decimal import Decimal
 
 sys.dont_write_bytecode = True
+from keys import DOWN, RIGHT
+from tables import plain_table, printed_table, save
 from terminal import Terminal
-from textbook import printed_table
 
 decimal.getcontext().prec = 80
 
@@ -23,10 +24,8 @@ def check(size, last_round, is_textbook=False):
     outputs = [rng.randint(10**5, 10**7) for _ in names]
     flows = [[rng.randint(0, output // size) for output in outputs] for _ in names]
     imports = [rng.randint(0, output // 4) for output in outputs]
-    rows = zip(["Test"] + names + ["Imports", "Total output"], [names] + flows + [imports, outputs])
-    plain = "".join(",".join(map(str, [label] + row)) + "\n" for label, row in rows)
-    with open("table.csv", "w", encoding="utf-8") as file:
-        file.write(printed_table(rng, plain) if is_textbook else plain)
+    plain = plain_table("Test", names, flows, outputs, imports)
+    save("table.csv", printed_table(rng, plain) if is_textbook else plain)
 
     # No column buys more than it makes, and most buy about half, so 200 rounds are as good as all.
     shares = [[Decimal(flow) / output for flow, output in zip(row, outputs)] for row in flows + [imports]]
@@ -40,10 +39,10 @@ def check(size, last_round, is_textbook=False):
     terminal = Terminal("table.csv", rows=150)
     try:
         terminal.press("", until="Round 0")
-        lines = terminal.press("\x1b[B<<<", until="-300.00")
+        lines = terminal.press(DOWN + "<<<", until="-300.00")
         for now in range(last_round + 1):
             if now > 0:
-                lines = terminal.press("\x1b[C", until=f"Round {now}{':' if now < 3 else ' ─'}")
+                lines = terminal.press(RIGHT, until=f"Round {now}{':' if now < 3 else ' ─'}")
             for i, name in enumerate(names + ["Imports"]):
                 own = [figures[i] for figures in rounds]
                 wanted = [own[now], sum(own[: now + 1]), sum(own[now + 1 :]), sum(own)] + multipliers[i : i + 1]

@@ -12,13 +12,12 @@ from collections import Counter
 from fractions import Fraction
 
 sys.dont_write_bytecode = True
+from keys import DOWN, HOME, LEFT, PAGE_UP, RIGHT, open_file
 from model import Scenario, amount_text, compare_blocks, figure, warns_of_demand
+from tables import printed_amount, printed_table, save
 from terminal import Terminal
-from textbook import printed_amount, printed_table
 
-DOWN, RIGHT, LEFT, HOME, PAGE_UP = "\x1b[B", "\x1b[C", "\x1b[D", "\x1b[H", "\x1b[5~"
 NAMES = ["Ale", "Bread", "Coal", "Dye", "Eggs", "Flax", "Glass"]
-SAMPLES = 5
 CAUSE = re.compile(r"(\w+) (\S+) × (\S+)¢ = (\S+)")
 BESIDE_SHARES = re.compile(f" {CAUSE.pattern}")
 
@@ -31,8 +30,7 @@ def made_up(rng, title, has_households):
     if has_households:
         outputs[-1] /= 4  # So that it's often their spending that makes the rounds endless.
     table = Scenario(title, names, rows + [outputs], [])
-    with open(f"{title}.csv", "w", encoding="utf-8") as file:
-        file.write(rng.choice([table.csv(), printed_table(rng, table.csv())]))
+    save(f"{title}.csv", rng.choice([table.csv(), printed_table(rng, table.csv())]))
     return table
 
 
@@ -136,7 +134,7 @@ class Session:
             at = self.rng.randrange(len(self.files))
             self.change(opened(self.files[at], current), is_unrelated=True)
             self.round = 0
-            return "o" + DOWN * (SAMPLES + at) + "\r"
+            return open_file(at)
 
         self.round = {RIGHT: self.round + 1, LEFT: max(self.round - 1, 0), HOME: 0}.get(kind, self.round)
         if kind in ("s", "d"):

@@ -8,11 +8,12 @@ import sys
 import time
 
 sys.dont_write_bytecode = True
+from keys import RIGHT, open_file
+from tables import plain_table, save
 from terminal import Terminal
 
-DOWN, RIGHT = "\x1b[B", "\x1b[C"
 SIGNALS = [signal.SIGTERM, signal.SIGINT, signal.SIGHUP, signal.SIGQUIT]
-SAMPLES, SIZE = 5, 250
+SIZE = 250
 NOTE = "You edited this table. To keep it, copy it into a .csv file.\n\n"
 
 # The program would inherit a signal that's ignored here, and SIGQUIT would leave a core file.
@@ -23,11 +24,10 @@ resource.setrlimit(resource.RLIMIT_CORE, (0, 0))
 
 def large_table(first_cell):
     columns = range(SIZE)
-    rows = [["Big"] + [f"I{j}" for j in columns]]
-    rows += [[f"I{i}"] + [(i * j + i) % 97 for j in columns] for i in columns]
-    rows += [["Imports"] + [0] * SIZE, ["Total output"] + [30000 + j for j in columns]]
-    rows[1][1] = first_cell
-    return "".join(",".join(map(str, row)) + "\n" for row in rows)
+    names = [f"I{j}" for j in columns]
+    flows = [[(i * j + i) % 97 for j in columns] for i in columns]
+    flows[0][0] = first_cell
+    return plain_table("Big", names, flows, outputs=[30000 + j for j in columns], imports=[0] * SIZE)
 
 
 # In stuck.csv the first industry uses up its own output, which takes no time to find. So it opens at
@@ -38,14 +38,13 @@ FILES = {
     "wide.csv": "Wide," + ",".join(f"I{j}" for j in range(50_000)),
 }
 for name, text in FILES.items():
-    with open(name, "w") as file:
-        file.write(text)
+    save(name, text)
 os.mkfifo("pipe")
 os.symlink("pipe", "pipe.csv")
 
 
 def opening(name):
-    return "o" + DOWN * (SAMPLES + sorted([*FILES, "pipe.csv"]).index(name)) + "\r"
+    return open_file(sorted([*FILES, "pipe.csv"]).index(name))
 
 
 def printed_after(ending, setup, keys):

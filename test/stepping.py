@@ -9,9 +9,10 @@ import resource
 import sys
 
 sys.dont_write_bytecode = True
+from keys import DOWN, LEFT, PAGE_DOWN, RIGHT, UP
+from tables import plain_table, save
 from terminal import Terminal
 
-UP, DOWN, RIGHT, LEFT, PAGE_DOWN = "\x1b[A", "\x1b[B", "\x1b[C", "\x1b[D", "\x1b[6~"
 SIZE, LATE_ROUND = 30, 150
 
 # Each industry spends about 95% of its output locally, so the rounds last at least this long.
@@ -19,9 +20,7 @@ rng = random.Random(SIZE)
 names = [f"Trade{i}" for i in range(SIZE)]
 outputs = [rng.randint(10**5, 10**7) for _ in names]
 flows = [[rng.randint(0, output * 19 // (10 * SIZE)) for output in outputs] for _ in names]
-with open("echo.csv", "w") as file:
-    for label, row in zip(["Long echo"] + names + ["Total output"], [names] + flows + [outputs]):
-        file.write(",".join(map(str, [label] + row)) + "\n")
+save("echo.csv", plain_table("Long echo", names, flows, outputs))
 
 
 def seconds_used():

@@ -1,10 +1,23 @@
-"""Writes amounts and tables as a textbook or a spreadsheet might, for the scripts beside this file."""
+"""Writes tables, plainly or as a textbook or a spreadsheet might, for the scripts beside this file."""
 import csv
 import io
 
 EXTRA_COLUMNS = ["Final demand", "Exports", "Total output"]
 EXTRA_ROWS = ["Value added", "Profit", "Taxes"]
 JUNK = ["", "n/a", "(25)", "-40", "1,5", "$1,700", "12"]
+
+
+def save(path, text):
+    with open(path, "w", encoding="utf-8") as file:
+        file.write(text)
+
+
+def plain_table(title, names, flows, outputs, imports=None):
+    rows = [(title, names), *zip(names, flows)]
+    if imports is not None:
+        rows.append(("Imports", imports))
+    rows.append(("Total output", outputs))
+    return "".join(",".join(map(str, [label, *cells])) + "\n" for label, cells in rows)
 
 
 def printed_amount(rng, plain):
