@@ -1,5 +1,6 @@
-import ./player { bar_cells, cents_in, plain_bar_cells }
+import ./player { Player, bar_cells, cents_in, down, plain_bar_cells, right }
 import ./samples { Sample }
+import ./tables { two_rivers }
 
 fn drawn(sample: Sample, dollars: Int, round: Size) -> (Scenario, Frame) {
   table = sample.region()
@@ -37,4 +38,15 @@ test "the part of a bar that stands out as new starts where the round before lef
   (before, _) = drawn(:cedar_valley, 100, 1)
   (now, _) = drawn(:cedar_valley, 100, 2)
   expect bar_of(now, 1).earlier == before.report.industries[1].so_far
+}
+
+test "wages have a bar and causes, a round after the production that paid them" {
+  var user = Player.of(two_rivers())
+  _ = user.press("{right}{right}{down}{down}")
+  expect user.line("Farms") == "Farms +100 +7.25 122.25 3.16 125.41 1.52"
+  expect user.line("Factories").ends_with(" 1.45")
+  expect user.line("All local") == "All local +100 +11.25 146.25 5.57 151.82"
+  expect user.line("Wages") == "Wages +9.50 39.50 4.72 44.22"
+  expect user.line("Imports") == "Imports +3.75 8.75 1.48 10.23"
+  expect user.causes() == ["Factories +5.00", "Farms +4.50"]
 }

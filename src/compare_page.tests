@@ -5,6 +5,7 @@ import ./player {
 }
 import ./region { Region }
 import ./table_file { parse }
+import ./tables { two_rivers }
 
 test "the same demand makes less where the lumber is imported" {
   var user = Player()
@@ -36,6 +37,16 @@ test "an industry that only one side has isn't compared" {
   _ = user.press("c")
   expect user.line("Sawmills") == "Sawmills 0.00 31.41 – – –"
   expect user.line("Hotels").starts_with("Hotels – – 100.00 ")
+}
+
+test "wages are compared only if both scenarios have them" {
+  plain = Region("Plain", ["Farms"], [[0]], [1], [10])
+  var user = Player.of_both(two_rivers(), plain)
+  expect user.press("c{right}{down}{down}").contains("▸ Wages")
+  expect user.line("Wages") == "Wages 30.00 44.22 – – –"
+  expect user.line("Imports") == "Imports 5.00 10.23 10.00 10.00 -0.23"
+  expect user.press("s").contains("▸ Imports") and user.press("s").contains("▸ Imports")
+  expect not user.press("sd").contains("Wages")
 }
 
 test "an endless side has no totals, no multipliers and no differences" {

@@ -67,6 +67,30 @@ pub fn Player.line(edit self, start: Str) -> Text {
     else panic("no line starts with {start} in {screen}")
 }
 
+// Goes to the Ripple page, and returns its totals for production, wages and imports.
+pub fn Player.totals(edit self) -> Text {
+  _ = @press("r")
+  ["All local", "Wages", "Imports"]
+    .map(name => copy (@line(name).cut_last(' ').1 else ""))
+    .join(" ")
+}
+
+// The three figures in each row of the Effects page.
+pub fn Player.effects(edit self) -> List<Text> {
+  ["Direct", "Indirect", "Induced", "Total"].map(name => @line(name).words().list()[1..4].join(" "))
+}
+
+// Each buyer and its purchase, from the box that Enter opens.
+pub fn Player.causes(edit self) -> List<Text> {
+  screen = @press("\r").replace("┃", " ")
+  _ = @press("\r")
+  screen.lines().filter(line => line.contains("¢ =")).map(line => {
+    words = without_bars(line).words().list().map(word => copy word)
+    at = words.find("×") else panic("it shows the working")
+    "{words[at - 2]} {words[at + 3]}"
+  })
+}
+
 // How many cells of the bar in `text` are solid, and how many it has with the shaded ones.
 pub fn bar_cells(text: Str) -> (Int, Int) {
   all = text.char_list().count(char => char is '▀'..='▟')

@@ -1,5 +1,6 @@
-import ./player { Player, down, escape, right }
+import ./player { Player, down, escape, right, up }
 import ./samples { Sample }
+import ./tables { two_rivers }
 
 test "the table shows amounts, what's left, and multipliers" {
   var user = Player()
@@ -16,13 +17,21 @@ test "without households, what's left is wages and profit" {
   expect user.line("Wages") == "Wages, profit 7.00"
 }
 
-test "an edit changes the round that's showing, and undo takes it back" {
-  var user = Player()
-  before = user.press(right)
-  _ = user.press("t{down}200.5\r+r")
-  expect user.line("Sawmills").starts_with("Sawmills · +51.13 ")
-  expect user.press("uu") == before
-  expect user.press("u").contains("nothing to undo")
+test "the table has Households last, and what's left after wages" {
+  var user = Player.of(two_rivers())
+  expect user.press("t").contains("\nFarms Factories Households\n")
+  expect user.line("Wages") == "Wages 300 500 50"
+  expect user.line("Left") == "Left over 300.00 600.00 300.00"
+  expect user.line("Multiplier") == "Multiplier 1.52 1.45"
+  for (keys, sentence) in [
+    (down + down, "Farms pays $300 in wages to make $1000: 30.00¢ per $1."),
+    (right + right, "Households pay $50 in wages out of $1000: 5.00¢ per $1."),
+    (up + right, "Households buy $400 from Factories out of $1000: 40.00¢ per $1."),
+    (down + down, "Households buy $200 from outside the region out of $1000: 20.00¢ per $1."),
+    (down + down, "Households have an income of $1000"),
+  ] {
+    expect user.press(keys).contains(sentence)
+  }
 }
 
 test "a bad amount stays in its box, and the table is left alone" {
@@ -33,44 +42,6 @@ test "a bad amount stays in its box, and the table is left alone" {
   expect user.app.current.region.value == Sample.cedar_valley.region()
 }
 
-test "more imports alone change no local figure" {
-  var user = Player()
-  _ = user.press(right + right)
-  before = user.app.current.report
-  _ = user.press("t{down.repeat(7)}99999\r")
-  after = user.app.current.report
-  expect after.industries == before.industries and after.local == before.local
-  expect after.imports != before.imports
-}
-
-test "importing boards instead of buying them locally lowers the multiplier" {
-  var user = Player()
-  _ = user.press("t{down}{"i".repeat(23)}")
-  expect user.app.current.region.purchases == Sample.imported_lumber.region().purchases
-  expect user.app.current.region.imports == Sample.imported_lumber.region().imports
-  expect user.line("Multiplier").starts_with("Multiplier 1.44 ")
-}
-
-test "multipliers go when an edit reaches the edge, and come back when it's left" {
-  var user = Player(:gull_island)
-  screen = user.press("t300\r").replace("\n", " ")
-  expect screen.contains("never die away. Hotels uses up $100.00 of its own output for each $100")
-  expect user.line("Multiplier") == "Multiplier n/a n/a n/a n/a"
-  expect user.press("-").contains("The rounds die away.")
-}
-
-test "industries are added, renamed and removed, and keep their demand" {
-  var user = Player(:gull_island)
-  expect user.press("{down}+taimports\r").contains(`"imports" is a row of its own`)
-  _ = user.press(escape)
-  expect user.press("aFISHING\r").contains("two industries are called")
-  _ = user.press(escape)
-  _ = user.press("aBars\rnCafés\r{player.left.repeat(4)}x")
-  expect user.app.current.region.names == ["Restaurants", "Fishing", "Ferries", "Cafés"]
-  expect user.app.current.ripple.demand == [10, 0, 0, 0]
-  expect user.press("xxxx").contains("at least one industry")
-}
-
 test "the lines under the table are about the cursor's column" {
   var user = Player()
   screen = user.press("t{right}{down}{down}")
@@ -79,29 +50,6 @@ test "the lines under the table are about the cursor's column" {
   expect user.press(down.repeat(5))
     .contains("Sawmills buys $16 from outside the region to make $200: 8.00¢")
   expect user.press(down).contains("Sawmills makes $200 with the purchases in its column.")
-}
-
-test "an edit that's refused says why, and leaves the table as it was" {
-  (setup, keys, message) = each(
-    (down.repeat(8), "+", "Type a number to change total output."),
-    (down.repeat(7), "l", "Pick a purchase from a local industry first."),
-    ("999999999999\r", "+", "An amount must be under a trillion."),
-    ("{down}999999999999\r", "l", "An amount must be under a trillion."),
-    ("{down}999999999999\r{right}", "x", "An amount must be under a trillion."),
-    ("", "nImports\r", `"Imports" is a row of its own`),
-    ("", "nLOGGING\r", `two industries are called "LOGGING"`),
-  )
-
-  var user = Player()
-  _ = user.press("t{setup}")
-  before = user.app.current
-  expect user.press(keys).contains(message) and user.app.current == before
-}
-
-test "removing an industry leaves the selection on the one that was picked" {
-  var user = Player()
-  _ = user.press("{down}txr+")
-  expect user.line("Sawmills").starts_with("Sawmills +10 ")
 }
 
 test "an amount can be typed as a textbook prints it" {

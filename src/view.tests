@@ -1,6 +1,8 @@
 import ./economy { Amount, Output }
 import ./player { Player, bar_cells, down, home, left, right, up, without_bars }
 import ./region { Region }
+import ./table_file { parse }
+import ./tables { two_rivers, two_rivers_file }
 
 test "new houses reach the sawmills in round 1, and the forest in round 2" {
   var user = Player()
@@ -36,6 +38,13 @@ test "imports have no final demand" {
   expect user.press(down.repeat(9) + "+").contains("Imports aren't made here")
   expect user.app.current.ripple.demand == [100, 0, 0, 0, 0, 0]
   expect user.press(up.repeat(9)).contains("▸ Construction")
+}
+
+test "wages take no demand" {
+  var user = Player.of(two_rivers())
+  before = user.app.current
+  expect user.press("{down}{down}{each("+", "<", "0")}").contains("Wages aren't production")
+  expect user.app.current == before
 }
 
 test "Space plays until the ripple settles, and then plays it again" {
@@ -83,6 +92,24 @@ test "a narrow screen never shows just part of a figure" {
     narrow.session.resize((columns, 40))
     expect numbers_in(narrow.press("")).filter(number => not whole.has(number)) == []
   }
+}
+
+test "a narrow screen never cuts Type II down to Type I" {
+  var user = Player.of(two_rivers())
+  _ = user.press("hdc")
+  for columns in 1..=80 {
+    user.session.resize((columns, 24))
+    screen = user.press("")
+    expect screen.count("Type I") == screen.count("Type II")
+  }
+}
+
+test "every page gives the type, however long the title is" {
+  var user = Player.of(parse("{"Long ".repeat(30)}{two_rivers_file}"))
+  (page, count) = each(("r", 1), ("t", 1), ("e", 1), ("c", 3))
+  off = user.press(page)
+  expect off.count("Type I") == count and not off.contains("Type II")
+  expect user.press("hd").count("Type II") == count
 }
 
 // Each industry buys a different amount from each, so no two have the same figures.
@@ -150,6 +177,13 @@ test "playing stops in the first round that has nothing to come on the page" {
 test "playing goes on if the rounds never die away" {
   var user = Player(:runaway_gulch)
   expect last_round_played(edit user) == 60 and user.app.is_playing
+}
+
+test "the rounds haven't settled while wages are still to come" {
+  var user = Player.of(Region("T", ["Crafts"], [[0, 0], [5, 0]], [0, 0], [10, 100], true))
+  expect not user.app.current.has_settled()
+  _ = user.press(right)
+  expect user.app.current.has_settled()
 }
 
 test "the Compare page's count of industries isn't cut short" {
