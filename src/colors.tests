@@ -106,6 +106,16 @@ test "imports are yellow when the rounds never die away" {
   expect user.colors("Imports") == [yellow, yellow]
 }
 
+test "an ordinary industry called Wages has the colors of production" {
+  var user = Player.of(
+    parse("Vale,Wages,Mills\nWages,0,20\nMills,50,0\nImports,10,30\nTotal output,100,100")
+  )
+  _ = user.press(right)
+  expect user.colors("Wages") == [green] and user.line("All local").ends_with(" 166.67")
+  _ = user.press("<<c")
+  expect user.colors("Wages") == [red, green]
+}
+
 data Setup { table: MadeUp, has_households: Bool, is_spending: Bool }
 type Round = Int where 0 <= it <= 12
 

@@ -13,6 +13,21 @@ test "an edit changes the round that's showing, and undo takes it back" {
   expect user.press("u").contains("nothing to undo")
 }
 
+test "typing -5 lowers the cell and then enters 5, as two edits" {
+  var user = Player()
+  for (keys, amount, multiplier) in [
+    ("t{down}-5\r", "5", "1.35"),
+    ("u", "108", "1.93"),
+    ("u", "112", "1.96"),
+  ] {
+    _ = user.press(keys)
+    expect user.line("Sawmills").starts_with("Sawmills ▸{amount} ")
+    expect user.line("Multiplier").starts_with("Multiplier {multiplier} ")
+  }
+
+  expect user.app.edited_tables().is_empty()
+}
+
 test "more imports alone change no local figure" {
   var user = Player()
   _ = user.press(right + right)
@@ -55,6 +70,20 @@ test "removing an industry leaves the selection on the one that was picked" {
   var user = Player()
   _ = user.press("{down}txr+")
   expect user.line("Sawmills").starts_with("Sawmills +10 ")
+}
+
+test "removing an industry, and undoing that, keep the round and household spending" {
+  var user = Player()
+  removed = user.press("{down}>{down}+{right}{right}ht{right}x")
+  expect removed.ends_with("\nRemoved Sawmills. What it sold is now imported. Press u to undo.")
+  for (key, figures) in [
+    ("r", "+110 +23.81 159.81 33.40 193.21"),
+    ("u", "+210 +82.92 418.92 137.59 556.51"),
+  ] {
+    screen = user.press(key)
+    expect screen.contains("Round 2") and screen.contains("Type II")
+    expect user.line("All local") == "All local {figures}"
+  }
 }
 
 test "an edit that's refused says why, and leaves the table as it was" {

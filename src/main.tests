@@ -74,6 +74,26 @@ test "a table that can't be read is reported before the screen opens" {
   expect main() == 1 and Log.lines == [message] and Stdout.out.is_empty()
 }
 
+test "a table with several faults is refused for the first" {
+  run_as_written()
+  (text, problem) = each(
+    (
+      "T,Mills\nMills,x\nFarms,1",
+      `line 2: "x", under "Mills", isn't a number from 0 to under a trillion, with at most 6 decimal places`,
+    ),
+    (
+      "T,Mills\nMills,1\nFarms,1",
+      `line 3: "Farms" isn't an industry in the first line, Wages, Imports or Total output`,
+    ),
+    ("T,Mills\nMills,1", `there's no row for "Total output"`),
+    ("T,Mills,\nMills,1,\nTotal output,2,", "line 1: an industry needs a name"),
+  )
+
+  io.save("a.csv", text)
+  Env.arguments = ["a.csv"]
+  expect main() == 1 and Log.lines == ["ripple: a.csv: {problem}"]
+}
+
 test "a table with the outside world as an industry is refused, with what to do" {
   run_as_written()
   io.save("port.csv", names.port_town)

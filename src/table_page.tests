@@ -1,4 +1,4 @@
-import ./player { Player, down, escape, right, up }
+import ./player { Player, down, escape, page_down, page_up, right, up }
 import ./samples { Sample }
 import ./tables { two_rivers }
 
@@ -50,6 +50,16 @@ test "the lines under the table are about the cursor's column" {
   expect user.press(down.repeat(5))
     .contains("Sawmills buys $16 from outside the region to make $200: 8.00¢")
   expect user.press(down).contains("Sawmills makes $200 with the purchases in its column.")
+}
+
+test "the cursor passes over the rows that are worked out" {
+  var user = Player()
+  expect user.press("t{page_down}").contains("▸ Total output ▸400 ")
+  expect user.press(up).contains("▸ Imports ▸72 ")
+  expect user.press("=").contains("▸ Imports ▸76 ")
+  expect user.line("Left").starts_with("Left over 28.00 ")
+  expect user.line("Multiplier").starts_with("Multiplier 1.96 ")
+  expect user.press(page_up).contains("▸ Construction ▸0 ")
 }
 
 test "an amount can be typed as a textbook prints it" {

@@ -1,5 +1,5 @@
 import ./economy { Amount, Output }
-import ./player { Player, bar_cells, down, home, left, right, up, without_bars }
+import ./player { Player, bar_cells, down, escape, home, left, right, up, without_bars }
 import ./region { Region }
 import ./table_file { parse }
 import ./tables { two_rivers, two_rivers_file }
@@ -177,6 +177,14 @@ test "playing stops in the first round that has nothing to come on the page" {
 test "playing goes on if the rounds never die away" {
   var user = Player(:runaway_gulch)
   expect last_round_played(edit user) == 60 and user.app.is_playing
+}
+
+test "playing goes on into the Compare page, and stops for the Table page or a box" {
+  var user = Player()
+  expect user.press(" c").contains("Space pause") and user.app.is_playing
+  expect user.press("tr").contains("Space play") and not user.app.is_playing
+  _ = user.press(" ?")
+  expect user.press(escape).contains("Space play") and not user.app.is_playing
 }
 
 test "the rounds haven't settled while wages are still to come" {

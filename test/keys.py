@@ -1,6 +1,7 @@
 """What a terminal sends for the keys that aren't characters, for the scripts beside this file."""
 UP, DOWN, RIGHT, LEFT = "\x1b[A", "\x1b[B", "\x1b[C", "\x1b[D"
 HOME, PAGE_UP, PAGE_DOWN = "\x1b[H", "\x1b[5~", "\x1b[6~"
+ESCAPE = "\x1b"
 
 SAMPLES = 5
 

@@ -36,8 +36,7 @@ def check(size, last_round, is_textbook=False):
         multipliers = [1 + sum(multipliers[i] * shares[i][j] for i in range(size)) for j in range(size)]
 
     started = time.monotonic()
-    terminal = Terminal("table.csv", rows=150)
-    try:
+    with Terminal("table.csv", rows=150) as terminal:
         terminal.press("", until="Round 0")
         lines = terminal.press(DOWN + "<<<", until="-300.00")
         for now in range(last_round + 1):
@@ -50,8 +49,6 @@ def check(size, last_round, is_textbook=False):
                 for shown, exact in zip(words[-len(wanted) :], wanted):
                     assert abs(Decimal(shown) - exact) <= Decimal("0.005"), (now, words, wanted)
         terminal.quit()
-    finally:
-        terminal.program.kill()
     print(f"{size} industries, {last_round} rounds: {time.monotonic() - started:.1f} s")
 
 

@@ -49,8 +49,7 @@ def opening(name):
 
 def printed_after(ending, setup, keys):
     """Edits Cedar Valley, takes `setup` in B, and sends the signal while `keys` are being worked out."""
-    terminal = Terminal(rows=24)
-    try:
+    with Terminal(rows=24) as terminal:
         terminal.press("", until="Round 0")
         terminal.press("t77\rsr" + setup + "?", until="To make more")
         terminal.press("?", until="q quit")
@@ -64,8 +63,6 @@ def printed_after(ending, setup, keys):
         assert time.monotonic() - sent < 5, "it took too long to end"
         assert b"To make more" not in terminal.unread, "the wait was over before the signal"
         return printed
-    finally:
-        terminal.program.kill()
 
 
 for ending in SIGNALS:

@@ -31,14 +31,11 @@ def seconds_used():
 def cost(keys):
     """The processor time of a session that steps to the late round, and then takes these keys."""
     before = seconds_used()
-    terminal = Terminal("echo.csv", rows=24)
-    try:
+    with Terminal("echo.csv", rows=24) as terminal:
         terminal.press("", until="Round 0")
         terminal.press(RIGHT * LATE_ROUND + keys + "r?", until="To make more")
         terminal.press("?", until="Cents a column buys")
         terminal.quit()
-    finally:
-        terminal.program.kill()
     return seconds_used() - before
 
 

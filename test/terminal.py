@@ -25,6 +25,12 @@ class Terminal:
         self.row = self.column = 0
         self.unread = b""
 
+    def __enter__(self):
+        return self
+
+    def __exit__(self, *_):
+        self.program.kill()
+
     def draw(self, text):
         for numbers, code, char in re.findall(r"\x1b\[([?\d;]*)([A-Za-z])|(.)", text):
             if code == "H":
