@@ -26,15 +26,14 @@ fn App.change_scenario(edit self, take scenario: Scenario, is_unrelated: Bool = 
   @show_scenario(scenario)
 }
 
-fn App.replace_table(edit self, take table: Region, take demand: List<Int>) {
-  if table == @current.region.value and demand == @current.demand() { return }
-  @change_scenario(@current.with_table(table, demand))
-}
-
-fn App.edit_table(edit self, change: fn(edit Region) fails region.Refusal) {
+// Every edit of the table goes through here. One that adds or removes an industry gives the
+// `new_demand` too. One that's refused, or that changes nothing, leaves nothing to undo.
+fn App.edit_table<E>(edit self, change: fn(edit Region) fails E, new_demand: List<Int>? = none) {
   var table = copy @current.region.value
   change(edit table)
-  @replace_table(table, @current.demand())
+  demand = new_demand else copy @current.demand()
+  if table == @current.region.value and demand == @current.demand() { return }
+  @change_scenario(@current.with_table(table, demand))
 }
 
 pub fn App.undo(edit self) {
@@ -79,13 +78,12 @@ pub fn App.remove_industry(edit self) {
   }
 
   name = copy @current.region.names[industry]
-  var table = copy @current.region.value
-  table.remove_industry(industry) catch refusal {
+  new_demand = without(@current.demand(), industry)
+  @edit_table((edit table) => table.remove_industry(industry), new_demand) catch refusal {
     @notice = refusal.message
     return
   }
 
-  @replace_table(table, without(@current.demand(), industry))
   @notice = "Removed {name}. What it sold is now imported. Press u to undo."
 }
 
@@ -100,9 +98,7 @@ pub fn App.add_households(edit self) {
     return
   }
 
-  var table = copy @current.region.value
-  table.add_households()
-  @replace_table(table, @current.demand())
+  @edit_table((edit table) => table.add_households())
 }
 
 // Why the table can't be given households, if it can't.
@@ -128,9 +124,7 @@ pub fn App.enter_amount(edit self) {
 
 pub fn App.enter_new_industry(edit self) {
   name = @typed_name(copy @current.region.names) else return
-  var table = copy @current.region.value
-  table.add_industry(name)
-  @replace_table(table, @current.demand() + [0])
+  @edit_table((edit table) => table.add_industry(name), new_demand: @current.demand() + [0])
   @cursor = within(@current, 0, @current.size() - 1)
   @close_dialog()
 }
@@ -141,10 +135,9 @@ pub fn App.ask_for_new_name(edit self) {
 }
 
 pub fn App.enter_new_name(edit self) {
-  name = @typed_name(without(@current.region.names, @cursor.buyer)) else return
-  var table = copy @current.region.value
-  table.rename(@cursor.buyer, name)
-  @replace_table(table, @current.demand())
+  industry = @cursor.buyer
+  name = @typed_name(without(@current.region.names, industry)) else return
+  @edit_table((edit table) => table.rename(industry, name))
   @close_dialog()
 }
 
