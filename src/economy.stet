@@ -31,18 +31,19 @@ pub type Economy {
       and @weights[buyer].value() * @outputs[buyer].units == @scale.value()
   }
 
+// If `is_spending`, the last row and column are the households'.
 pub fn Economy.new(
   take purchases: List<List<Amount>>,
   take outputs: List<Output>,
-  has_households: Bool = false,
+  is_spending: Bool = false,
 ) -> Economy {
   require purchases.size == outputs.size, purchases.all(row => row.size == outputs.size)
   claim result.purchases == purchases and result.outputs == outputs
-  claim result.industries == outputs.size - (if has_households { 1 } else { 0 })
+  claim result.industries == outputs.size - (if is_spending { 1 } else { 0 })
 
   scale = common_multiple(outputs)
   weights = outputs.map(output => divide_exactly(scale, Integer.from_int(output.units)))
-  industries = if has_households { outputs.size - 1 } else { outputs.size }
+  industries = if is_spending { outputs.size - 1 } else { outputs.size }
   Economy { purchases, outputs, scale, weights, industries }
 }
 
@@ -113,7 +114,7 @@ pub spec fn ordered(economy: Economy, made: [Int], seller: Int) -> Int {
   spent(economy.purchases[seller], economy.weights, made, economy.outputs.size)
 }
 
-// Spending is linear in what's made.
+// What's spent is linear in what's made.
 pub proof fn spent_is_linear(
   row: [Amount],
   weights: [Integer],
@@ -208,7 +209,7 @@ pub fn Economy.orders(self, made: [Integer]) -> List<Integer> {
     result[seller].value() == ordered(self, values(made), seller)
   }
 
-  @spending(@purchases, made)
+  @spent_on_each(@purchases, made)
 }
 
 // The same for one row that has an amount for each buyer.
@@ -216,10 +217,10 @@ pub fn Economy.spent_on(self, row: [Amount], made: [Integer]) -> Integer {
   require made.size == @size(), row.size == @size()
   claim result.value() == spent(row, @weights, values(made), @size())
 
-  @spending([copy row], made)[0]
+  @spent_on_each([copy row], made)[0]
 }
 
-fn Economy.spending(self, rows: [List<Amount>], made: [Integer]) -> List<Integer> {
+fn Economy.spent_on_each(self, rows: [List<Amount>], made: [Integer]) -> List<Integer> {
   require made.size == @size(), rows.all(row => row.size == @size())
   claim result.size == rows.size
   claim every i in 0..rows.size {

@@ -1,3 +1,4 @@
+import ./exact { are_equal }
 import ./made_up { MadeUp, with_last_as_households }
 
 type Round = Int where 0 <= it <= 6
@@ -20,16 +21,16 @@ test "spending leaves Direct and Indirect alone, and Induced makes up the Ripple
   type_two = type_one.with_spending(true)
   for measure in Measure.all {
     (off, on) = (effect_of(type_one, measure), effect_of(type_two, measure))
-    expect on.direct.equals(off.direct)
+    expect are_equal(on.direct, off.direct)
     expect off.knock_on?.total.cents() == ripple_total(type_one, measure)
     expect on.knock_on?.total.cents() == ripple_total(type_two, measure)
 
     with_spending = on.knock_on else continue
     without = off.knock_on else panic("spending never ends endless rounds")
     induced = with_spending.induced else panic("spending is on")
-    expect without.induced is none and with_spending.indirect.equals(without.indirect)
-    expect off.direct.plus(without.indirect).equals(without.total)
-    expect without.total.plus(induced).equals(with_spending.total)
+    expect without.induced is none and are_equal(with_spending.indirect, without.indirect)
+    expect are_equal(off.direct.plus(without.indirect), without.total)
+    expect are_equal(without.total.plus(induced), with_spending.total)
   }
 }
 
@@ -46,5 +47,5 @@ test "wages per dollar, times each change in demand, add up to the total wages" 
     sum = sum.plus((wages_per_dollar(scenario, i) else panic("it dies away")).times(dollars))
   }
 
-  expect sum.equals(rest.total)
+  expect are_equal(sum, rest.total)
 }

@@ -1,7 +1,7 @@
 // Exact fractions, and their rounding for display, which is the only rounding in the program.
 import big { Integer }
 
-// It isn't kept in lowest terms, so compare two with `equals`.
+// It isn't kept in lowest terms, so `==` can be false for two that have the same value.
 pub type Fraction { pub readonly top: Integer, pub readonly bottom: Integer }
   claim @bottom.value() > 0
 
@@ -19,10 +19,6 @@ pub fn Fraction.of_ints(top: Int, bottom: Int = 1) -> Fraction {
 }
 
 pub fn Fraction.sign(self) -> Int { @top.sign() }
-
-pub fn Fraction.equals(self, other: Fraction) -> Bool {
-  @top.mul(other.bottom) == other.top.mul(@bottom)
-}
 
 pub fn Fraction.times(self, factor: Int) -> Fraction { Fraction(@top.mul_int(factor), @bottom) }
 

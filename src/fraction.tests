@@ -1,3 +1,5 @@
+import ./exact { are_equal }
+
 test "a figure is rounded to the nearest cent, the same way up and down" {
   expect Fraction.of_ints(2, 3).text(9) == "0.67"
   expect Fraction.of_ints(1, 200).text(9) == "0.01"
@@ -18,7 +20,7 @@ test "a figure that's too wide gets an exponent" {
 
 test "sums are exact" {
   third = Fraction.of_ints(1, 3)
-  expect third.plus(third).plus(third).equals(Fraction.of_ints(1))
-  expect third.plus(Fraction.of_ints(-1, 2)).equals(Fraction.of_ints(-1, 6))
-  expect not third.equals(Fraction.of_ints(333_333, 1_000_000))
+  expect are_equal(third.plus(third).plus(third), Fraction.of_ints(1))
+  expect are_equal(third.plus(Fraction.of_ints(-1, 2)), Fraction.of_ints(-1, 6))
+  expect not are_equal(third, Fraction.of_ints(333_333, 1_000_000))
 }

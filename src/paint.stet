@@ -10,7 +10,8 @@ pub const muted = Style { dim: true }
 pub const strong = Style { bold: true }
 pub const accent = Style { color: :cyan, bold: true }
 pub const chosen = Style { reverse: true }
-pub const leak = Style { color: :yellow }
+pub const payment = Style { color: :yellow }
+pub const notice = Style { color: :yellow }
 pub const warning = Style { color: :red, bold: true }
 
 // A wider figure is written with an exponent.

@@ -99,8 +99,8 @@ pub proof fn imports_never_return(a: Region, b: Region, is_spending: Bool) {
   }
 }
 
-// All that `buyer` spends on goods, inside the region and outside it, in millionths.
-spec fn Region.spending(self, buyer: Int) -> Int {
+// All that `buyer` pays for local goods, wages and imports, in millionths.
+spec fn Region.column_total(self, buyer: Int) -> Int {
   if not 0 <= buyer < @imports.size { return 0 }
   @purchases.sum(row => units_at(row, buyer)) + @imports[buyer].units
 }
@@ -110,9 +110,9 @@ spec fn units_at(row: [Amount], buyer: Int) -> Int {
 }
 
 // What's left of `buyer`'s output after all that its column pays. It's negative for a loss.
-pub fn Region.value_added(self, buyer: Size) -> Fraction {
+pub fn Region.left_over(self, buyer: Size) -> Fraction {
   require buyer < @sectors()
-  claim result.top.value() == @outputs[buyer].units - @spending(buyer)
+  claim result.top.value() == @outputs[buyer].units - @column_total(buyer)
   claim result.bottom.value() == 1_000_000
 
   var left = Integer.from_int(@outputs[buyer].units - @imports[buyer].units)
@@ -306,7 +306,9 @@ pub fn Region.remove_industry(edit self, industry: Size) {
 
   // No money appears or vanishes: each buyer that's left spends as much as before.
   claim if succeeds {
-    every buyer in 0..@sectors() { @spending(buyer) == before.spending(former(buyer, industry)) }
+    every buyer in 0..@sectors() {
+      @column_total(buyer) == before.column_total(former(buyer, industry))
+    }
   }
 
   if @size() == 1 { fail Refusal.last_industry }

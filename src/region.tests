@@ -4,9 +4,9 @@ fn vale() -> Region {
 
 test "what isn't spent on purchases or imports is wages and profit" {
   var table = vale()
-  expect table.value_added(0).text(9) == "1.00" and table.value_added(1).text(9) == "169.50"
+  expect table.left_over(0).text(9) == "1.00" and table.left_over(1).text(9) == "169.50"
   table.set(Cell { row: 3, buyer: 0 }, 6)
-  expect table.value_added(0).text(9) == "-3.00"
+  expect table.left_over(0).text(9) == "-3.00"
 }
 
 test "a purchase moves by a cent per dollar of output, and stops at 0" {
@@ -60,7 +60,7 @@ fn town() -> Region {
 }
 
 test "wages come out of what's left, in the households' column too" {
-  expect [0, 1, 2].map(buyer => town().value_added(buyer).text(9)) == ["0.50", "79.50", "24.00"]
+  expect [0, 1, 2].map(buyer => town().left_over(buyer).text(9)) == ["0.50", "79.50", "24.00"]
 }
 
 test "new households are paid nothing, and buy nothing from an income of 100" {

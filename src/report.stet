@@ -158,8 +158,8 @@ fn payment_figures(ripple: Ripple, row: [Amount]) -> Figures {
   var exact: Eventual? = none
   if ripple.outlook is some(ahead) {
     later = List.filled_by(row.size, i => ripple.change[i].add(ahead.to_come[i]))
-    proof spending_adds(row, economy.weights, ripple.change, ahead.to_come, later)
-    proof spending_adds(row, economy.weights, earlier, later, ahead.total)
+    proof payments_add(row, economy.weights, ripple.change, ahead.to_come, later)
+    proof payments_add(row, economy.weights, earlier, later, ahead.total)
     exact = Eventual {
       to_come: economy.spent_on(row, later),
       total: economy.spent_on(row, ahead.total),

@@ -12,5 +12,5 @@ test "each sample's households live mostly on their wages, and within their inco
   households = table.size()
   (wages, income) =
     (table.purchases[households].sum(paid => paid.units), table.outputs[households].units)
-  expect income / 2 < wages <= income and table.value_added(households).sign() > 0
+  expect income / 2 < wages <= income and table.left_over(households).sign() > 0
 }

@@ -35,7 +35,7 @@ fn draw(edit frame: Frame, scenario: Scenario, cursor: Cell) {
       }
 
       if row == left_row {
-        left = table.value_added(buyer)
+        left = table.left_over(buyer)
         text = left.text(paint.widest_figure)
         return Run { text, style: if left.sign() < 0 { paint.warning } else { paint.muted } }
       }
@@ -45,7 +45,7 @@ fn draw(edit frame: Frame, scenario: Scenario, cursor: Cell) {
       if cell == cursor { return Run { text: "▸{text}", style: paint.chosen } }
       Run {
         text: " {text}",
-        style: if table.size() <= row <= size { paint.leak } else { paint.plain },
+        style: if table.size() <= row <= size { paint.payment } else { paint.plain },
       }
     },
   )

@@ -194,7 +194,7 @@ fn page_hints(app: App) {
 }
 
 fn status_line(app: App) {
-  if not app.notice.is_empty() { return ui.text(app.notice, style: paint.leak) }
+  if not app.notice.is_empty() { return ui.text(app.notice, style: paint.notice) }
   other = compare_page.side_letter(1 - app.side)
   needs_wages = app.page == :table and not app.current.region.has_households
   paint.hints([

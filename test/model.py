@@ -176,10 +176,10 @@ class Scenario:
         ]
 
     def table_page(self):
-        *spending, outputs = self.rows
+        *payments, outputs = self.rows
         left = "Left over" if self.has_households() else "Wages, profit"
-        return [[name, *map(amount_text, row)] for name, row in zip(self.sellers(), spending)] + [
-            [left] + [figure(output - sum(column)) for output, column in zip(outputs, zip(*spending))],
+        return [[name, *map(amount_text, row)] for name, row in zip(self.sellers(), payments)] + [
+            [left] + [figure(output - sum(column)) for output, column in zip(outputs, zip(*payments))],
             ["Total output", *map(amount_text, outputs)],
             ["Multiplier"] + [figure(self.multiplier(i)) for i in range(len(self.names))],
         ]

@@ -10,7 +10,7 @@ proof fn sums_add(xs: [Integer], ys: [Integer], zs: [Integer]) {
   if last >= 0 { sums_add(xs[..last], ys[..last], zs[..last]) }
 }
 
-proof fn spending_adds(
+proof fn payments_add(
   row: [Amount],
   weights: [Integer],
   xs: [Integer],
