@@ -14,7 +14,7 @@ import ./region { Cell }
 const width_for_working = 50
 
 pub fn draw_shares(edit frame: Frame, scenario: Scenario, selected: Size) {
-  names = scenario.region.buyer_names()[..scenario.ripple.demand.size]
+  names = scenario.region.buyer_names()[..scenario.ripple.buyers()]
   column = min(selected, names.size - 1)
   grid.draw(
     edit frame,

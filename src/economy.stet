@@ -18,10 +18,11 @@ pub type Economy {
   pub readonly outputs: List<Output>,
   pub readonly scale: Integer,
   pub readonly weights: List<Integer>,
-  // How many of the buyers are industries. Any households come after them.
+  // How many of the buyers are industries. If `is_spending`, households come after them.
   pub readonly industries: Size,
+  pub readonly is_spending: Bool,
 }
-  claim @industries <= @outputs.size
+  claim @outputs.size == @industries + (if @is_spending { 1 } else { 0 })
   claim @purchases.size == @outputs.size and @weights.size == @outputs.size
   claim every row in @purchases { row.size == @outputs.size }
   claim @scale.value() > 0
@@ -44,7 +45,7 @@ pub fn Economy.new(
   scale = common_multiple(outputs)
   weights = outputs.map(output => divide_exactly(scale, Integer.from_int(output.units)))
   industries = if is_spending { outputs.size - 1 } else { outputs.size }
-  Economy { purchases, outputs, scale, weights, industries }
+  Economy { purchases, outputs, scale, weights, industries, is_spending }
 }
 
 fn common_multiple(outputs: [Output]) -> Integer {

@@ -95,7 +95,7 @@ pub spec fn is_report_of(report: Report, ripple: Ripple, table: Region) -> Bool 
     and shows_payments(report.imports, ripple, table.imports[..buyers])
     and (report.wages is not none) == table.has_households
     and if report.wages is some(wages) {
-      if buyers > size {
+      if ripple.judged.economy.is_spending {
         shows_industry(wages, ripple, size)
       } else {
         shows_payments(wages, ripple, table.purchases[size][..buyers])
@@ -111,19 +111,19 @@ pub fn report_of(ripple: Ripple, table: Region) -> Report {
     industries: List.filled_by(table.size(), i => industry_figures(ripple, i)),
     local: local_figures(ripple),
     wages: wage_figures(ripple, table),
-    imports: payment_figures(ripple, table.imports[..ripple.demand.size]),
+    imports: payment_figures(ripple, table.imports[..ripple.buyers()]),
   }
 }
 
 // If households are in the rounds, their wages are what they make.
 fn wage_figures(ripple: Ripple, table: Region) -> Figures? {
   if not table.has_households { return none }
-  if ripple.demand.size > table.size() { return industry_figures(ripple, table.size()) }
-  payment_figures(ripple, table.row(table.size(), ripple.demand.size))
+  if ripple.is_spending() { return industry_figures(ripple, table.size()) }
+  payment_figures(ripple, table.row(table.size(), ripple.buyers()))
 }
 
 fn industry_figures(ripple: Ripple, i: Size) -> Figures {
-  require i < ripple.demand.size
+  require i < ripple.buyers()
   claim shows_industry(result, ripple, i)
 
   exact = ripple.outlook.map(ahead => Eventual { to_come: ahead.to_come[i], total: ahead.total[i] })
@@ -150,7 +150,7 @@ fn local_figures(ripple: Ripple) -> Figures {
 // The row is paid for alongside local goods, so what's made in one round is paid for in the next,
 // and the payments for this round's production are still to come.
 fn payment_figures(ripple: Ripple, row: [Amount]) -> Figures {
-  require row.size == ripple.demand.size
+  require row.size == ripple.buyers()
   claim shows_payments(result, ripple, row)
 
   economy = ripple.judged.economy
@@ -219,7 +219,7 @@ pub spec fn bought_by(found: [Cause]) -> Int { found.sum(cause => cause.bought.t
 
 // What each buyer spent in this round on `row`, which is a seller's row of the table, or imports.
 pub fn causes(ripple: Ripple, row: [Amount]) -> List<Cause> {
-  require row.size == ripple.demand.size
+  require row.size == ripple.buyers()
   claim result.size == row.size
   claim every i, cause in result { cause.buyer == i and is_cause(cause, ripple, row) }
   claim bought_by(result)
@@ -239,7 +239,7 @@ pub fn causes(ripple: Ripple, row: [Amount]) -> List<Cause> {
 }
 
 fn cause_of(ripple: Ripple, row: [Amount], buyer: Size) -> Cause {
-  require row.size == ripple.demand.size, buyer < row.size
+  require row.size == ripple.buyers(), buyer < row.size
   claim result.buyer == buyer and is_cause(result, ripple, row)
 
   proof previous_in_dollars(ripple, buyer)
@@ -252,7 +252,7 @@ fn cause_of(ripple: Ripple, row: [Amount], buyer: Size) -> Cause {
 }
 
 pub proof fn causes_explain_the_whole_change(ripple: Ripple, seller: Size) {
-  require ripple.round > 0, seller < ripple.demand.size
+  require ripple.round > 0, seller < ripple.buyers()
   claim bought_by(causes(ripple, ripple.judged.economy.purchases[seller]))
     == ripple.change[seller].value()
 }

@@ -87,6 +87,12 @@ pub fn Ripple.new(judged: Frozen<Judged>, demand: [Int], round: Size) -> Ripple 
   ripple
 }
 
+// Whether households spend their wages, and so take part in the rounds.
+pub fn Ripple.is_spending(self) -> Bool { @judged.economy.is_spending }
+
+// How many buyers take part in the rounds: the industries, and the households if they spend.
+pub fn Ripple.buyers(self) -> Size { @demand.size }
+
 fn first_round(judged: Frozen<Judged>, demand: [Int]) -> Ripple {
   require demand.size == judged.economy.size()
   claim result.judged == judged and result.demand == demand and result.round == 0

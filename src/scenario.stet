@@ -88,8 +88,7 @@ pub fn Scenario.round(self) -> Size { @ripple.round }
 // The change in each industry's final demand.
 pub fn Scenario.demand(self) -> [Int] { @ripple.demand[..@size()] }
 
-// Whether households spend their wages, and so take part in the rounds.
-pub fn Scenario.is_spending(self) -> Bool { @ripple.demand.size > @size() }
+pub fn Scenario.is_spending(self) -> Bool { @ripple.is_spending() }
 
 // It has the same table, change in demand and spending, though it may be in another round.
 pub spec fn Scenario.is_set_up_as(self, other: Scenario) -> Bool {
@@ -172,7 +171,7 @@ pub fn Scenario.seller_row(self, seller: Size) -> [Amount] {
   spec whole = if seller < @sectors() { @region.purchases[seller] } else { @region.imports }
   claim result == whole[..@ripple.demand.size]
 
-  @region.row(seller, @ripple.demand.size)
+  @region.row(seller, @ripple.buyers())
 }
 
 pub fn Scenario.seller_figures(self, seller: Size) -> read report.Figures {
