@@ -1,7 +1,8 @@
 // The state of the interface, and what the user can do to it. It knows nothing about the screen.
 import unicode
+import ./amounts { read_amount }
 import ./opening { Source }
-import ./region { Cell, Region, name_problem, read_amount, without }
+import ./region { Cell, Region, name_problem, without }
 import ./scenario { Scenario }
 
 part editing

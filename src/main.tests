@@ -5,7 +5,7 @@ import unix { FakeTerminal }
 import extra/tui
 import ./names
 import ./player { ctrl_c, right }
-import ./textbook
+import ./tables { textbook_file }
 
 with Env = FakeEnv.new(),
   Fs, Disk, FileInfo, FileControl = FakeDisk.new(),
@@ -129,7 +129,7 @@ test "an edited table is printed even if another has taken its place" {
 
 test "a textbook's table is printed only once it's edited, and then plainly" {
   run_as_written()
-  io.save("a.csv", textbook.two_rivers)
+  io.save("a.csv", textbook_file)
   Env.arguments = ["a.csv"]
   is_edited = each(false, true)
   if is_edited { Stdin.after(1s, "t{right}1,250.50\rr") }

@@ -1,9 +1,10 @@
 // Imports and subtotals aren't local production, so they can't be industries.
 import io
 import system { FakeDisk }
+import ./amounts { amount_text }
 import ./made_up { MadeUp }
 import ./player { Player, escape, open_first_file }
-import ./region { Region, amount_text }
+import ./region { Region }
 import ./table_file { BadTable, parse }
 
 with Fs, Disk, FileInfo, FileControl = FakeDisk.new()

@@ -1,10 +1,11 @@
 // Reads and writes a region as CSV. README.md describes the format.
 import csv
 import unicode
+import ./amounts { amount_text, read_amount }
 import ./economy { Amount, Output }
 import ./region {
-  Lookalike, Region, amount_text, households_name, imports_name, is_name_for_households,
-  is_printable, is_same_name, name_problem, output_name, read_amount, starting_output, wages_name,
+  Lookalike, Region, households_name, imports_name, is_name_for_households, is_printable,
+  is_same_name, name_problem, output_name, starting_output, wages_name,
 }
 
 pub data BadTable { message: Text }

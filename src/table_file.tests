@@ -1,9 +1,5 @@
-import ./region { amount_rule }
-
-fn problem(text: Str) -> Text {
-  _ = parse(text) catch e { return e.message }
-  "no problem"
-}
+import ./amounts { amount_rule }
+import ./tables { plain_text, printed_text, problem }
 
 test "rows are sellers, columns are buyers, and rows may come in any order" {
   table = parse(
@@ -14,72 +10,6 @@ test "rows are sellers, columns are buyers, and rows may come in any order" {
 
 test "the title and the imports may be left out" {
   expect parse(",A\nA,0.25\nTotal output,1") == Region("Untitled region", ["A"], [[0.25]], [0], [1])
-}
-
-test "an amount is never rounded or guessed at" {
-  cell = each("-1", "0.1234567", "1000000000000", "NaN", "5%", "1 000")
-  expect problem("T,A\n\nA,\"{cell}\"\nTotal output,1")
-    == "line 3: \"{cell}\", under \"A\", isn't {amount_rule}"
-}
-
-fn with_cell(cell: Str) -> Text { "T,A\nA,\"{cell}\"\nTotal output,1" }
-
-test "an amount may have a dollar sign and commas" {
-  (printed, plain) = each(
-    ("$5", "5"),
-    ("$.5", "0.5"),
-    ("1,700", "1700"),
-    ("999,000", "999000"),
-    ("$1,250.50", "1250.5"),
-    (" $ 1,250.50 ", "1250.5"),
-    ("+1,000e3", "1000000"),
-    ("12,50,000", "1250000"),
-    ("0,00", "0"),
-    ("$999,999,999,999.999999", "999999999999.999999"),
-  )
-
-  expect parse(with_cell(printed)) == parse(with_cell(plain))
-}
-
-test "a dash is 0, alone or after the dollar sign" {
-  expect parse(with_cell(each("", "$", "$ ") + each("-", "–", "—"))).purchases == [[0]]
-}
-
-test "a dollar sign, commas or a dash make no other cell an amount" {
-  cell = each(
-    "$",
-    ",",
-    "$,",
-    "$$5",
-    "5$",
-    "-$5",
-    "$-5",
-    "-$",
-    "--",
-    "-,",
-    "–5",
-    "-1,000",
-    "-1,5",
-    "(25)",
-    "n/a, none",
-    "1,000,000,000,000",
-    "$1,000.1234567",
-  )
-
-  expect problem(with_cell(cell)) == "line 2: \"{cell}\", under \"A\", isn't {amount_rule}"
-}
-
-test "a decimal comma is refused, and never dropped" {
-  cell =
-    each("1,5", "$12,50", ",250", "0,250", "1,2345", "1000,500", "1.250,500", "1,000,00", "1,5e3")
-  expect problem(with_cell(cell))
-    == "line 2: \"{cell}\", under \"A\", isn't a number with commas for thousands and a point for decimals, as in 1,250.50"
-}
-
-test "a stray comma is refused, and never dropped" {
-  cell = each("1,5.0", "0,0,250", "1,,000", ",250.5", "1234,567.5", "1234,567,890", "1,0e,003")
-  expect problem(with_cell(cell))
-    == "line 2: \"{cell}\", under \"A\", isn't a number with commas for thousands and a point for decimals, as in 1,250.50"
 }
 
 test "imports can't be made an industry" {
@@ -116,28 +46,6 @@ test "what's written reads back the same" (
 
 test "no text makes the reader panic" (start: Text, rest: Text) {
   _ = problem("T,A{start}\nA,{rest}\nTotal output,1")
-}
-
-// The digits of a number of millionths, written with none of the program's code.
-fn plain_text(units: Int) -> Text { "{units / 1_000_000}.{(units % 1_000_000).zero_pad(6)}" }
-
-// The same, as a textbook prints it.
-fn printed_text(units: Int) -> Text {
-  "{(units / 1_000_000).with_commas()}.{(units % 1_000_000).zero_pad(6)}".without_trailing_zeros()
-}
-
-test "any amount is read exactly, with its commas" (amount: Amount, has_sign: Bool) {
-  cell = (if has_sign { "$" } else { "" }) + printed_text(amount.units)
-  expect parse(with_cell(cell)).purchases == [[amount]]
-}
-
-test "an amount with a decimal comma is refused, unless it's also how thousands are written" (
-  whole: u16,
-  part: u16,
-) {
-  is_like_thousands = 1 <= whole <= 999 and 100 <= part <= 999
-  is_read = problem(with_cell("{whole},{part}")) == "no problem"
-  expect is_read == (is_like_thousands or (whole == 0 and part == 0))
 }
 
 test "each amount lands in its own cell, in whatever order the rows come" (

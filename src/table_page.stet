@@ -1,11 +1,12 @@
 // The table as it's written in a file, with a cursor for editing it.
 import extra/term_ui as ui
 import extra/tui { Frame, Run }
+import ./amounts { amount_text }
 import ./bars_panel { multiplier_cell }
 import ./causes_panel { share }
 import ./grid
 import ./paint
-import ./region { Cell, amount_text, output_name }
+import ./region { Cell, output_name }
 import ./scenario { Scenario }
 
 pub fn show(scenario: Scenario, cursor: Cell) {

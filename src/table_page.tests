@@ -1,5 +1,4 @@
-import ./player { Player, down, escape, page_down, page_up, right, up }
-import ./samples { Sample }
+import ./player { Player, down, page_down, page_up, right, up }
 import ./tables { two_rivers }
 
 test "the table shows amounts, what's left, and multipliers" {
@@ -34,14 +33,6 @@ test "the table has Households last, and what's left after wages" {
   }
 }
 
-test "a bad amount stays in its box, and the table is left alone" {
-  var user = Player()
-  expect user.press("t1.2.3q\r").contains("Type a number from 0") and not user.session.has_quit()
-  _ = user.press(escape)
-  expect user.press("{down.repeat(8)}0\r").contains("Total output must be above 0.")
-  expect user.app.current.region.value == Sample.cedar_valley.region()
-}
-
 test "the lines under the table are about the cursor's column" {
   var user = Player()
   screen = user.press("t{right}{down}{down}")
@@ -60,39 +51,4 @@ test "the cursor passes over the rows that are worked out" {
   expect user.line("Left").starts_with("Left over 28.00 ")
   expect user.line("Multiplier").starts_with("Multiplier 1.96 ")
   expect user.press(page_up).contains("▸ Construction ▸0 ")
-}
-
-test "an amount can be typed as a textbook prints it" {
-  (keys, amount) = each(
-    ("1,250.50", "1250.5"),
-    ("$1,250.50", "1250.5"),
-    ("$-", "0"),
-    ("\r-", "0"),
-    ("–", "0"),
-    ("—", "0"),
-  )
-
-  var user = Player()
-  _ = user.press("t{down}{keys}\r")
-  expect user.line("Sawmills") == "Sawmills ▸{amount} 16 0 0 2 0 0" and user.app.dialog == :closed
-}
-
-test "a typed amount is refused as it is in a file" {
-  (keys, message) = each(
-    ("$", "Type a number from 0"),
-    ("$-5", "Type a number from 0"),
-    ("1,5", "Type a number with commas for thousands"),
-    ("{down.repeat(8)}—", "Total output must be above 0."),
-  )
-
-  var user = Player()
-  expect user.press("t{keys}\r").contains(message) and user.app.edited_tables().is_empty()
-}
-
-test "a stray comma stays in the box with the reason, even if it's typed first" {
-  typed = each(",5", "1,5.0", "0,0,250", "1,,000", ",250.5", "1234,567.5")
-  var user = Player()
-  screen = user.press("t{typed}\r")
-  expect screen.contains(" {typed} ") and screen.contains("Type a number with commas for thousands")
-  expect user.app.current.region.value == Sample.cedar_valley.region()
 }

@@ -1,4 +1,4 @@
-// Tables that the tests of several modules use.
+// Tables, and helpers for their files, that the tests of several modules use.
 import ./region { Region }
 import ./table_file { parse }
 
@@ -12,3 +12,26 @@ pub const two_rivers_file = """
   """
 
 pub fn two_rivers() -> Region { parse(two_rivers_file) }
+
+// The same industries as a textbook prints them, without households.
+pub const textbook_file = """
+  Two Rivers,Farms,Factories,Final demand,Total output
+  Farms,150,500,350,"1,000"
+  Factories,200,100,"1,700","2,000"
+  Value added,650,"1,400","1,100","3,150"
+  Total output,"1,000","2,000","3,150","6,150"
+  """
+
+// Why this file is refused.
+pub fn problem(text: Str) -> Text {
+  _ = parse(text) catch e { return e.message }
+  "no problem"
+}
+
+// The digits of a number of millionths, written with none of the program's code.
+pub fn plain_text(units: Int) -> Text { "{units / 1_000_000}.{(units % 1_000_000).zero_pad(6)}" }
+
+// The same, as a textbook prints it.
+pub fn printed_text(units: Int) -> Text {
+  "{(units / 1_000_000).with_commas()}.{(units % 1_000_000).zero_pad(6)}".without_trailing_zeros()
+}

@@ -1,19 +1,11 @@
 // Sessions on tables that are written as a textbook prints them.
 import io
 import system { FakeDisk }
-import ./player { Player, open_first_file, right }
-import ./region { amount_rule }
+import ./player { Player, open_first_file }
 import ./table_file { BadTable, parse }
+import ./tables { textbook_file }
 
 with Fs, Disk, FileInfo, FileControl = FakeDisk.new()
-
-pub const two_rivers = """
-  Two Rivers,Farms,Factories,Final demand,Total output
-  Farms,150,500,350,"1,000"
-  Factories,200,100,"1,700","2,000"
-  Value added,650,"1,400","1,100","3,150"
-  Total output,"1,000","2,000","3,150","6,150"
-  """
 
 const harbor = """
   Harbor,EXPORTS,Boats,Households,Fish
@@ -26,20 +18,12 @@ const harbor = """
   """
 
 test "a table opens with its final demand and value added, and that's no edit" {
-  var user = Player.of(parse(two_rivers))
+  var user = Player.of(parse(textbook_file))
   expect user.app.current.region.seller_names() == ["Farms", "Factories", "Imports"]
   expect user.line("Farms") == "Farms +100 +100.00 100.00 25.41 125.41 1.52"
   expect user.line("Factories") == "Factories · 0.00 0.00 26.40 26.40 1.45"
   expect user.line("All local").ends_with(" 151.82") and user.line("Imports").ends_with(" 0.00")
   expect user.app.edited_tables().is_empty()
-}
-
-test "a purchase is typed with a comma" {
-  var user = Player.of(parse(two_rivers))
-  _ = user.press("t{right}1,250.50\rr")
-  expect user.line("Farms").ends_with(" 139.20 1.69")
-  expect user.line("Factories").ends_with(" 29.31 2.16")
-  expect user.line("All local").ends_with(" 168.51")
 }
 
 test "o opens a spreadsheet's table that has households" {
@@ -57,27 +41,8 @@ test "o opens a spreadsheet's table that has households" {
   expect user.line("Boats").ends_with(" 1.36") and user.line("Fish").ends_with(" 1.79")
 }
 
-fn with_own_purchase(cell: Str) -> Text { two_rivers.replace("Farms,150,", "Farms,\"{cell}\",") }
-
-test "the largest amount opens" {
-  var user = Player.of(parse(with_own_purchase("$999,999,999,999.999999")))
-  expect user.press("").contains("The rounds never die away.")
-}
-
-test "a bad amount is refused with its line, and as it was written" {
-  cell = each("1,000,000,000,000", "-$5", "$-5", "$", "--")
-  message = "line 2: \"{cell}\", under \"Farms\", isn't {amount_rule}"
-  expect parse(with_own_purchase(cell)) fails BadTable { message: refusal } and refusal == message
-}
-
-test "a dash is no total output" {
-  expect parse(two_rivers.replace(`Total output,"1,000"`, "Total output,-")) fails BadTable {
-    message: `the total output of "Farms" must be above 0`,
-  }
-}
-
 test "any other column needs a row, and a table needs an industry" {
-  expect parse(two_rivers.replace("Final demand", "Investment")) fails BadTable {
+  expect parse(textbook_file.replace("Final demand", "Investment")) fails BadTable {
     message: `there's no row for "Investment"`,
   }
 
