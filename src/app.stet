@@ -1,8 +1,9 @@
 // The state of the interface, and what the user can do to it. It knows nothing about the screen.
 import unicode
 import ./amounts { read_amount }
+import ./names { is_name_for_households, name_problem }
 import ./opening { Source }
-import ./region { Cell, Region, name_problem, without }
+import ./region { Cell, Region, without }
 import ./scenario { Scenario }
 
 part editing

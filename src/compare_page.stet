@@ -6,10 +6,10 @@ import extra/tui { Frame, Style }
 import ./bar { Axis }
 import ./bars_panel { axis_figures, bar_of, dollars, multiplier_cell, wage_rows }
 import ./explain
+import ./names { imports_name, wages_name }
 import ./paint { figure, put_right, signed, withheld }
 import ./report { Figures }
 import ./scenario { Scenario }
-import ./region
 
 // A row is an industry or wages, which either scenario may lack, the region's sum, or imports.
 type Place = seller(Size) | all_local | absent
@@ -72,12 +72,8 @@ fn footer_rows(scenarios: [Scenario; 2], side: Size, selected: Size) -> List<Row
   imports: [Place; 2] = [:seller(scenarios[0].sectors()), :seller(scenarios[1].sectors())]
   rows = [
     Row { name: "All local", places: [:all_local, :all_local], is_selected: false },
-    Row { name: region.wages_name, places: wages, is_selected: wages[side] == :seller(selected) },
-    Row {
-      name: region.imports_name,
-      places: imports,
-      is_selected: imports[side] == :seller(selected),
-    },
+    Row { name: wages_name, places: wages, is_selected: wages[side] == :seller(selected) },
+    Row { name: imports_name, places: imports, is_selected: imports[side] == :seller(selected) },
   ]
 
   rows.filter(row => row.places.any(place => place is not :absent))

@@ -103,7 +103,7 @@ pub fn App.add_households(edit self) {
 
 // Why the table can't be given households, if it can't.
 fn App.households_obstacle(self) -> Text? {
-  name = try @current.region.names.first_where(each => region.is_name_for_households(each))
+  name = try @current.region.names.first_where(each => is_name_for_households(each))
   "\"{name}\" is an ordinary industry here, so this table can't have households."
 }
 

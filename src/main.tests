@@ -3,9 +3,8 @@ import sockets { FakeSignals }
 import system { FakeDisk, FakeEnv, FakeLog, FakeStdin, FakeStdout }
 import unix { FakeTerminal }
 import extra/tui
-import ./names
 import ./player { ctrl_c, right }
-import ./tables { textbook_file }
+import ./tables { port_town, textbook_file }
 
 with Env = FakeEnv.new(),
   Fs, Disk, FileInfo, FileControl = FakeDisk.new(),
@@ -96,7 +95,7 @@ test "a table with several faults is refused for the first" {
 
 test "a table with the outside world as an industry is refused, with what to do" {
   run_as_written()
-  io.save("port.csv", names.port_town)
+  io.save("port.csv", port_town)
   Env.arguments = ["port.csv"]
   Stdin.after(1s, "q")
   expect main() == 1 and Stdout.out.is_empty()

@@ -6,16 +6,9 @@ import ./made_up { MadeUp }
 import ./player { Player, escape, open_first_file }
 import ./region { Region }
 import ./table_file { BadTable, parse }
+import ./tables { port_town, problem }
 
 with Fs, Disk, FileInfo, FileControl = FakeDisk.new()
-
-pub const port_town = """
-  Port,Farms,Factories,Rest of world
-  Farms,150,500,100
-  Factories,200,100,400
-  Rest of world,200,300,0
-  Total output,1000,2000,500
-  """
 
 const with_subtotal = """
   T,Farms,Factories,Total
@@ -38,6 +31,11 @@ test "o refuses the outside world or a subtotal as an industry, and says what to
   screen = user.press(open_first_file)
   expect user.app.scenarios() == before
   expect screen.contains("\"{name}\"") and user.app.problem.contains(advice)
+}
+
+test "imports can't be made an industry" {
+  expect problem("T,A,imports\nA,1,1\nimports,1,1\nTotal output,9,9")
+    == `line 1: "imports" is a row of its own, and can't be an industry`
 }
 
 test "with the row called Imports and the column Exports, imports leave the region" {

@@ -2,6 +2,7 @@
 // so a Scenario is cheap to copy.
 import ./economy { Amount }
 import ./fraction { Fraction }
+import ./names { imports_name, wages_name }
 import ./region { Region }
 import ./report { Report, is_report_of, report_of, shows_payments, shows_industry }
 import ./ripple { Ripple }
@@ -159,7 +160,7 @@ pub fn Scenario.has_settled(self) -> Bool {
 // The sellers are the industries, then any wages, and then imports.
 pub fn Scenario.seller_name(self, seller: Size) -> Str {
   if seller < @size() { return @region.names[seller] }
-  if seller < @sectors() { region.wages_name } else { region.imports_name }
+  if seller < @sectors() { wages_name } else { imports_name }
 }
 
 // Wages and imports are payments, and not local production.

@@ -3,10 +3,11 @@ import csv
 import unicode
 import ./amounts { amount_text, read_amount }
 import ./economy { Amount, Output }
-import ./region {
-  Lookalike, Region, households_name, imports_name, is_name_for_households, is_printable,
-  is_same_name, name_problem, output_name, starting_output, wages_name,
+import ./names {
+  Lookalike, has_name, households_name, imports_name, is_name_for_households, is_printable,
+  is_same_name, name_problem, output_name, wages_name,
 }
+import ./region { Region, starting_output }
 
 pub data BadTable { message: Text }
 
@@ -163,8 +164,6 @@ fn check_households(header: Row, rows: [Row]) -> Bool {
 
   true
 }
-
-fn has_name(names: [Text], wanted: Str) -> Bool { names.any(name => is_same_name(name, wanted)) }
 
 // The row needs a cell under each of `names`, but only those in `columns` are read.
 fn read_amounts(row: Row, names: [Text], columns: [Size]) -> List<Amount> {

@@ -12,11 +12,6 @@ test "the title and the imports may be left out" {
   expect parse(",A\nA,0.25\nTotal output,1") == Region("Untitled region", ["A"], [[0.25]], [0], [1])
 }
 
-test "imports can't be made an industry" {
-  expect problem("T,A,imports\nA,1,1\nimports,1,1\nTotal output,9,9")
-    == `line 1: "imports" is a row of its own, and can't be an industry`
-}
-
 test "a table of the wrong shape is refused, with the reason" {
   expect problem(" \n") == "the file is empty"
   expect problem("T;A;B") == "line 1: expected a title and then the industries, separated by commas"

@@ -5,8 +5,9 @@ import ./amounts { amount_text }
 import ./bars_panel { multiplier_cell }
 import ./causes_panel { share }
 import ./grid
+import ./names { output_name }
 import ./paint
-import ./region { Cell, output_name }
+import ./region { Cell }
 import ./scenario { Scenario }
 
 pub fn show(scenario: Scenario, cursor: Cell) {

@@ -22,6 +22,15 @@ pub const textbook_file = """
   Total output,"1,000","2,000","3,150","6,150"
   """
 
+// The outside world has a row and a column, so this is refused.
+pub const port_town = """
+  Port,Farms,Factories,Rest of world
+  Farms,150,500,100
+  Factories,200,100,400
+  Rest of world,200,300,0
+  Total output,1000,2000,500
+  """
+
 // Why this file is refused.
 pub fn problem(text: Str) -> Text {
   _ = parse(text) catch e { return e.message }
