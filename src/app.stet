@@ -1,9 +1,10 @@
 // The state of the interface, and what the user can do to it. It knows nothing about the screen.
 import unicode
 import ./amounts { read_amount }
+import ./lists { without }
 import ./names { is_name_for_households, name_problem }
 import ./opening { Source }
-import ./region { Cell, Region, without }
+import ./region { Cell, Region }
 import ./scenario { Scenario }
 
 part editing
