@@ -3,186 +3,116 @@ import csv
 import unicode
 import ./amounts { amount_text, read_amount }
 import ./economy { Amount, Output }
-import ./names {
-  Lookalike, has_name, households_name, imports_name, is_name_for_households, is_printable,
-  is_same_name, name_problem, output_name, wages_name,
-}
+import ./names { households_name, imports_name, is_same_name, output_name, wages_name }
 import ./region { Region, starting_output }
+import ./table_layout { Layout }
 
 pub data BadTable { message: Text }
 
-// A textbook's table has these too, but the rounds don't depend on them.
-const extra_columns: List<Text> = ["Final demand", "Exports"]
-const extra_rows: List<Text> = ["Value added", "Profit", "Taxes"]
+data Line { number: Size, label: Text, cells: List<Text> }
 
-data Row { line: Size, label: Text, cells: List<Text> }
-
-fn bad_row(row: Row, problem: Str) -> BadTable {
-  BadTable { message: "line {row.line}: {problem}" }
+fn bad_line(line: Line, problem: Str) -> BadTable {
+  BadTable { message: "line {line.number}: {problem}" }
 }
 
+// A file with several faults is refused for the first.
 pub fn parse(text: Str) -> Region {
-  rows = read_rows(text) catch e { fail BadTable { message: "{e}" } }
-  first = rows.first() else fail BadTable { message: "the file is empty" }
-  columns = kept_columns(first, rows[1..])
-  header = Row { ..first, cells: columns.map(i => first.cells[i]) }
-  body = rows[1..].filter(row => not is_left_out(row.label, extra_rows, across: first.cells))
-  check_header(header)
-  has_households = check_households(header, body)
-  names = header.cells.filter(name => not (has_households and is_same_name(name, households_name)))
-
-  sellers = if has_households { names + [wages_name] } else { copy names }
-  var found = Map<Text, List<Amount>>()
-  known = (sellers + [imports_name, output_name]).map(name => unicode.name_key(name))
-  for row in body {
-    key = unicode.name_key(row.label)
-    if not known.has(key) {
-      fail bad_row(
-        row,
-        "\"{row.label}\" isn't an industry in the first line, {wages_name}, {imports_name} or {output_name}",
-      )
-    }
-
-    if found.has(key) {
-      fail bad_row(row, "there's already a row for \"{row.label}\"")
-    }
-
-    var amounts = read_amounts(row, first.cells, columns)
-    if has_households { put_households_last(edit amounts, header, row) }
-    found[key] = amounts
+  lines = read_lines(text) catch e { fail BadTable { message: "{e}" } }
+  header = lines.first() else fail BadTable { message: "the file is empty" }
+  body = lines[1..]
+  layout = Layout(header.label, header.cells, body.map(line => line.label)) catch e {
+    fail bad_line(header, e.problem)
   }
 
-  purchases = sellers.map(name => needed_row(found, name))
-  imports = found.get(unicode.name_key(imports_name)) else List<Amount>.filled(sellers.size, 0)
-  var outputs = List<Output>()
-  for i, amount in needed_row(found, output_name) {
-    buyer = if i < names.size { names[i][..] } else { households_name }
-    outputs.push(Output.of(amount)
-      else fail BadTable { message: "the total output of \"{buyer}\" must be above 0" })
-  }
-
-  title = if header.label.is_empty() { "Untitled region" } else { copy header.label }
-  Region(title, names, purchases, imports, outputs, has_households)
-}
-
-// If they have no column, they buy nothing.
-fn put_households_last(edit amounts: List<Amount>, header: Row, row: Row) {
-  theirs: Amount = if header.cells.find_where(name => is_same_name(name, households_name))
-      is some(at) {
-    amounts.remove(at)
-  } else if is_same_name(row.label, output_name) {
-    starting_output
-  } else {
-    0
-  }
-
-  amounts.push(theirs)
+  region_of(layout, read_rows(layout, body))
 }
 
 // A spreadsheet writes an empty row as a line of commas, so those are skipped too.
-fn read_rows(text: Str) -> List<Row> {
-  var reader = csv.reader(text, ','), rows = List<Row>()
+fn read_lines(text: Str) -> List<Line> {
+  var reader = csv.reader(text, ','), lines = List<Line>()
   while reader.next() {
     cells: List<Text> = reader.row.map(cell => copy unicode.trim(cell))
     if cells.all(cell => cell.is_empty()) { continue }
-    rows.push(Row { line: reader.line, label: cells[0], cells: cells[1..] })
+    lines.push(Line { number: reader.line, label: cells[0], cells: cells[1..] })
+  }
+
+  lines
+}
+
+// Returns each row's amounts, under the key of its name.
+fn read_rows(layout: Layout, body: [Line]) -> Map<Text, List<Amount>> {
+  known = (sector_rows(layout) + [imports_name, output_name]).map(name => unicode.name_key(name))
+  var rows = Map<Text, List<Amount>>()
+  for line in body {
+    if layout.leaves_out_row(line.label) { continue }
+    key = unicode.name_key(line.label)
+    if not known.has(key) {
+      fail bad_line(
+        line,
+        "\"{line.label}\" isn't an industry in the first line, {wages_name}, {imports_name} or {output_name}",
+      )
+    }
+
+    if rows.has(key) {
+      fail bad_line(line, "there's already a row for \"{line.label}\"")
+    }
+
+    rows[key] = read_row(layout, line)
   }
 
   rows
 }
 
-// An extra name that has both a row and a column is an industry, so it stays.
-fn is_left_out(name: Str, extras: [Text], across: [Text]) -> Bool {
-  has_name(extras, name) and not has_name(across, name)
+// The names of the industries' rows, and of the households' if there are any.
+fn sector_rows(layout: Layout) -> List<Text> {
+  if layout.has_households() { layout.industries() + [wages_name] } else { layout.industries() }
 }
 
-// Returns the positions of the columns that aren't left out. There has to be one.
-fn kept_columns(header: Row, rows: [Row]) -> List<Size> {
-  if header.cells.is_empty() {
-    fail bad_row(header, "expected a title and then the industries, separated by commas")
+// Returns each industry's amount, and then any households'. Without a column, they buy nothing.
+fn read_row(layout: Layout, line: Line) -> List<Amount> {
+  cells = read_cells(layout, line)
+  var row = layout.industry_columns().map(i => cells[i])
+  match layout.households {
+    :absent => {}
+    :row_only => row.push(if is_same_name(line.label, output_name) { starting_output } else { 0 })
+    :column(i) => row.push(cells[i])
   }
 
-  labels = rows.map(row => row.label)
-  var kept = List<Size>()
-  for i, name in header.cells {
-    if is_same_name(name, output_name) or is_left_out(name, extra_columns, across: labels) {
-      continue
-    }
-
-    kept.push(i)
-  }
-
-  if kept.is_empty() {
-    fail bad_row(
-      header,
-      "there's no industry, only columns for final demand, exports or total output",
-    )
-  }
-
-  kept
+  row
 }
 
-fn check_header(header: Row) {
-  if not is_printable(header.label) {
-    fail bad_row(header, "a title can't have control characters")
+// The line needs a cell under each heading. One that's empty or left out counts as 0.
+fn read_cells(layout: Layout, line: Line) -> List<Amount> {
+  headings = layout.headings
+  if line.cells.size != headings.size {
+    wanted = headings.size.with_noun("amount", "amounts")
+    fail bad_line(line, "expected {wanted} after \"{line.label}\", but found {line.cells.size}")
   }
 
-  for i, name in header.cells {
-    if name_problem(name, header.cells[..i], has_households: false) is some(problem) {
-      advice = Lookalike.called(name).map(lookalike => ". {lookalike.advice}") else ""
-      fail bad_row(header, problem + advice)
+  var amounts = List<Amount>.filled(headings.size, 0)
+  for i in layout.kept_columns {
+    cell = line.cells[i]
+    if cell.is_empty() { continue }
+    amounts[i] = read_amount(cell) catch e {
+      fail bad_line(line, "\"{cell}\", under \"{headings[i]}\", isn't {e.wanted}")
     }
-  }
-}
-
-// Returns whether the table has households. A name with both a row and a column is an industry.
-fn check_households(header: Row, rows: [Row]) -> Bool {
-  (columns, labels) = (header.cells, rows.map(row => row.label))
-  has_row = has_name(labels, wages_name) and not has_name(columns, wages_name)
-  has_column = has_name(columns, households_name) and not has_name(labels, households_name)
-  if not has_row and not has_column { return false }
-
-  for name in columns {
-    if is_name_for_households(name) and has_name(labels, name) {
-      fail bad_row(
-        header,
-        "\"{name}\" has a row and a column, so it's an industry, and the table can't have households",
-      )
-    }
-  }
-
-  if not has_row {
-    fail bad_row(
-      header,
-      "a {households_name} column needs a {wages_name} row, to say who pays them",
-    )
-  }
-
-  if has_column and columns.size == 1 {
-    fail bad_row(header, "expected an industry as well as {households_name}")
-  }
-
-  true
-}
-
-// The row needs a cell under each of `names`, but only those in `columns` are read.
-fn read_amounts(row: Row, names: [Text], columns: [Size]) -> List<Amount> {
-  if row.cells.size != names.size {
-    wanted = names.size.with_noun("amount", "amounts")
-    fail bad_row(row, "expected {wanted} after \"{row.label}\", but found {row.cells.size}")
-  }
-
-  var amounts = List<Amount>()
-  for i in columns {
-    cell = row.cells[i]
-    amount: Amount = (if cell.is_empty() { 0 } else { read_amount(cell) }) catch e {
-      fail bad_row(row, "\"{cell}\", under \"{names[i]}\", isn't {e.wanted}")
-    }
-
-    amounts.push(amount)
   }
 
   amounts
+}
+
+fn region_of(layout: Layout, rows: Map<Text, List<Amount>>) -> Region {
+  names = layout.industries()
+  purchases = sector_rows(layout).map(name => needed_row(rows, name))
+  imports = rows.get(unicode.name_key(imports_name)) else List<Amount>.filled(purchases.size, 0)
+  var outputs = List<Output>()
+  for i, amount in needed_row(rows, output_name) {
+    buyer = if i < names.size { names[i][..] } else { households_name }
+    outputs.push(Output.of(amount)
+      else fail BadTable { message: "the total output of \"{buyer}\" must be above 0" })
+  }
+
+  Region(layout.title, names, purchases, imports, outputs, layout.has_households())
 }
 
 fn needed_row(found: Map<Text, List<Amount>>, label: Str) -> List<Amount> {
