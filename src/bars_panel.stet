@@ -2,6 +2,7 @@
 import big { Integer }
 import extra/tui { Frame }
 import ./bar { Axis, Bar }
+import ./labels { dollars, multiplier_cell }
 import ./paint { figure, put_right, signed, withheld }
 import ./report { Figures }
 import ./scenario { Scenario }
@@ -84,15 +85,6 @@ fn seller_line(scenario: Scenario, seller: Size, selected: Size) -> Line {
     bar: bar_of(scenario, seller),
     is_selected: seller == selected,
   }
-}
-
-pub fn dollars(demand: Int) -> Text {
-  if demand > 0 { "+{demand}" } else if demand < 0 { "{demand}" } else { "·" }
-}
-
-pub fn multiplier_cell(scenario: Scenario, seller: Size) -> Text {
-  if seller >= scenario.size() { return "" }
-  scenario.multiplier(seller).map(multiplier => figure(multiplier.cents())) else withheld
 }
 
 fn figure_cells(figures: Figures) -> List<Text> {

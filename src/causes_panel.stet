@@ -2,13 +2,12 @@
 import big { Integer }
 import extra/tui { Frame, Run }
 import ./bar { Axis, Bar }
-import ./bars_panel { dollars }
 import ./fraction { Fraction, is_nearest }
 import ./grid
+import ./labels { dollars, share }
 import ./paint { figure, put_left, put_right, signed }
 import ./report { Cause, bought_by, is_cause }
 import ./scenario { Scenario }
-import ./region { Cell }
 
 // Below this, the panel has no room for how each purchase is worked out.
 const width_for_working = 50
@@ -32,12 +31,6 @@ pub fn draw_shares(edit frame: Frame, scenario: Scenario, selected: Size) {
       }
     },
   )
-}
-
-// What `buyer` spends with `seller` for each dollar that it makes, in cents.
-pub fn share(scenario: Scenario, seller: Size, buyer: Size) -> Text {
-  amount = scenario.region.amount(Cell { row: seller, buyer })
-  figure(Fraction.of_ints(amount.units, scenario.region.outputs[buyer].units).times(100).cents())
 }
 
 // The buyers whose purchases changed, the largest change first.

@@ -4,8 +4,9 @@ import unicode
 import extra/term_ui as ui
 import extra/tui { Frame, Style }
 import ./bar { Axis }
-import ./bars_panel { axis_figures, bar_of, dollars, multiplier_cell, wage_rows }
+import ./bars_panel { axis_figures, bar_of, wage_rows }
 import ./explain
+import ./labels { dollars, multiplier_cell, side_letter }
 import ./names { imports_name, wages_name }
 import ./paint { figure, put_right, signed, withheld }
 import ./report { Figures }
@@ -191,10 +192,6 @@ fn cell_widths(block: Block, scenarios: [Scenario; 2], rows: [Row]) -> List<Int>
     titles(block).size,
     i => max(paint.widest(lines.map(line => line[i])), least_cell_width) + 1,
   )
-}
-
-pub fn side_letter(side: Size) -> Str {
-  if side == 0 { "A" } else { "B" }
 }
 
 fn style_of(row: Row) -> Style {

@@ -2,7 +2,7 @@
 import extra/term_ui as ui
 import ./app { App }
 import ./causes_panel
-import ./compare_page { side_letter }
+import ./labels { side_letter }
 import ./paint
 import ./table_page
 

@@ -1,9 +1,9 @@
 // The direct, indirect and induced effects, and what $1 of each industry's demand leads to.
 import extra/term_ui as ui
 import extra/tui { Frame, Style }
-import ./bars_panel { dollars, multiplier_cell }
 import ./effects { Effect, Measure, effect_of, wages_per_dollar }
 import ./fraction { Fraction }
+import ./labels { dollars, multiplier_cell }
 import ./paint { figure, withheld }
 import ./scenario { Scenario }
 

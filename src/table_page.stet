@@ -2,9 +2,8 @@
 import extra/term_ui as ui
 import extra/tui { Frame, Run }
 import ./amounts { amount_text }
-import ./bars_panel { multiplier_cell }
-import ./causes_panel { share }
 import ./grid
+import ./labels { multiplier_cell, share }
 import ./names { output_name }
 import ./paint
 import ./region { Cell }

@@ -7,6 +7,7 @@ import ./compare_page
 import ./dialogs
 import ./effects_page
 import ./explain
+import ./labels { side_letter }
 import ./paint
 import ./scenario { Scenario }
 import ./table_page
@@ -55,7 +56,7 @@ pub fn show(edit app: App) {
 
 fn title_line(app: App) {
   ui.row(gap: 1, () => {
-    ui.label(" {compare_page.side_letter(app.side)} ", style: paint.chosen)
+    ui.label(" {side_letter(app.side)} ", style: paint.chosen)
     ui.label(app.current.region.title, style: paint.strong, width: :fill)
     if explain.type_name(app.current) is some(name) { ui.label(name, style: paint.accent) }
     for page in Page.all {
@@ -195,7 +196,7 @@ fn page_hints(app: App) {
 
 fn status_line(app: App) {
   if not app.notice.is_empty() { return ui.text(app.notice, style: paint.notice) }
-  other = compare_page.side_letter(1 - app.side)
+  other = side_letter(1 - app.side)
   needs_wages = app.page == :table and not app.current.region.has_households
   paint.hints([
     if needs_wages { ("w", "add wages") } else { ("h", "spending") },
