@@ -88,9 +88,12 @@ fn same_row(from: Region, to: Region, row: Size) -> Size {
   claim if from.size() <= row < from.sectors() { result == to.size() }
   claim if row >= from.sectors() { result - to.sectors() == row - from.sectors() }
 
-  if row >= from.sectors() { return row - from.sectors() + to.sectors() }
-  if row == from.size() { return to.size() }
-  to.find(from.names[row]) else min(row, to.size() - 1)
+  match from.kind_of(row) {
+    :industry => to.find(from.names[row]) else min(row, to.size() - 1)
+    :wages => if to.has_households { to.wages_row() } else { to.imports_row() }
+    :imports => to.imports_row()
+    :output => to.output_row()
+  }
 }
 
 fn same_cell(from: Region, to: Region, cell: Cell) -> Cell {
@@ -120,7 +123,7 @@ pub fn App.duplicate_scenario(edit self) {
 pub fn App.round(self) -> Size { @current.round() }
 
 pub fn App.select(edit self, seller: Size) {
-  require seller <= @current.sectors()
+  require seller <= @current.region.imports_row()
 
   @selected = seller
 }
@@ -151,8 +154,9 @@ pub fn App.toggle_spending(edit self) {
 }
 
 fn App.selected_industry(edit self) -> Size? {
-  if @selected < @current.size() { return @selected }
-  @notice = if @selected < @current.sectors() {
+  kind = @current.region.kind_of(@selected)
+  if kind == :industry { return @selected }
+  @notice = if kind == :wages {
     "Wages aren't production, so they have no final demand. Pick an industry."
   } else {
     "Imports aren't made here, so they have no final demand. Pick an industry."

@@ -29,7 +29,9 @@ pub fn draw(edit frame: Frame, scenario: Scenario, selected: Size) {
     cells: [dollars(scenario.demand().sum())] + figure_cells(scenario.report.local) + [""],
   })
 
-  for i in scenario.size()..=scenario.sectors() { lines.push(seller_line(scenario, i, selected)) }
+  for i in scenario.size()..=scenario.region.imports_row() {
+    lines.push(seller_line(scenario, i, selected))
+  }
 
   paint.heading(edit frame, "{round_title(scenario.round())}{shown.note()}", legend(scenario))
   widths = List.filled_by(
@@ -78,7 +80,7 @@ fn legend(scenario: Scenario) -> Text {
 
 fn seller_line(scenario: Scenario, seller: Size, selected: Size) -> Line {
   figures = scenario.seller_figures(seller)
-  demand = if scenario.is_payment(seller) { "" } else { dollars(scenario.demand()[seller]) }
+  demand = if scenario.region.is_payment(seller) { "" } else { dollars(scenario.demand()[seller]) }
   Line {
     name: scenario.seller_name(seller),
     cells: [demand] + figure_cells(figures) + [multiplier_cell(scenario, seller)],
@@ -99,7 +101,7 @@ pub fn bar_of(scenario: Scenario, seller: Size) -> Bar {
     reached: figures.so_far,
     earlier: figures.so_far.sub(figures.change),
     goal: figures.eventual?.total else figures.so_far,
-    is_payment: scenario.is_payment(seller),
+    is_payment: scenario.region.is_payment(seller),
   }
 }
 

@@ -86,7 +86,7 @@ pub fn title(scenario: Scenario, seller: Size, width: Int) -> Text {
 // What to say when no buyer's purchases changed.
 pub fn no_buyer(scenario: Scenario, seller: Size) -> Text {
   if scenario.round() > 0 { return "No buyer changed its orders." }
-  if seller >= scenario.size() or scenario.demand()[seller] == 0 {
+  if scenario.region.is_payment(seller) or scenario.demand()[seller] == 0 {
     return "Nothing is ordered yet."
   }
 
@@ -162,7 +162,7 @@ pub fn draw(edit frame: Frame, scenario: Scenario, seller: Size) {
       reached: line.cents,
       earlier: line.cents,
       goal: line.cents,
-      is_payment: scenario.is_payment(seller),
+      is_payment: scenario.region.is_payment(seller),
     })
   }
 }

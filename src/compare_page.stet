@@ -65,12 +65,15 @@ fn industry_rows(scenarios: [Scenario; 2], side: Size, selected: Size) -> List<R
 }
 
 fn wages_in(scenario: Scenario) -> Place {
-  if scenario.region.has_households { :seller(scenario.size()) } else { :absent }
+  if scenario.region.has_households { :seller(scenario.region.wages_row()) } else { :absent }
 }
 
 fn footer_rows(scenarios: [Scenario; 2], side: Size, selected: Size) -> List<Row> {
   wages = [wages_in(scenarios[0]), wages_in(scenarios[1])]
-  imports: [Place; 2] = [:seller(scenarios[0].sectors()), :seller(scenarios[1].sectors())]
+  imports: [Place; 2] = [
+    :seller(scenarios[0].region.imports_row()),
+    :seller(scenarios[1].region.imports_row()),
+  ]
   rows = [
     Row { name: "All local", places: [:all_local, :all_local], is_selected: false },
     Row { name: wages_name, places: wages, is_selected: wages[side] == :seller(selected) },

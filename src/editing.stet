@@ -6,7 +6,10 @@ pub fn App.move_cursor(edit self, rows: Int, columns: Int) {
 }
 
 fn within(scenario: Scenario, row: Int, buyer: Int) -> Cell {
-  Cell { row: row.clamp(0, scenario.sectors() + 1), buyer: buyer.clamp(0, scenario.sectors() - 1) }
+  Cell {
+    row: row.clamp(0, scenario.region.output_row()),
+    buyer: buyer.clamp(0, scenario.sectors() - 1),
+  }
 }
 
 fn App.show_scenario(edit self, take scenario: Scenario) {
@@ -50,7 +53,7 @@ pub fn App.undo(edit self) {
 
 pub fn App.nudge(edit self, is_up: Bool) {
   cell = @cursor
-  if cell.row > @current.sectors() {
+  if @current.region.kind_of(cell.row) == :output {
     @notice = "Type a number to change total output."
     return
   }
@@ -60,7 +63,7 @@ pub fn App.nudge(edit self, is_up: Bool) {
 
 pub fn App.change_source(edit self, to_imports: Bool) {
   cell = @cursor
-  if cell.row >= @current.size() {
+  if @current.region.kind_of(cell.row) != :industry {
     @notice = "Pick a purchase from a local industry first."
     return
   }
@@ -72,7 +75,7 @@ pub fn App.change_source(edit self, to_imports: Bool) {
 
 pub fn App.remove_industry(edit self) {
   industry = @cursor.buyer
-  if industry == @current.size() {
+  if @current.region.is_households(industry) {
     @notice = "Households aren't an industry, so they can't be removed."
     return
   }
@@ -130,7 +133,7 @@ pub fn App.enter_new_industry(edit self) {
 }
 
 pub fn App.ask_for_new_name(edit self) {
-  if @cursor.buyer < @current.size() { return @open_dialog(:new_name) }
+  if not @current.region.is_households(@cursor.buyer) { return @open_dialog(:new_name) }
   @notice = "Households aren't an industry, so they can't be renamed."
 }
 

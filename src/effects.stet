@@ -62,7 +62,10 @@ fn Made.dollars(self, table: Region, measure: Measure) -> Fraction {
   claim @comes_to(table, measure, result)
 
   if measure == :production { return Fraction(@economy.production(@amounts), @unit) }
-  row = table.row(if measure == :wages { table.size() } else { table.sectors() }, @economy.size())
+  row = table.row(
+    if measure == :wages { table.wages_row() } else { table.imports_row() },
+    @economy.size(),
+  )
   Fraction(@economy.spent_on(row, @amounts), @unit.mul(@economy.scale))
 }
 

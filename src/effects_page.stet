@@ -49,8 +49,8 @@ fn draw_effects(edit frame: Frame, scenario: Scenario, parts: [Part], selected: 
 fn column_title(scenario: Scenario, measure: Measure, selected: Size) -> Text {
   is_selected = match measure {
     :production => false
-    :wages => selected == scenario.size()
-    :imports => selected == scenario.sectors()
+    :wages => scenario.region.kind_of(selected) == :wages
+    :imports => scenario.region.kind_of(selected) == :imports
   }
 
   if is_selected { "▸ {measure.title}" } else { measure.title }

@@ -19,11 +19,12 @@ pub fn verdict(scenario: Scenario, selected: Size) -> Text {
     return why_endless(scenario, loop_of(scenario.ripple.judged.economy, mix))
   }
 
-  if selected == scenario.sectors() {
+  kind = scenario.region.kind_of(selected)
+  if kind == :imports {
     return "The rounds die away. Imports leave the region, and start no further round."
   }
 
-  if selected == scenario.size() {
+  if kind == :wages {
     if scenario.is_spending() {
       return "The rounds die away. Households spend each round's wages in the next."
     }
@@ -77,7 +78,7 @@ fn loop_of(economy: Economy, mix: [Integer]) -> Loop {
 fn why_endless(scenario: Scenario, found: Loop) -> Text {
   buyers = scenario.region.buyer_names()
   names = found.members.map(member => buyers[member])
-  has_households = found.members.has(scenario.size())
+  has_households = found.members.any(member => scenario.region.is_households(member))
   needed = figure(found.needed)
   cause = if names.size == 1 and has_households {
     "{names[0]} pay each other ${needed} in wages for each $100 that they earn"

@@ -13,7 +13,7 @@ pub fn dollars(demand: Int) -> Text {
 }
 
 pub fn multiplier_cell(scenario: Scenario, seller: Size) -> Text {
-  if seller >= scenario.size() { return "" }
+  if scenario.region.is_payment(seller) { return "" }
   scenario.multiplier(seller).map(multiplier => figure(multiplier.cents())) else withheld
 }
 

@@ -46,6 +46,26 @@ pub fn Region.size(self) -> Size { @names.size }
 
 pub fn Region.sectors(self) -> Size { @outputs.size }
 
+// The table's rows come in this order. All but total output are sellers.
+pub type RowKind = industry | wages | imports | output
+
+pub fn Region.wages_row(self) -> Size { @size() }
+
+pub fn Region.imports_row(self) -> Size { @sectors() }
+
+pub fn Region.output_row(self) -> Size { @sectors() + 1 }
+
+pub fn Region.kind_of(self, row: Size) -> RowKind {
+  if row < @size() { return :industry }
+  if row < @imports_row() { return :wages }
+  if row == @imports_row() { :imports } else { :output }
+}
+
+pub fn Region.is_households(self, buyer: Size) -> Bool { @kind_of(buyer) == :wages }
+
+// Wages and imports are payments, and not local production.
+pub fn Region.is_payment(self, row: Size) -> Bool { @kind_of(row) is :wages | :imports }
+
 pub fn Region.buyer_names(self) -> List<Text> {
   if @has_households { @names + [households_name] } else { @names }
 }
@@ -63,9 +83,9 @@ pub fn Region.find(self, name: Str) -> Size? {
 
 // What the first `buyers` sectors buy from a seller.
 pub fn Region.row(self, seller: Size, buyers: Size) -> [Amount] {
-  require seller <= @sectors(), buyers <= @sectors()
+  require seller <= @imports_row(), buyers <= @sectors()
 
-  if seller == @sectors() { @imports[..buyers] } else { @purchases[seller][..buyers] }
+  if @kind_of(seller) == :imports { @imports[..buyers] } else { @purchases[seller][..buyers] }
 }
 
 // The economy is the table's industries, and perhaps its households, just as they're written.
@@ -116,10 +136,13 @@ pub fn Region.left_over(self, buyer: Size) -> Fraction {
   Fraction(left, Integer.from_int(Money(1).units))
 }
 
-// An entry of the table. The rows are the sectors, then imports, and then total output.
+// An entry of the table.
 pub data Cell { row: Size, buyer: Size }
 
 pub fn Region.amount(self, cell: Cell) -> Amount {
-  if cell.row < @sectors() { return @purchases[cell.row][cell.buyer] }
-  if cell.row == @sectors() { @imports[cell.buyer] } else { @outputs[cell.buyer] }
+  match @kind_of(cell.row) {
+    :industry | :wages => @purchases[cell.row][cell.buyer]
+    :imports => @imports[cell.buyer]
+    :output => @outputs[cell.buyer]
+  }
 }

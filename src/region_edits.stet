@@ -29,19 +29,17 @@ spec fn Region.differs_only_at(self, before: Region, first: Cell, second: Cell) 
 spec fn Cell.is_at(self, row: Int, buyer: Int) -> Bool { @row == row and @buyer == buyer }
 
 pub fn Region.set(edit self, cell: Cell, amount: Amount) {
-  require cell.row <= @sectors() + 1, cell.buyer < @sectors()
+  require cell.row <= @output_row(), cell.buyer < @sectors()
   claim @names == old @names and @has_households == old @has_households
   claim fails == (cell.row == @sectors() + 1 and amount == 0)
   claim if succeeds { @amount(cell) == amount } else { self == old self }
   claim @differs_only_at(old self, cell, cell)
   claim if cell.row == @sectors() { @purchases == old @purchases and @outputs == old @outputs }
 
-  if cell.row < @sectors() {
-    @purchases[cell.row][cell.buyer] = amount
-  } else if cell.row == @sectors() {
-    @imports[cell.buyer] = amount
-  } else {
-    @outputs[cell.buyer] = Output.of(amount) else fail Refusal.no_output
+  match @kind_of(cell.row) {
+    :industry | :wages => @purchases[cell.row][cell.buyer] = amount
+    :imports => @imports[cell.buyer] = amount
+    :output => @outputs[cell.buyer] = Output.of(amount) else fail Refusal.no_output
   }
 }
 
@@ -50,7 +48,7 @@ pub fn Region.step(self, buyer: Size) -> Money { Money.units(max(@outputs[buyer]
 
 // Moves a purchase a step up or down, stopping at 0.
 pub fn Region.nudge(edit self, cell: Cell, is_up: Bool) {
-  require cell.row <= @sectors(), cell.buyer < @sectors()
+  require cell.row <= @imports_row(), cell.buyer < @sectors()
   spec was = (old self).amount(cell).units
   spec one_step = (old self).step(cell.buyer).units
   spec wanted = if is_up { was + one_step } else { max(was - one_step, 0) }

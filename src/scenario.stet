@@ -157,14 +157,14 @@ pub fn Scenario.has_settled(self) -> Bool {
   })
 }
 
-// The sellers are the industries, then any wages, and then imports.
 pub fn Scenario.seller_name(self, seller: Size) -> Str {
-  if seller < @size() { return @region.names[seller] }
-  if seller < @sectors() { wages_name } else { imports_name }
+  match @region.kind_of(seller) {
+    :industry => @region.names[seller]
+    :wages => wages_name
+    :imports => imports_name
+    :output => panic("total output isn't a seller")
+  }
 }
-
-// Wages and imports are payments, and not local production.
-pub fn Scenario.is_payment(self, seller: Size) -> Bool { seller >= @size() }
 
 // A seller's row of the table, for the buyers that take part in the rounds.
 pub fn Scenario.seller_row(self, seller: Size) -> [Amount] {
@@ -183,6 +183,7 @@ pub fn Scenario.seller_figures(self, seller: Size) -> read report.Figures {
     shows_payments(result, @ripple.value, @seller_row(seller))
   }
 
-  if seller < @size() { return @report.industries[seller] }
-  if seller == @size() and @report.wages is some(wages) { wages } else { @report.imports }
+  kind = @region.kind_of(seller)
+  if kind == :industry { return @report.industries[seller] }
+  if kind == :wages and @report.wages is some(wages) { wages } else { @report.imports }
 }

@@ -14,50 +14,54 @@ pub fn show(scenario: Scenario, cursor: Cell) {
   ui.text(describe(scenario, cursor))
 }
 
-// Two rows are worked out and not edited, so the cursor never lands on them.
+// Two lines are worked out and not edited, so the cursor never lands on them.
+type Line = row(Size) | left_over | multiplier
+
 fn draw(edit frame: Frame, scenario: Scenario, cursor: Cell) {
-  (table, size) = (scenario.region, scenario.sectors())
-  (left_row, output_row, multiplier_row) = (size + 1, size + 2, size + 3)
+  table = scenario.region
+  sellers = table.seller_names()
   left_name = if table.has_households { "Left over" } else { "Wages, profit" }
-  row_names = table.seller_names() + [left_name, output_name, "Multiplier"]
-  cursor_row = if cursor.row > size { output_row } else { cursor.row }
-  title = "What each column buys from each row, in dollars"
+  lines = List.filled_by(sellers.size, row => Line.row(row))
+    + [Line.left_over, Line.row(table.output_row()), Line.multiplier]
   grid.draw(
     edit frame,
-    title,
-    row_names,
+    "What each column buys from each row, in dollars",
+    sellers + [left_name, output_name, "Multiplier"],
     table.buyer_names(),
-    cursor_row,
+    lines.find(:row(cursor.row)) else panic("every row has a line"),
     cursor.buyer,
     marks_column: true,
-    (row, buyer) => {
-      if row == multiplier_row {
-        return Run { text: multiplier_cell(scenario, buyer), style: paint.accent }
-      }
-
-      if row == left_row {
-        left = table.left_over(buyer)
-        text = left.text(paint.widest_figure)
-        return Run { text, style: if left.sign() < 0 { paint.warning } else { paint.muted } }
-      }
-
-      cell = Cell { row: if row == output_row { size + 1 } else { row }, buyer }
-      text = amount_text(table.amount(cell))
-      if cell == cursor { return Run { text: "▸{text}", style: paint.chosen } }
-      Run {
-        text: " {text}",
-        style: if table.size() <= row <= size { paint.payment } else { paint.plain },
-      }
+    (at, buyer) => match lines[at] {
+      :row(row) => amount_run(scenario, Cell { row, buyer }, cursor)
+      :left_over => left_over_run(scenario, buyer)
+      :multiplier => Run { text: multiplier_cell(scenario, buyer), style: paint.accent }
     },
   )
+}
+
+fn amount_run(scenario: Scenario, cell: Cell, cursor: Cell) -> Run {
+  table = scenario.region
+  text = amount_text(table.amount(cell))
+  if cell == cursor { return Run { text: "▸{text}", style: paint.chosen } }
+  Run {
+    text: " {text}",
+    style: if table.is_payment(cell.row) { paint.payment } else { paint.plain },
+  }
+}
+
+fn left_over_run(scenario: Scenario, buyer: Size) -> Run {
+  left = scenario.region.left_over(buyer)
+  text = left.text(paint.widest_figure)
+  Run { text, style: if left.sign() < 0 { paint.warning } else { paint.muted } }
 }
 
 pub fn describe(scenario: Scenario, cursor: Cell) -> Text {
   table = scenario.region
   buyer = table.buyer_names()[cursor.buyer]
-  is_industry = cursor.buyer < table.size()
+  is_industry = not table.is_households(cursor.buyer)
+  kind = table.kind_of(cursor.row)
   output = amount_text(table.outputs[cursor.buyer])
-  if cursor.row > table.sectors() {
+  if kind == :output {
     if not is_industry {
       return "{buyer} have an income of ${output} to pay for their column."
     }
@@ -65,9 +69,9 @@ pub fn describe(scenario: Scenario, cursor: Cell) -> Text {
     return "{buyer} makes ${output} with the purchases in its column."
   }
 
-  (verb, source): (Str, Text) = if cursor.row < table.size() {
+  (verb, source): (Str, Text) = if kind == :industry {
     ("buy", "from {table.names[cursor.row]}")
-  } else if cursor.row < table.sectors() {
+  } else if kind == :wages {
     ("pay", "in wages")
   } else {
     ("buy", "from outside the region")

@@ -134,7 +134,7 @@ fn move_selection(edit app: App, by: Int) {
     if app.page == :compare {
       compare_page.seller_below(app.scenarios(), app.side, app.selected, by)
     } else {
-      (app.selected + by).clamp(0, app.current.sectors())
+      (app.selected + by).clamp(0, app.current.region.imports_row())
     }
   )
 }
