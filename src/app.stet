@@ -84,6 +84,7 @@ pub fn App.scenarios(self) -> [Scenario; 2] {
 // Where a row of one table is in another. An industry is found by its name, and if the other table
 // lacks that, the nearest one takes its place. If it lacks wages, imports take theirs.
 fn same_row(from: Region, to: Region, row: Size) -> Size {
+  require row <= from.output_row()
   claim if row < from.size() { result < to.size() }
   claim if from.size() <= row < from.sectors() { result == to.size() }
   claim if row >= from.sectors() { result - to.sectors() == row - from.sectors() }
