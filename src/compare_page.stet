@@ -14,10 +14,26 @@ import ./scenario { Scenario }
 
 // A row is an industry or wages, which either scenario may lack, the region's sum, or imports.
 type Place = seller(Size) | all_local | absent
-data Row { name: Text, places: [Place; 2], is_selected: Bool }
+data Row { name: Text, places: [Place; 2] }
 
-// The top block has the production and its bars, and the bottom one the demand and multipliers.
-type Block = production | drivers
+// A seller in the scenario that's picked.
+data Selection { side: Size, seller: Size }
+
+// One side's cells in a row, and the figure in the last of them, which is the one that's compared.
+data Cells { texts: List<Text>, compared: Integer? }
+
+data Line { row: Row, is_selected: Bool, sides: [Cells; 2], difference: Text }
+
+// The rows that fit in a block, and the widths of its columns: the names, each side and "B − A".
+data Block {
+  titles: List<Text>,
+  lines: List<Line>,
+  note: Text,
+  name_width: Int,
+  side_width: Int,
+  cell_widths: List<Int>,
+  difference_width: Int,
+}
 
 // A block's heading and titles, and its rows for the region's sum and for imports. Wages take one
 // more.
@@ -32,32 +48,32 @@ const least_name_width = 7
 // The line that divides a side from what's on its left, and a space on its right.
 const side_margin = 2
 
-// `selected` is a seller in `scenarios[side]`.
-pub fn show(scenarios: [Scenario; 2], side: Size, selected: Size) {
-  rows = industry_rows(scenarios, side, selected)
+// `selected` is a seller in `scenarios[picked]`.
+pub fn show(scenarios: [Scenario; 2], picked: Size, selected: Size) {
+  rows = industry_rows(scenarios)
+  selection = Selection { side: picked, seller: selected }
   ui.with_size((_, height) => {
     wages = max(wage_rows(scenarios[0]), wage_rows(scenarios[1]))
     top = min(rows.size + extra_rows, (height + 2 + wages) / 2) + wages
     ui.column(height: :fill, gap: if height > 2 * top - 2 { 1 } else { 0 }, () => {
       ui.canvas(height: :fixed(top), (edit frame) => {
-        draw(edit frame, :production, scenarios, side, rows, footer_rows(scenarios, side, selected))
+        draw_production(edit frame, scenarios, selection, rows)
       })
 
-      ui.canvas((edit frame) => draw(edit frame, :drivers, scenarios, side, rows, []))
+      ui.canvas((edit frame) => draw_drivers(edit frame, scenarios, selection, rows))
     })
   })
 
   summary(scenarios, rows)
 }
 
-fn industry_rows(scenarios: [Scenario; 2], side: Size, selected: Size) -> List<Row> {
+fn industry_rows(scenarios: [Scenario; 2]) -> List<Row> {
   var rows = Map<Text, Row>()
-  for at, scenario in scenarios {
+  for side, scenario in scenarios {
     for i, name in scenario.region.names {
-      blank = Row { name, places: [:absent, :absent], is_selected: false }
+      blank = Row { name, places: [:absent, :absent] }
       edit row = rows.get_or_insert(unicode.name_key(name), blank)
-      row.places[at] = :seller(i)
-      if at == side and i == selected { row.is_selected = true }
+      row.places[side] = :seller(i)
     }
   }
 
@@ -68,27 +84,27 @@ fn wages_in(scenario: Scenario) -> Place {
   if scenario.region.has_households { :seller(scenario.region.wages_row()) } else { :absent }
 }
 
-fn footer_rows(scenarios: [Scenario; 2], side: Size, selected: Size) -> List<Row> {
+fn footer_rows(scenarios: [Scenario; 2]) -> List<Row> {
   wages = [wages_in(scenarios[0]), wages_in(scenarios[1])]
   imports: [Place; 2] = [
     :seller(scenarios[0].region.imports_row()),
     :seller(scenarios[1].region.imports_row()),
   ]
   rows = [
-    Row { name: "All local", places: [:all_local, :all_local], is_selected: false },
-    Row { name: wages_name, places: wages, is_selected: wages[side] == :seller(selected) },
-    Row { name: imports_name, places: imports, is_selected: imports[side] == :seller(selected) },
+    Row { name: "All local", places: [:all_local, :all_local] },
+    Row { name: wages_name, places: wages },
+    Row { name: imports_name, places: imports },
   ]
 
   rows.filter(row => row.places.any(place => place is not :absent))
 }
 
-// The seller that's `by` rows below `selected`, counting only those that `scenarios[side]` has. It
-// stops at the ends.
-pub fn seller_below(scenarios: [Scenario; 2], side: Size, selected: Size, by: Int) -> Size {
+// The seller that's `by` rows below `selected`, counting only those that `scenarios[picked]` has.
+// It stops at the ends.
+pub fn seller_below(scenarios: [Scenario; 2], picked: Size, selected: Size, by: Int) -> Size {
   var sellers = List<Size>()
-  for row in industry_rows(scenarios, side, selected) + footer_rows(scenarios, side, selected) {
-    if row.places[side] is :seller(seller) { sellers.push(seller) }
+  for row in industry_rows(scenarios) + footer_rows(scenarios) {
+    if row.places[picked] is :seller(seller) { sellers.push(seller) }
   }
 
   at = sellers.find(selected) else panic("every seller has a row")
@@ -103,132 +119,164 @@ fn figures_at(scenario: Scenario, place: Place) -> Figures? {
   }
 }
 
-fn cells(block: Block, scenario: Scenario, place: Place) -> List<Text> {
-  figures = figures_at(scenario, place) else return titles(block).map(_ => "–")
-  if block == :drivers and place is :seller(i) {
-    return [dollars(scenario.demand()[i]), signed(figures.change), multiplier_cell(scenario, i)]
+// The top block has the production and its bars.
+fn draw_production(
+  edit frame: Frame,
+  scenarios: [Scenario; 2],
+  selection: Selection,
+  industries: [Row],
+) {
+  block = Block(
+    frame,
+    ["So far", "Total"],
+    industries,
+    footer_rows(scenarios),
+    selection,
+    (side, place) => production_cells(scenarios[side], place),
+  )
+  paint.heading(edit frame, "Round {scenarios[0].round()}")
+  block.draw(edit frame)
+
+  // Both sides share one scale, or equal bars could stand for different amounts.
+  axis = Axis(axis_figures(scenarios[0]) + axis_figures(scenarios[1]), max(block.spare() - 1, 0))
+  for side, scenario in scenarios {
+    style = if side == selection.side { paint.chosen } else { paint.strong }
+    frame.put_frame(block.left_of(side), 0, side_heading(scenario, side, block.side_width, style))
+    x = block.left_of(side) + block.cell_widths[0] + 2
+    for i, line in block.lines {
+      if line.row.places[side] is :seller(seller) {
+        axis.draw(edit frame, x, i + 2, bar_of(scenario, seller))
+      }
+    }
   }
-
-  [figure(figures.so_far), figures.eventual.map(end => figure(end.total)) else withheld]
 }
 
-fn titles(block: Block) -> List<Text> {
-  match block {
-    :production => ["So far", "Total"]
-    :drivers => ["Demand", "Round", "Mult."]
+fn production_cells(scenario: Scenario, place: Place) -> Cells {
+  figures = figures_at(scenario, place) else return Cells { texts: ["–", "–"], compared: none }
+  total = figures.eventual?.total
+  Cells {
+    texts: [figure(figures.so_far), total.map(cents => figure(cents)) else withheld],
+    compared: total,
   }
 }
 
-// The figure in a block's last column, which is the one that's compared.
-fn compared(block: Block, scenario: Scenario, place: Place) -> Integer? {
-  if block == :drivers and place is :seller(i) { return scenario.multiplier(i)?.cents() }
-  figures_at(scenario, place)?.eventual?.total
+fn side_heading(scenario: Scenario, side: Size, width: Int, style: Style) -> Frame {
+  var heading = Frame.new((width, 1))
+  paint.heading(edit heading, "")
+  kind = explain.type_name(scenario).map(name => " {name} ") else ""
+  put_right(edit heading, width - kind.size, 0, kind.size, kind, paint.accent)
+  room = max(width - kind.trim_start().size, 0)
+  heading.put(0, 0, unicode.truncate(" {side_letter(side)}: {scenario.region.title} ", room), style)
+  heading
 }
 
-fn difference(block: Block, scenarios: [Scenario; 2], row: Row) -> Text {
+// The bottom block has the demand and the multipliers.
+fn draw_drivers(
+  edit frame: Frame,
+  scenarios: [Scenario; 2],
+  selection: Selection,
+  industries: [Row],
+) {
+  block = Block(
+    frame,
+    ["Demand", "Round", "Mult."],
+    industries,
+    footer: [],
+    selection,
+    (side, place) => drivers_cells(scenarios[side], place),
+  )
+  paint.heading(edit frame, "")
+  block.draw(edit frame)
+}
+
+fn drivers_cells(scenario: Scenario, place: Place) -> Cells {
+  :seller(i) = place else return Cells { texts: ["–", "–", "–"], compared: none }
+  change = signed(scenario.seller_figures(i).change)
+  Cells {
+    texts: [dollars(scenario.demand()[i]), change, multiplier_cell(scenario, i)],
+    compared: scenario.multiplier(i)?.cents(),
+  }
+}
+
+// The industries scroll to fit in `frame`, and the footer stays below them.
+fn Block.new(
+  frame: Frame,
+  titles: [Text],
+  industries: [Row],
+  footer: [Row],
+  selection: Selection,
+  cells_of: fn(Size, Place) -> Cells,
+) -> Block {
+  at = industries.find_where(row => selection.is_on(row)) else industries.size
+  shown = paint.window(industries.size, at, frame.rows - 2 - footer.size)
+  lines = (industries[shown.first..shown.end] + footer).map(row => {
+    sides = [cells_of(0, row.places[0]), cells_of(1, row.places[1])]
+    Line { row, is_selected: selection.is_on(row), sides, difference: difference(row, sides) }
+  })
+
+  difference_width = max(paint.widest(lines.map(line => line.difference)), 7) + 1
+  cell_widths = List.filled_by(titles.size, i => cell_width(lines, i))
+  room = frame.columns - difference_width
+  spare = room - 2 * (cell_widths.sum() + side_margin)
+  wanted = paint.name_width(industries.map(row => row.name), frame.columns) + 1
+  name_width = spare.clamp(least_name_width, max(wanted, shown.widest_note() + 1))
+  side_width = max((room - name_width) / 2, 0)
+  Block { titles, lines, note: shown.note(), name_width, side_width, cell_widths, difference_width }
+}
+
+fn Selection.is_on(self, row: Row) -> Bool { row.places[@side] == :seller(@seller) }
+
+fn difference(row: Row, sides: [Cells; 2]) -> Text {
   if row.places.any(place => place is :absent) { return "–" }
-  a = compared(block, scenarios[0], row.places[0]) else return withheld
-  b = compared(block, scenarios[1], row.places[1]) else return withheld
+  a = sides[0].compared else return withheld
+  b = sides[1].compared else return withheld
   signed(b.sub(a))
 }
 
-fn draw(
-  edit frame: Frame,
-  block: Block,
-  scenarios: [Scenario; 2],
-  side: Size,
-  industries: [Row],
-  footer: [Row],
-) {
-  at = industries.find_where(row => row.is_selected) else industries.size
-  shown = paint.window(industries.size, at, frame.rows - 2 - footer.size)
-  rows = industries[shown.first..shown.end] + footer
-  differences = rows.map(row => difference(block, scenarios, row))
-  difference_width = max(paint.widest(differences), 7) + 1
-  widths = cell_widths(block, scenarios, rows)
-  spare = frame.columns - difference_width - 2 * (widths.sum() + side_margin)
-  wanted = paint.name_width(industries.map(row => row.name), frame.columns) + 1
-  name_width = spare.clamp(least_name_width, max(wanted, shown.widest_note() + 1))
-  half = max((frame.columns - name_width - difference_width) / 2, 0)
-
-  paint.heading(edit frame, if block == :production { "Round {scenarios[0].round()}" } else { "" })
-  note = shown.note()
-  frame.put(1, 1, if 0 < note.size < name_width { note[..] } else { " Industry" }, paint.muted)
-  put_right(edit frame, frame.columns - difference_width, 1, difference_width, "B − A", paint.muted)
-  for i, row in rows {
-    paint.put_name(edit frame, i + 2, name_width, row.name, row.is_selected, style_of(row))
-    put_right(
-      edit frame,
-      frame.columns - difference_width,
-      i + 2,
-      difference_width,
-      differences[i],
-      style_of(row),
-    )
-  }
-
-  // Both sides share one scale, or equal bars could stand for different amounts.
-  extent = axis_figures(scenarios[0]) + axis_figures(scenarios[1])
-  for at_side, scenario in scenarios {
-    var column = Frame.new((half, frame.rows))
-    column.put(0, 0, "─".repeat(half), paint.muted)
-    if block == :production {
-      kind = explain.type_name(scenario).map(name => " {name} ") else ""
-      put_right(edit column, half - kind.size, 0, kind.size, kind, paint.accent)
-      room = max(half - kind.trim_start().size, 0)
-      title = unicode.truncate(" {side_letter(at_side)}: {scenario.region.title} ", room)
-      column.put(0, 0, title, if at_side == side { paint.chosen } else { paint.strong })
-    }
-
-    draw_side(edit column, block, scenario, at_side, rows, widths, extent)
-    frame.put_frame(name_width + at_side * half, 0, column)
-  }
+// Each of a side's columns is as wide as it needs to be on either side, with a space before it.
+fn cell_width(lines: [Line], column: Size) -> Int {
+  texts = lines.flat_map(line => [line.sides[0].texts[column], line.sides[1].texts[column]])
+  max(paint.widest(texts), least_cell_width) + 1
 }
 
-// Each of a side's columns is as wide as it needs to be on either side, with a space before it.
-fn cell_widths(block: Block, scenarios: [Scenario; 2], rows: [Row]) -> List<Int> {
-  lines = rows.flat_map(row => [
-    cells(block, scenarios[0], row.places[0]),
-    cells(block, scenarios[1], row.places[1]),
-  ])
-  List.filled_by(
-    titles(block).size,
-    i => max(paint.widest(lines.map(line => line[i])), least_cell_width) + 1,
-  )
+fn Block.left_of(self, side: Size) -> Int { @name_width + side * @side_width }
+
+// The room in a side that its cells don't need.
+fn Block.spare(self) -> Int { max(@side_width - side_margin - @cell_widths.sum(), 0) }
+
+fn Block.draw(self, edit frame: Frame) {
+  x = frame.columns - @difference_width
+  frame.put(1, 1, if 0 < @note.size < @name_width { @note[..] } else { " Industry" }, paint.muted)
+  put_right(edit frame, x, 1, @difference_width, "B − A", paint.muted)
+  for i, line in @lines {
+    style = style_of(line.row)
+    paint.put_name(edit frame, i + 2, @name_width, line.row.name, line.is_selected, style)
+    put_right(edit frame, x, i + 2, @difference_width, line.difference, style)
+  }
+
+  // A side has a frame of its own, so that its cells can't run into what's on its right.
+  for side in 0..2 {
+    var column = Frame.new((@side_width, frame.rows))
+    paint.heading(edit column, "")
+    @put_cells(edit column, 1, @titles, paint.muted)
+    for i, line in @lines {
+      @put_cells(edit column, i + 2, line.sides[side].texts, style_of(line.row))
+    }
+
+    frame.put_frame(@left_of(side), 0, column)
+  }
 }
 
 fn style_of(row: Row) -> Style {
   if row.places[0] is :all_local { paint.strong } else { paint.plain }
 }
 
-fn draw_side(
-  edit frame: Frame,
-  block: Block,
-  scenario: Scenario,
-  side: Size,
-  rows: [Row],
-  widths: [Int],
-  extent: [Integer],
-) {
-  spare = max(frame.columns - side_margin - widths.sum(), 0)
-  axis = Axis(extent, max(spare - 1, 0))
-  put_cells(edit frame, 1, widths, spare, titles(block), paint.muted)
-  for i, row in rows {
-    place = row.places[side]
-    if block == :production and place is :seller(seller) {
-      axis.draw(edit frame, widths[0] + 2, i + 2, bar_of(scenario, seller))
-    }
-
-    put_cells(edit frame, i + 2, widths, spare, cells(block, scenario, place), style_of(row))
-  }
-}
-
-// Shares the `spare` room out between the cells, so that none of them covers another.
-fn put_cells(edit frame: Frame, y: Int, widths: [Int], spare: Int, texts: [Text], style: Style) {
+// Shares the spare room out between the cells, so that none of them covers another.
+fn Block.put_cells(self, edit frame: Frame, y: Int, texts: [Text], style: Style) {
   frame.put(0, y, "│", paint.muted)
   for i, text in texts {
-    x = 1 + widths[..i].sum() + i * spare / (texts.size - 1)
-    put_right(edit frame, x, y, widths[i], text, style)
+    x = 1 + @cell_widths[..i].sum() + i * @spare() / (texts.size - 1)
+    put_right(edit frame, x, y, @cell_widths[i], text, style)
   }
 }
 
