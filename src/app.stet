@@ -52,8 +52,8 @@ pub type App {
 }
   // The scenarios are always compared in the same round.
   claim @current.round() == @other.round()
-  claim @selected <= @current.sectors()
-  claim @cursor.row <= @current.sectors() + 1 and @cursor.buyer < @current.sectors()
+  claim @selected <= @current.region.imports_row()
+  claim @cursor.row <= @current.region.output_row() and @cursor.buyer < @current.sectors()
   // Whatever the user does, the scenario that isn't picked afterwards is set up as it was.
   claim every method {
     @other.is_set_up_as(if @side == old @side { old @other } else { old @current })
@@ -85,9 +85,9 @@ pub fn App.scenarios(self) -> [Scenario; 2] {
 // lacks that, the nearest one takes its place. If it lacks wages, imports take theirs.
 fn same_row(from: Region, to: Region, row: Size) -> Size {
   require row <= from.output_row()
-  claim if row < from.size() { result < to.size() }
-  claim if from.size() <= row < from.sectors() { result == to.size() }
-  claim if row >= from.sectors() { result - to.sectors() == row - from.sectors() }
+  claim result <= to.output_row()
+  spec kind = from.kind_of(row)
+  claim to.kind_of(result) == if kind == :wages and not to.has_households { :imports } else { kind }
 
   match from.kind_of(row) {
     :industry => to.find(from.names[row]) else min(row, to.size() - 1)

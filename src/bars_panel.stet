@@ -16,7 +16,9 @@ const columns_before_bar = 3
 // The heading, the titles, the region's sum and imports. Wages take one more.
 pub const extra_rows = 4
 
-pub fn wage_rows(scenario: Scenario) -> Size { scenario.sectors() - scenario.size() }
+pub fn wage_rows(scenario: Scenario) -> Size {
+  if scenario.region.has_households { 1 } else { 0 }
+}
 
 data Line { name: Text, cells: List<Text>, bar: Bar? = none, is_selected: Bool = false }
 
@@ -29,9 +31,7 @@ pub fn draw(edit frame: Frame, scenario: Scenario, selected: Size) {
     cells: [dollars(scenario.demand().sum())] + figure_cells(scenario.report.local) + [""],
   })
 
-  for i in scenario.size()..=scenario.region.imports_row() {
-    lines.push(seller_line(scenario, i, selected))
-  }
+  for row in scenario.region.payment_rows() { lines.push(seller_line(scenario, row, selected)) }
 
   paint.heading(edit frame, "{round_title(scenario.round())}{shown.note()}", legend(scenario))
   widths = List.filled_by(

@@ -35,7 +35,7 @@ pub fn draw_shares(edit frame: Frame, scenario: Scenario, selected: Size) {
 
 // The buyers whose purchases changed, the largest change first.
 pub fn ranked_causes(scenario: Scenario, seller: Size) -> List<Cause> {
-  require seller <= scenario.sectors()
+  require seller <= scenario.region.imports_row()
   claim every cause in result {
     is_cause(cause, scenario.ripple.value, scenario.seller_row(seller))
   }
@@ -54,7 +54,7 @@ pub fn ranked_causes(scenario: Scenario, seller: Size) -> List<Cause> {
     )
   }
 
-  if seller >= scenario.ripple.demand.size {
+  if not scenario.ripple.passes_on(seller) {
     proof report.causes_explain_the_payments(
       scenario.seller_figures(seller),
       scenario.ripple.value,
@@ -67,7 +67,7 @@ pub fn ranked_causes(scenario: Scenario, seller: Size) -> List<Cause> {
   prove if scenario.round() > 0 {
     is_nearest(scenario.seller_figures(seller).change.value(), whole, scenario.ripple.unit.value())
   } by {
-    cases seller >= scenario.ripple.demand.size
+    cases scenario.ripple.passes_on(seller)
   }
 
   found.retain(cause => cause.bought.sign() != 0)

@@ -184,7 +184,7 @@ pub fn wages_per_dollar(scenario: Scenario, industry: Size) -> Fraction? {
   require scenario.region.has_households, industry < scenario.size()
   claim (result is none) == scenario.is_endless()
   claim if result is some(wages) {
-    one_dollar = one_dollar_for(industry, scenario.ripple.demand.size)
+    one_dollar = one_dollar_for(industry, scenario.ripple.buyers())
     is_eventual(wages, scenario.region.value, :wages, one_dollar)
   }
 

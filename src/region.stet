@@ -66,6 +66,10 @@ pub fn Region.is_households(self, buyer: Size) -> Bool { @kind_of(buyer) == :wag
 // Wages and imports are payments, and not local production.
 pub fn Region.is_payment(self, row: Size) -> Bool { @kind_of(row) is :wages | :imports }
 
+pub fn Region.payment_rows(self) -> List<Size> {
+  if @has_households { [@wages_row(), @imports_row()] } else { [@imports_row()] }
+}
+
 pub fn Region.buyer_names(self) -> List<Text> {
   if @has_households { @names + [households_name] } else { @names }
 }

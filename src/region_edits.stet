@@ -31,10 +31,10 @@ spec fn Cell.is_at(self, row: Int, buyer: Int) -> Bool { @row == row and @buyer 
 pub fn Region.set(edit self, cell: Cell, amount: Amount) {
   require cell.row <= @output_row(), cell.buyer < @sectors()
   claim @names == old @names and @has_households == old @has_households
-  claim fails == (cell.row == @sectors() + 1 and amount == 0)
+  claim fails == (cell.row == @output_row() and amount == 0)
   claim if succeeds { @amount(cell) == amount } else { self == old self }
   claim @differs_only_at(old self, cell, cell)
-  claim if cell.row == @sectors() { @purchases == old @purchases and @outputs == old @outputs }
+  claim if cell.row == @imports_row() { @purchases == old @purchases and @outputs == old @outputs }
 
   match @kind_of(cell.row) {
     :industry | :wages => @purchases[cell.row][cell.buyer] = amount
@@ -62,7 +62,7 @@ pub fn Region.nudge(edit self, cell: Cell, is_up: Bool) {
 
 // Has the buyer import a step of what it bought from a local industry, or the other way around.
 pub fn Region.change_source(edit self, cell: Cell, to_imports: Bool) {
-  require cell.row < @size(), cell.buyer < @sectors()
+  require @kind_of(cell.row) == :industry, cell.buyer < @sectors()
 
   spec was_local = (old @purchases)[cell.row][cell.buyer].units
   spec was_imported = (old @imports)[cell.buyer].units
@@ -79,7 +79,7 @@ pub fn Region.change_source(edit self, cell: Cell, to_imports: Bool) {
   // The buyer spends as much as before.
   claim @purchases[cell.row][cell.buyer] + @imports[cell.buyer]
     == (old @purchases)[cell.row][cell.buyer] + (old @imports)[cell.buyer]
-  claim @differs_only_at(old self, cell, Cell { row: @sectors(), buyer: cell.buyer })
+  claim @differs_only_at(old self, cell, Cell { row: @imports_row(), buyer: cell.buyer })
 
   (local, imported, step) =
     (@purchases[cell.row][cell.buyer], @imports[cell.buyer], @step(cell.buyer))

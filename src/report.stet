@@ -118,8 +118,8 @@ pub fn report_of(ripple: Ripple, table: Region) -> Report {
 // If households are in the rounds, their wages are what they make.
 fn wage_figures(ripple: Ripple, table: Region) -> Figures? {
   if not table.has_households { return none }
-  if ripple.is_spending() { return industry_figures(ripple, table.size()) }
-  payment_figures(ripple, table.row(table.size(), ripple.buyers()))
+  if ripple.is_spending() { return industry_figures(ripple, table.wages_row()) }
+  payment_figures(ripple, table.row(table.wages_row(), ripple.buyers()))
 }
 
 fn industry_figures(ripple: Ripple, i: Size) -> Figures {

@@ -93,6 +93,10 @@ pub fn Ripple.is_spending(self) -> Bool { @judged.economy.is_spending }
 // How many buyers take part in the rounds: the industries, and the households if they spend.
 pub fn Ripple.buyers(self) -> Size { @demand.size }
 
+// Whether what `seller` is paid starts another round. Imports never do, and wages do if they're
+// spent.
+pub fn Ripple.passes_on(self, seller: Size) -> Bool { seller < @buyers() }
+
 fn first_round(judged: Frozen<Judged>, demand: [Int]) -> Ripple {
   require demand.size == judged.economy.size()
   claim result.judged == judged and result.demand == demand and result.round == 0

@@ -168,16 +168,21 @@ pub fn Scenario.seller_name(self, seller: Size) -> Str {
 
 // A seller's row of the table, for the buyers that take part in the rounds.
 pub fn Scenario.seller_row(self, seller: Size) -> [Amount] {
-  require seller <= @sectors()
-  spec whole = if seller < @sectors() { @region.purchases[seller] } else { @region.imports }
-  claim result == whole[..@ripple.demand.size]
+  require seller <= @region.imports_row()
+  spec whole = if seller == @region.imports_row() {
+    @region.imports
+  } else {
+    @region.purchases[seller]
+  }
+
+  claim result == whole[..@ripple.buyers()]
 
   @region.row(seller, @ripple.buyers())
 }
 
 pub fn Scenario.seller_figures(self, seller: Size) -> read report.Figures {
-  require seller <= @sectors()
-  claim if seller < @ripple.demand.size {
+  require seller <= @region.imports_row()
+  claim if @ripple.passes_on(seller) {
     shows_industry(result, @ripple.value, seller)
   } else {
     shows_payments(result, @ripple.value, @seller_row(seller))
