@@ -61,6 +61,13 @@ pub fn Region.kind_of(self, row: Size) -> RowKind {
   if row == @imports_row() { :imports } else { :output }
 }
 
+// Other claims rely on `kind_of`, as the code does, so this ties it to the table's own lists.
+pub proof fn kinds_follow_the_lists(table: Region, row: Size) {
+  claim (table.kind_of(row) == :industry) == (row < table.names.size)
+  claim (table.kind_of(row) == :wages) == (table.has_households and row == table.names.size)
+  claim (table.kind_of(row) == :imports) == (row == table.purchases.size)
+}
+
 pub fn Region.is_households(self, buyer: Size) -> Bool { @kind_of(buyer) == :wages }
 
 // Wages and imports are payments, and not local production.

@@ -88,7 +88,11 @@ pub fn Ripple.new(judged: Frozen<Judged>, demand: [Int], round: Size) -> Ripple 
 }
 
 // Whether households spend their wages, and so take part in the rounds.
-pub fn Ripple.is_spending(self) -> Bool { @judged.economy.is_spending }
+pub fn Ripple.is_spending(self) -> Bool {
+  claim result == (@demand.size > @judged.economy.industries)
+
+  @judged.economy.is_spending
+}
 
 // How many buyers take part in the rounds: the industries, and the households if they spend.
 pub fn Ripple.buyers(self) -> Size { @demand.size }
